@@ -1,0 +1,59 @@
+// The ways that a month's counts can be broken down: by a level of place, and by item or not.
+import ./names { Name }
+
+pub table Level | depth: Int {
+  nation        | 0
+  region        | 1
+  district      | 2
+  facility      | 3
+}
+
+// A place carries the places above it, so whatever retains districts also retains regions.
+pub type Place = nation | region(Name) | district(Name, Name) | facility(Name, Name, Name)
+
+pub fn Place.level(self) -> Level {
+  match self {
+    :nation => :nation
+    :region(_) => :region
+    :district(_, _) => :district
+    :facility(_, _, _) => :facility
+  }
+}
+
+// Returns the place at `level` that this one is in, or this one if it's no finer than `level`.
+pub fn Place.widened_to(self, level: Level) -> Place {
+  match (level, self) {
+    (:nation, _) => :nation
+    (:region, :district(region, _)) | (:region, :facility(region, _, _)) => :region(region)
+    (:district, :facility(region, district, _)) => :district(region, district)
+    else => self
+  }
+}
+
+// What a cell counts. The facilities that reported anything can't be added up from those that
+// reported each item, so `all_items` has cells of its own.
+pub type Subject = roster | all_items | item(Name)
+
+pub data Key { place: Place, subject: Subject }
+
+// The breakdowns that a file retains, or that a question needs.
+pub data Shape { level: Level, by_item: Bool }
+
+// The shape of a sealed batch, and of a file of differences.
+pub const finest = Shape { level: :facility, by_item: true }
+
+pub fn Shape.retains(self, needed: Shape) -> Bool {
+  @level.depth >= needed.level.depth and (@by_item or not needed.by_item)
+}
+
+pub fn Shape.keeps(self, subject: Subject) -> Bool { @by_item or subject is not :item(_) }
+
+test "a shape retains coarser places, and items only if it has them" {
+  districts = Shape { level: :district, by_item: false }
+  expect districts.retains(districts)
+  expect districts.retains(Shape { level: :region, by_item: false })
+  expect not districts.retains(Shape { level: :facility, by_item: false })
+  expect not districts.retains(Shape { level: :nation, by_item: true })
+}
+
+test "the finest shape retains every other" (shape: Shape) { expect finest.retains(shape) }
