@@ -1,0 +1,109 @@
+// Reads the CSV files that people send: lists of facilities, and reports.
+import csv
+import unicode
+import ./names { Name, Names }
+import ./reports { Count, Report, Roster }
+import ./shapes { Place }
+
+pub data Mistake { line: Int, message: Text }
+
+// Reads a file with the columns region, district and facility.
+pub fn read_roster(text: Str, edit names: Names) -> Roster {
+  var roster = Map<Name, Place>()
+  each_row(text, ["region", "district", "facility"], (line, region, district, facility) => {
+    name = read_name(facility, "facility", line, edit names)
+    place = Place.facility(
+      read_name(region, "region", line, edit names),
+      read_name(district, "district", line, edit names),
+      name,
+    )
+
+    if roster.has(name) {
+      fail Mistake { line, message: "facility {facility} is listed twice" }
+    }
+
+    roster[name] = place
+  })
+
+  if roster.is_empty() { fail Mistake { line: 1, message: "it lists no facilities" } }
+  roster
+}
+
+// The reports that one command has read so far. Each facility has at most one.
+pub type Inbox { roster: Roster, received: Map<Place, Report> = Map() }
+
+pub fn Inbox.new(take roster: Roster) -> Inbox { Inbox { roster } }
+
+pub fn Inbox.into_reports(take self) -> List<Report> { @received.values() }
+
+// Reads a file with the columns facility, item and count. A blank count is one that isn't known.
+pub fn Inbox.add_file(edit self, text: Str, edit names: Names) {
+  var rows = Map<Place, Map<Name, Count?>>()
+  each_row(text, ["facility", "item", "count"], (line, facility, item, count) => {
+    place = @roster.get(read_name(facility, "facility", line, edit names))
+      else fail Mistake { line, message: "facility {facility} isn't on this month's list" }
+    if @received.has(place) {
+      fail Mistake { line, message: "facility {facility} is in an earlier file too" }
+    }
+
+    item_name = read_name(item, "item", line, edit names)
+    edit counts = rows.get_or_insert_by(place, () => Map())
+    if counts.has(item_name) {
+      fail Mistake { line, message: "facility {facility} has a second row for {item}" }
+    }
+
+    counts[item_name] = read_count(count, line)
+  })
+
+  for facility, given in rows {
+    var counts = Map<Name, Count>()
+    for item, count in given {
+      if count is some(known) { counts[item] = known }
+    }
+
+    @received[facility] = Report { facility, counts }
+  }
+}
+
+fn read_name(text: Str, column: Str, line: Int, edit names: Names) -> Name {
+  if text.is_empty() { fail Mistake { line, message: "the {column} is blank" } }
+  for char in text.chars {
+    if char.is_unsafe_to_print() {
+      fail Mistake { line, message: "the {column} has a control character in it" }
+    }
+  }
+
+  names.intern(text)
+}
+
+fn read_count(text: Str, line: Int) -> Count? {
+  if text.is_empty() { return none }
+  if text.parse_digits(10) is some(number) and Count.of(number) is some(count) { return count }
+  fail Mistake { line, message: "the count has to be a whole number from 0 to {Int.max_value()}" }
+}
+
+// Passes on each row's line number and its cells in three named columns, without spaces around
+// them.
+fn each_row(text: Str, columns: [Str; 3], handle: fn(Int, Str, Str, Str) fails Mistake) {
+  {
+    var reader = csv.named_reader(text, ',')
+    reader.rename_columns(name => name.trim().lower_ascii())
+    positions = columns.map(column => {
+      reader.names.find_where(name => name == column)
+        else fail Mistake { line: 1, message: "there's no column called {column}" }
+    })
+
+    while reader.next() {
+      // A spreadsheet saves an empty row as commas.
+      if reader.row.all(cell => cell.is_blank()) { continue }
+      handle(
+        reader.line,
+        unicode.trim(reader.row[positions[0]]),
+        unicode.trim(reader.row[positions[1]]),
+        unicode.trim(reader.row[positions[2]]),
+      )
+    }
+  } catch csv.ParseError(e) {
+    fail Mistake { line: e.line, message: "{e.kind.message()}" }
+  }
+}

@@ -1,0 +1,69 @@
+const two_clinics = "region,district,facility\nNorth,Hill,A\nNorth,Lake,B\n"
+
+// Returns a line for each report that's read from these files.
+fn reports_in(files: [Str]) -> List<Text> {
+  var names = Names.new()
+  var inbox = Inbox.new(read_roster(two_clinics, edit names))
+  for file in files { inbox.add_file(file, edit names) }
+  inbox.into_reports().map(report => {
+    :facility(_, _, name) = report.facility else panic("a report is a facility's")
+    counts = report.counts.map((item, count) => " {names.text(item)}={count}")
+    "{names.text(name)}:{counts.join("")}"
+  })
+}
+
+fn mistake_in_rows(rows: Str) -> Text {
+  _ = reports_in(["facility,item,count\n{rows}"]) catch e { return "{e.line}: {e.message}" }
+  "none"
+}
+
+fn mistake_in_roster(text: Str) -> Text {
+  var names = Names.new()
+  _ = read_roster(text, edit names) catch e { return "{e.line}: {e.message}" }
+  "none"
+}
+
+test "rows are gathered into one report for each facility" {
+  expect reports_in(["facility,item,count\nA,gloves,1\nB,gloves,0\nA,masks,2\n"])
+    == ["A: gloves=1 masks=2", "B: gloves=0"]
+}
+
+test "a blank count isn't a zero" {
+  expect reports_in(["facility,item,count\nA,gloves,\nA,masks,2\nB,gloves, \n"])
+    == ["A: masks=2", "B:"]
+}
+
+test "a spreadsheet's file is read" {
+  expect reports_in([
+    "\u{feff}Count,Note, Item,Facility\r\n 3 ,late,\"gloves, large\",A \r\n,,,\r\n",
+  ]) == ["A: gloves, large=3"]
+}
+
+test "a count has to be a whole number in range" {
+  expect mistake_in_rows("A,gloves,9223372036854775807") == "none"
+  count = each("-1", "1.5", "n/a", "1e3", "9223372036854775808", "99999999999999999999")
+  expect mistake_in_rows("A,gloves,{count}")
+    == "2: the count has to be a whole number from 0 to 9223372036854775807"
+}
+
+test "a row that's unclear is refused" {
+  expect mistake_in_rows("C,gloves,1") == "2: facility C isn't on this month's list"
+  expect mistake_in_rows("Hill,gloves,1") == "2: facility Hill isn't on this month's list"
+  expect mistake_in_rows("A,gloves,\nA,gloves,1") == "3: facility A has a second row for gloves"
+  expect mistake_in_rows("A,,1") == "2: the item is blank"
+  expect mistake_in_rows("A,glo\u{1b}ves,1") == "2: the item has a control character in it"
+  expect mistake_in_rows("A,\"gloves,1") == "2: a quote isn't closed"
+}
+
+test "a facility can't report in two files" {
+  expect reports_in([
+    "facility,item,count\nA,gloves,1", "facility,item,count\nA,masks,1",
+  ]) fails Mistake { line: 2, message: "facility A is in an earlier file too" }
+}
+
+test "a list of facilities is checked" {
+  expect mistake_in_roster("{two_clinics}South,Bay,A") == "4: facility A is listed twice"
+  expect mistake_in_roster("region,district,facility\n") == "1: it lists no facilities"
+  expect mistake_in_roster("region,facility\nNorth,A") == "1: there's no column called district"
+  expect mistake_in_roster("") == "1: there's no column called region"
+}
