@@ -20,6 +20,26 @@ pub fn Place.level(self) -> Level {
   }
 }
 
+// The names of the region, the district and the facility, as far as this place has them.
+pub fn Place.path(self) -> List<Name> {
+  match self {
+    :nation => []
+    :region(region) => [region]
+    :district(region, district) => [region, district]
+    :facility(region, district, facility) => [region, district, facility]
+  }
+}
+
+pub fn Place.from_path(path: [Name]) -> Place? {
+  match path {
+    [] => :nation
+    [region] => :region(region)
+    [region, district] => :district(region, district)
+    [region, district, facility] => :facility(region, district, facility)
+    else => none
+  }
+}
+
 // Returns the place at `level` that this one is in, or this one if it's no finer than `level`.
 pub fn Place.widened_to(self, level: Level) -> Place {
   match (level, self) {
