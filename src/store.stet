@@ -1,0 +1,81 @@
+// The store's folder. Files of cells are written once and never changed, and the catalog says which
+// of them count, so a crash leaves either the old state or the new one.
+import bytes { Bytes }
+import crc
+import file_trees
+import io
+import ./catalog { Catalog, FileKind, StoredFile }
+
+const catalog_name = "catalog"
+
+pub type Problem = not_a_store | not_empty | damaged(Text)
+
+// An open store. Readers share it, and a command that changes it has it alone.
+pub type Store { folder: Path, lock: io.Lock, pub readonly catalog: Catalog }
+
+pub fn create(folder: Path, empty: Catalog) {
+  io.make_folders(folder)
+  _lock = io.lock("{folder}/")
+  if not io.list_names(folder).all(name => file_trees.is_unfinished(name)) {
+    fail Problem.not_empty
+  }
+
+  io.save("{folder}/{catalog_name}", with_checksum(empty))
+}
+
+pub fn open_to_read(folder: Path) -> Store { open(folder, is_shared: true) }
+
+pub fn open_to_change(folder: Path) -> Store { open(folder, is_shared: false) }
+
+fn open(folder: Path, is_shared: Bool) -> Store {
+  {
+    lock = io.lock("{folder}/", shared: is_shared)
+    saved = io.read("{folder}/{catalog_name}")
+    Store { folder, lock, catalog: checked<Catalog>(saved) else fail Problem.damaged(catalog_name) }
+  } catch io.Error { reason: :missing, .. } {
+    fail Problem.not_a_store
+  }
+}
+
+// Returns a file's contents, which are those that the catalog recorded.
+pub fn Store.read(self, file: StoredFile) -> List<u8> {
+  contents = io.read("{@folder}/{file.name}") catch io.Error { reason: :missing, .. } {
+    fail Problem.damaged(file.name)
+  }
+
+  if not file.matches(contents) { fail Problem.damaged(file.name) }
+  contents
+}
+
+// Writes a file, which only counts once a catalog that lists it has been committed.
+pub fn Store.write(self, take name: Text, contents: [u8]) -> StoredFile {
+  io.save("{@folder}/{name}", contents)
+  StoredFile.of(name, contents)
+}
+
+pub fn Store.commit(edit self, take next: Catalog) {
+  io.save("{@folder}/{catalog_name}", with_checksum(next))
+  @catalog = next
+}
+
+// Removes the files that the catalog no longer lists, and those that a crash left behind.
+pub fn Store.remove_unlisted(self) {
+  listed = @catalog.file_names()
+  for name in io.list_names(@folder) {
+    is_ours =
+      FileKind.all.any(kind => name.ends_with(kind.suffix)) or file_trees.is_unfinished(name)
+    if is_ours and not listed.has(name) { io.remove("{@folder}/{name}") }
+  }
+}
+
+fn with_checksum<T: Bytes<bytes.Anywhere>>(value: T) -> List<u8> {
+  var saved = bytes.encode(value)
+  saved.put_le32(crc.crc32(0, saved))
+  saved
+}
+
+fn checked<T: Bytes<bytes.Anywhere>>(saved: [u8]) -> T? {
+  body = try saved.slice(0, saved.size - 4)
+  if saved.le32(body.size) != crc.crc32(0, body) { return none }
+  bytes.try_decode<T>(body)
+}
