@@ -1,6 +1,8 @@
 // What each command does to a store.
 import time { YearMonth }
-import ./catalog { Catalog, Month }
+import ./answers { Question, Total }
+import ./catalog { Catalog, Month, StoredFile }
+import ./cells { Cell }
 import ./intake { Inbox }
 import ./names { Names }
 import ./reports { Report, Roster }
@@ -10,7 +12,11 @@ import ./store { Store }
 // A CSV file that was handed in.
 pub data Upload { name: Text, text: Text }
 
-pub type Refusal = bad_upload(name: Text, mistake: intake.Mistake) | already_sealed(YearMonth)
+pub type Refusal =
+  | bad_upload(name: Text, mistake: intake.Mistake)
+  | already_sealed(YearMonth)
+  | not_sealed(YearMonth)
+  | no_such_place
 
 pub data Sealed { facilities: Int, reported: Int }
 
@@ -39,6 +45,36 @@ pub fn seal(folder: Path, month: YearMonth, facilities: Upload, uploads: [Upload
 
   finish(edit opened, next)
   sealed
+}
+
+// Passes each month's totals to `add`.
+pub fn total(
+  folder: Path,
+  months: [YearMonth],
+  question: Question,
+  edit names: Names,
+  add: fn(YearMonth, Total, Names),
+) {
+  opened = store.open_to_read(folder)
+  var has_totals = false
+  for month in months {
+    stored = sealed_month(opened.catalog, month)
+    source = read_cells(opened, stored.batch, edit names)
+    for found in answers.answer(question, source, names) {
+      add(month, found, names)
+      has_totals = true
+    }
+  }
+
+  if not has_totals { fail Refusal.no_such_place }
+}
+
+fn sealed_month(saved: Catalog, month: YearMonth) -> Month {
+  saved.months.get(month) else fail Refusal.not_sealed(month)
+}
+
+fn read_cells(opened: Store, file: StoredFile, edit names: Names) -> List<Cell> {
+  sheets.decode(opened.read(file), edit names) else fail store.Problem.damaged(file.name)
 }
 
 fn read_reports(roster: Roster, uploads: [Upload], edit names: Names) -> List<Report> {

@@ -3,8 +3,12 @@ import cli
 import io
 import system
 import time { YearMonth }
+import unicode
+import ./answers { Breakdown, Question }
 import ./catalog { Catalog }
 import ./engine { Upload }
+import ./names { Names }
+import ./output { TotalsTable }
 import ./store
 
 // Keeps sealed monthly reports of supplies used in the folder STORE, and answers totals from them.
@@ -13,23 +17,33 @@ data Options { store: cli.File, command: Command }
 type Command =
   | init                                                   // make an empty store
   | seal(month: YearMonth, reports: List<cli.File>, Seal)  // store a month's reports
+  | total(month: YearMonth, last_month: YearMonth?, Ask)   // print totals as CSV
   | status                                                 // list the store's files
 
 data Seal {
   facilities: cli.File,  // who should report: a CSV of region, district and facility
 }
 
+data Ask {
+  by: List<Breakdown>,  // give a total for each of these
+  region: Text?,        // only this region
+  district: Text?,      // only this district
+  facility: Text?,      // only this facility
+  item: Text?,          // only this item
+}
+
 Options is cli.Cli { store as "STORE", command as "COMMAND" }
 Seal is cli.Cli { facilities as "--facilities FILE" }
+Ask is cli.Cli { by as "--by" }
 
 const refused = 1
 const storage_failed = 3
 
 fn main() -> u8 {
   options = cli.read<Options>("presum") catch e { return cli.report(e) }
-  output = run(options.store.path(), options.command) catch failure {
+  text = run(options.store.path(), options.command) catch failure {
     (exit_code, message) = match failure {
-      Unreadable(upload) => (refused, upload.message)
+      BadInput(input) => (refused, input.message)
       engine.Refusal(refusal) => (refused, refusal_text(refusal))
       store.Problem(problem) => (storage_failed, problem_text(options.store.text(), problem))
       io.Error(e) => (storage_failed, e.unquoted())
@@ -38,7 +52,7 @@ fn main() -> u8 {
     return io.report(u8(exit_code), "presum: {system.unquoted_line(message)}")
   }
 
-  Console.print(output.trim_end())
+  Console.print(text.trim_end())
   0
 }
 
@@ -53,30 +67,43 @@ fn run(folder: Path, command: Command) -> Text {
       sealed = engine.seal(folder, month, read_upload(seal.facilities), files.map(read_upload))
       "sealed {month}: {sealed.reported} of {sealed.facilities} facilities reported"
     }
-    :status => status_text(store.open_to_read(folder).catalog)
+    :total(first, last, ask) => total(folder, first, last else first, ask)
+    :status => output.status_text(store.open_to_read(folder).catalog)
   }
 }
 
-data Unreadable { message: Text }
+fn total(folder: Path, first: YearMonth, last: YearMonth, ask: Ask) -> Text {
+  if last < first { fail BadInput { message: "{last} is before {first}" } }
+  var names = Names.new()
+  question = Question {
+    by: ask.by,
+    region: ask.region.map(text => names.intern(unicode.trim(text))),
+    district: ask.district.map(text => names.intern(unicode.trim(text))),
+    facility: ask.facility.map(text => names.intern(unicode.trim(text))),
+    item: ask.item.map(text => names.intern(unicode.trim(text))),
+  }
+
+  var totals = TotalsTable.new(question.shape())
+  engine.total(folder, first.through(last), question, edit names, (month, found, known) => {
+    totals.add(month, found, known)
+  })
+
+  totals.take_text()
+}
+
+data BadInput { message: Text }
 
 fn read_upload(file: cli.File) -> Upload {
-  text = io.read_text(file.path()) catch e { fail Unreadable { message: e.unquoted() } }
+  text = io.read_text(file.path()) catch e { fail BadInput { message: e.unquoted() } }
   Upload { name: file.text(), text }
-}
-
-fn status_text(saved: Catalog) -> Text {
-  var text = ""
-  for month in saved.months.keys().sorted() {
-    text.add("{month} batch: {saved.months[month].batch.size} bytes\n")
-  }
-
-  text
 }
 
 fn refusal_text(refusal: engine.Refusal) -> Text {
   match refusal {
     :bad_upload(name, mistake) => "{name}, line {mistake.line}: {mistake.message}"
     :already_sealed(month) => "{month} is already sealed, with other reports"
+    :not_sealed(month) => "{month} hasn't been sealed"
+    :no_such_place => "no facility was listed in that place at that time"
   }
 }
 

@@ -1,4 +1,5 @@
 // These tests run the real main on a simulated machine.
+import csv
 import server/scenarios { CommandResult, read_file_bytes, run_command, write_file }
 
 const facilities = """
@@ -89,5 +90,70 @@ test "a damaged catalog is noticed" (position: u16) with scenarios {
   with_january(() => {
     flip_a_bit("db/catalog", position)
     expect run_command("db status") == failure(3, "db/catalog is damaged or missing")
+  })
+}
+
+// Returns a question's totals, without the header.
+fn totals(question: Str) -> List<Text> {
+  output("db total {question}").lines()[1..].map(line => copy line)
+}
+
+test "totals come with the number of facilities that haven't reported" with scenarios {
+  with_january(() => {
+    expect output("db total 2026-01") == "month,used,reported,missing\n2026-01,27,3,2\n"
+    expect totals("2026-01 --by region") == ["2026-01,North,20,2,1", "2026-01,South,7,1,1"]
+    expect totals("2026-01 --by item") == ["2026-01,gloves,17,3,2", "2026-01,masks,10,2,3"]
+    expect totals("2026-01 --region South --by item")
+      == ["2026-01,South,gloves,7,1,1", "2026-01,South,masks,,0,2"]
+  })
+}
+
+test "a reported zero is 0, and a missing report is blank" with scenarios {
+  with_january(() => {
+    expect output("db total 2026-01 --region North --item gloves --by facility").lines() == [
+      "month,region,district,facility,item,used,reported,missing",
+      "2026-01,North,Hill,Ash,gloves,10,1,0",
+      "2026-01,North,Hill,Birch,gloves,0,1,0",
+      "2026-01,North,Lake,Cedar,gloves,,0,1",
+    ]
+
+    expect totals("2026-01 --district Lake") == ["2026-01,North,Lake,,0,1"]
+    expect totals("2026-01 --item soap") == ["2026-01,soap,,0,5"]
+  })
+}
+
+test "each month has its own list of facilities" with scenarios {
+  with_january(() => {
+    write_file("moved.csv", "region,district,facility\nSouth,Hill,Ash\nNorth,Hill,Fir\n")
+    _ = output("db seal 2026-02 --facilities moved.csv")
+    expect totals("2026-01 2026-02 --district Hill")
+      == ["2026-01,North,Hill,20,2,0", "2026-02,North,Hill,,0,1", "2026-02,South,Hill,,0,1"]
+    expect totals("2026-01 2026-02 --facility Fir") == ["2026-02,North,Hill,Fir,,0,1"]
+    expect totals("2026-02 --by item") == ["2026-02,,,0,2"]
+  })
+}
+
+test "a question about what isn't there is refused" with scenarios {
+  with_january(() => {
+    expect run_command("db total 2026-01 2026-02") == failure(1, "2026-02 hasn't been sealed")
+    expect run_command("db total 2026-01 2025-12") == failure(1, "2025-12 is before 2026-01")
+    expect run_command("db total 2026-01 --region South --district Hill")
+      == failure(1, "no facility was listed in that place at that time")
+    expect run_command("db total 2026-13").exit_code == 2
+  })
+}
+
+test "an item's name can't run as a formula" with scenarios {
+  with_store(() => {
+    write_file("january.csv", "facility,item,count\nAsh,=1+1,2\n")
+    _ = output(seal_january)
+    expect csv.rows(output("db total 2026-01 --by item"), ',')[1][1] == "'=1+1"
+  })
+}
+
+test "a damaged batch gives no total" (position: u16) with scenarios {
+  with_january(() => {
+    flip_a_bit("db/2026-01.1.batch", position)
+    expect run_command("db total 2026-01") == failure(3, "db/2026-01.1.batch is damaged or missing")
   })
 }

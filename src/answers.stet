@@ -1,0 +1,89 @@
+// Works out a question's totals from any cells that retain its shape.
+import ./cells { Cell, Tally }
+import ./names { Name, Names }
+import ./shapes { Key, Level, Place, Shape, Subject }
+
+pub type Breakdown = region | district | facility | item
+
+// Each name that's given narrows the answer to that place or item.
+pub data Question {
+  by: List<Breakdown> = [],
+  region: Name? = none,
+  district: Name? = none,
+  facility: Name? = none,
+  item: Name? = none,
+}
+
+// Asking about one district needs districts, just as asking about each of them does.
+pub fn Question.shape(self) -> Shape {
+  level: Level = if @by.has(:facility) or @facility is not none {
+    :facility
+  } else if @by.has(:district) or @district is not none {
+    :district
+  } else if @by.has(:region) or @region is not none {
+    :region
+  } else {
+    :nation
+  }
+
+  Shape { level, by_item: @by.has(:item) or @item is not none }
+}
+
+fn Question.asks_about(self, place: Place) -> Bool {
+  match place {
+    :nation => true
+    :region(region) => allows(@region, region)
+    :district(region, district) => allows(@region, region) and allows(@district, district)
+    :facility(region, district, facility) =>
+      allows(@region, region) and allows(@district, district) and allows(@facility, facility)
+  }
+}
+
+fn allows(wanted: Name?, name: Name) -> Bool { wanted is none or wanted == name }
+
+// `used` is none if no facility reported.
+pub data Total { key: Key, used: i128?, reported: Int, missing: Int }
+
+// Returns a total for each place and subject that's asked about, in the order of their names.
+pub fn answer(question: Question, source: [Cell], names: Names) -> List<Total> {
+  shape = question.shape()
+  wanted = source.filter(cell => question.asks_about(cell.key.place.widened_to(shape.level)))
+  tallies = cells.roll_up(wanted, shape)
+  subjects = subjects_of(question, source, names)
+  var totals = List<Total>()
+  for place in places_of(tallies, names) {
+    for subject in subjects { totals.push(total_of(tallies, Key { place, subject })) }
+  }
+
+  totals
+}
+
+fn total_of(tallies: cells.Tallies, key: Key) -> Total {
+  expected = tallies.get(Key { ..key, subject: :roster }) else Tally {}
+  given = tallies.get(key) else Tally {}
+  Total {
+    key,
+    used: if given.facilities > 0 { given.used } else { none },
+    reported: given.facilities,
+    missing: expected.facilities - given.facilities,
+  }
+}
+
+// Places come from the roster, so that one where nobody reported still has its line.
+fn places_of(tallies: cells.Tallies, names: Names) -> List<Place> {
+  places = tallies.filter_map((key, _) => if key.subject is :roster { key.place } else { none })
+  places.sorted_by(place => place.path().map(name => copy names.text(name)))
+}
+
+// A breakdown by item lists what anyone reported that month, even outside the places asked about.
+fn subjects_of(question: Question, source: [Cell], names: Names) -> List<Subject> {
+  if question.item is some(item) { return [:item(item)] }
+  if not question.by.has(:item) { return [:all_items] }
+
+  national = cells.summarize(source, Shape { level: :nation, by_item: true })
+  items = national.filter_map(cell => if cell.key.subject is :item(item) { item } else { none })
+
+  // With no items there would be no lines, and nothing would say who is missing.
+  if items.is_empty() { return [:all_items] }
+  items.sorted_by(item => names.text(item)).map(item => Subject.item(item))
+}
