@@ -10,6 +10,7 @@ pub Catalog is Bytes { is_saved = true }
 pub data Month {
   revision: Int,  // Goes up with each file of reports, so a name in use is never written again.
   batch: StoredFile,
+  patches: List<StoredFile> = [],  // The differences that resubmissions have made to the batch.
 }
 
 pub data StoredFile { name: Text, size: Size, checksum: u32 }
@@ -24,6 +25,7 @@ pub fn StoredFile.matches(self, contents: [u8]) -> Bool {
 
 pub table FileKind | suffix: Str {
   batch            | ".batch"
+  patch            | ".patch"
 }
 
 pub fn file_name(month: YearMonth, revision: Int, kind: FileKind) -> Text {
@@ -32,6 +34,10 @@ pub fn file_name(month: YearMonth, revision: Int, kind: FileKind) -> Text {
 
 pub fn Catalog.file_names(self) -> Set<Text> {
   var names = Set<Text>()
-  for _, month in @months { names.add(month.batch.name) }
+  for _, month in @months {
+    names.add(month.batch.name)
+    for patch in month.patches { names.add(patch.name) }
+  }
+
   names
 }

@@ -33,3 +33,7 @@ pub fn summarize(cells: [Cell], shape: Shape) -> List<Cell> {
 
   summary
 }
+
+pub fn Cell.negated(self) -> Cell {
+  Cell { key: @key, tally: Tally { used: -@tally.used, facilities: -@tally.facilities } }
+}

@@ -37,7 +37,9 @@ pub fn seal(folder: Path, month: YearMonth, facilities: Upload, uploads: [Upload
   var opened = store.open_to_change(folder)
   var next = copy opened.catalog
   if next.months.get(month) is some(earlier) {
-    if opened.read(earlier.batch) != contents { fail Refusal.already_sealed(month) }
+    if not earlier.patches.is_empty() or opened.read(earlier.batch) != contents {
+      fail Refusal.already_sealed(month)
+    }
   } else {
     batch = opened.write(catalog.file_name(month, 1, :batch), contents)
     next.months[month] = Month { revision: 1, batch }
@@ -45,6 +47,27 @@ pub fn seal(folder: Path, month: YearMonth, facilities: Upload, uploads: [Upload
 
   finish(edit opened, next)
   sealed
+}
+
+pub data Resubmitted { reports: Int, changed: Int }
+
+// Each report replaces all of that facility's earlier one. Only the differences are stored.
+pub fn resubmit(folder: Path, month: YearMonth, uploads: [Upload]) -> Resubmitted {
+  var opened = store.open_to_change(folder), names = Names.new()
+  var stored = sealed_month(opened.catalog, month)
+  current = read_patched(opened, stored.batch, stored.patches, edit names)
+  received = read_reports(reports.roster_of(current), uploads, edit names)
+  patch = reports.differences(current, received)
+  if not patch.is_empty() {
+    stored.revision += 1
+    name = catalog.file_name(month, stored.revision, :patch)
+    stored.patches.push(opened.write(name, sheets.encode(patch, names)))
+  }
+
+  var next = copy opened.catalog
+  next.months[month] = stored
+  finish(edit opened, next)
+  Resubmitted { reports: received.size, changed: Set.of(patch.map(cell => cell.key.place)).size }
 }
 
 // Passes each month's totals to `add`.
@@ -59,7 +82,7 @@ pub fn total(
   var has_totals = false
   for month in months {
     stored = sealed_month(opened.catalog, month)
-    source = read_cells(opened, stored.batch, edit names)
+    source = read_patched(opened, stored.batch, stored.patches, edit names)
     for found in answers.answer(question, source, names) {
       add(month, found, names)
       has_totals = true
@@ -71,6 +94,18 @@ pub fn total(
 
 fn sealed_month(saved: Catalog, month: YearMonth) -> Month {
   saved.months.get(month) else fail Refusal.not_sealed(month)
+}
+
+// Returns the cells of a batch, followed by the differences that have come in since.
+fn read_patched(
+  opened: Store,
+  base: StoredFile,
+  patches: [StoredFile],
+  edit names: Names,
+) -> List<Cell> {
+  var all = read_cells(opened, base, edit names)
+  for patch in patches { all.append(read_cells(opened, patch, edit names)) }
+  all
 }
 
 fn read_cells(opened: Store, file: StoredFile, edit names: Names) -> List<Cell> {

@@ -17,8 +17,11 @@ data Options { store: cli.File, command: Command }
 type Command =
   | init                                                   // make an empty store
   | seal(month: YearMonth, reports: List<cli.File>, Seal)  // store a month's reports
+  | resubmit(month: YearMonth, reports: Files)             // replace reports in a sealed month
   | total(month: YearMonth, last_month: YearMonth?, Ask)   // print totals as CSV
   | status                                                 // list the store's files
+
+type Files = List<cli.File> where it.size > 0
 
 data Seal {
   facilities: cli.File,  // who should report: a CSV of region, district and facility
@@ -67,6 +70,10 @@ fn run(folder: Path, command: Command) -> Text {
       sealed = engine.seal(folder, month, read_upload(seal.facilities), files.map(read_upload))
       "sealed {month}: {sealed.reported} of {sealed.facilities} facilities reported"
     }
+    :resubmit(month, files) => {
+      done = engine.resubmit(folder, month, files.map(read_upload))
+      "{month}: {done.reports.with_noun("report", "reports")} received, {done.changed} changed"
+    }
     :total(first, last, ask) => total(folder, first, last else first, ask)
     :status => output.status_text(store.open_to_read(folder).catalog)
   }
@@ -101,7 +108,7 @@ fn read_upload(file: cli.File) -> Upload {
 fn refusal_text(refusal: engine.Refusal) -> Text {
   match refusal {
     :bad_upload(name, mistake) => "{name}, line {mistake.line}: {mistake.message}"
-    :already_sealed(month) => "{month} is already sealed, with other reports"
+    :already_sealed(month) => "{month} is already sealed. Use resubmit to change its reports"
     :not_sealed(month) => "{month} hasn't been sealed"
     :no_such_place => "no facility was listed in that place at that time"
   }

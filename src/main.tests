@@ -64,7 +64,7 @@ test "a month is sealed once" with scenarios {
     expect output(seal_january) == "sealed 2026-01: 3 of 5 facilities reported\n"
     expect output(seal_january) == "sealed 2026-01: 3 of 5 facilities reported\n"
     expect run_command("db seal 2026-01 --facilities facilities.csv")
-      == failure(1, "2026-01 is already sealed, with other reports")
+      == failure(1, "2026-01 is already sealed. Use resubmit to change its reports")
     expect output("db status").contains("2026-01")
   })
 }
@@ -155,5 +155,61 @@ test "a damaged batch gives no total" (position: u16) with scenarios {
   with_january(() => {
     flip_a_bit("db/2026-01.1.batch", position)
     expect run_command("db total 2026-01") == failure(3, "db/2026-01.1.batch is damaged or missing")
+  })
+}
+
+fn resubmit(rows: Str) -> Text {
+  write_file("again.csv", "facility,item,count\n{rows}")
+  output("db resubmit 2026-01 again.csv")
+}
+
+test "a resubmission replaces a facility's whole report, and not the batch" with scenarios {
+  with_january(() => {
+    batch = read_file_bytes("db/2026-01.1.batch")
+    expect resubmit("Ash,gloves,12\nAsh,soap,1\nDate,gloves,7")
+      == "2026-01: 2 reports received, 1 changed\n"
+    expect totals("2026-01 --by item")
+      == ["2026-01,gloves,19,3,2", "2026-01,masks,6,1,4", "2026-01,soap,1,1,4"]
+    _ = resubmit("Ash,gloves,11")
+    expect totals("2026-01 --by item") == ["2026-01,gloves,18,3,2", "2026-01,masks,6,1,4"]
+    expect read_file_bytes("db/2026-01.1.batch") == batch
+    expect run_command(seal_january).exit_code == 1
+  })
+}
+
+test "a late zero changes who has reported, and blank counts withdraw a report" with scenarios {
+  with_january(() => {
+    _ = resubmit("Cedar,gloves,0")
+    expect totals("2026-01 --district Lake") == ["2026-01,North,Lake,0,1,0"]
+    _ = resubmit("Cedar,gloves,")
+    expect totals("2026-01 --district Lake") == ["2026-01,North,Lake,,0,1"]
+  })
+}
+
+test "the same resubmission twice is applied once" with scenarios {
+  with_january(() => {
+    _ = resubmit("Elm,gloves,5")
+    status = output("db status")
+    expect resubmit("Elm,gloves,5") == "2026-01: 1 report received, 0 changed\n"
+    expect output("db status") == status and totals("2026-01") == ["2026-01,32,4,1"]
+  })
+}
+
+test "a resubmission with a mistake changes nothing" with scenarios {
+  with_january(() => {
+    write_file("again.csv", "facility,item,count\nAsh,gloves,1\nFir,gloves,1")
+    expect run_command("db resubmit 2026-01 again.csv")
+      == failure(1, "again.csv, line 3: facility Fir isn't on this month's list")
+    expect run_command("db resubmit 2026-02 january.csv")
+      == failure(1, "2026-02 hasn't been sealed")
+    expect totals("2026-01") == ["2026-01,27,3,2"]
+  })
+}
+
+test "damaged differences give no total" (position: u16) with scenarios {
+  with_january(() => {
+    _ = resubmit("Elm,gloves,5")
+    flip_a_bit("db/2026-01.2.patch", position)
+    expect run_command("db total 2026-01") == failure(3, "db/2026-01.2.patch is damaged or missing")
   })
 }

@@ -40,7 +40,9 @@ pub fn TotalsTable.take_text(edit self) -> Text { @writer.take_text() }
 pub fn status_text(saved: Catalog) -> Text {
   var text = ""
   for month in saved.months.keys().sorted() {
-    text.add("{month} batch: {saved.months[month].batch.size} bytes\n")
+    stored = saved.months[month]
+    text.add("{month} batch: {stored.batch.size} bytes\n")
+    for patch in stored.patches { text.add("{month} differences: {patch.size} bytes\n") }
   }
 
   text

@@ -1,7 +1,7 @@
 // Turns facilities' reports into cells.
 import ./cells { Cell, Tally }
 import ./names { Name }
-import ./shapes { Key, Place }
+import ./shapes { Key, Place, finest }
 
 pub type Count = Int where it >= 0
 
@@ -45,4 +45,22 @@ pub fn batch_of(roster: Roster, take reports: List<Report>) -> List<Cell> {
   }
 
   cells_of(reports)
+}
+
+pub fn roster_of(batch: [Cell]) -> Roster {
+  var roster = Map<Name, Place>()
+  for cell in batch {
+    if cell.key.subject is :roster and cell.key.place is :facility(_, _, name) {
+      roster[name] = cell.key.place
+    }
+  }
+
+  roster
+}
+
+// Returns the cells to add to `current` so that `resubmitted` replaces those facilities' reports.
+pub fn differences(current: [Cell], resubmitted: [Report]) -> List<Cell> {
+  replaced = Set.of(resubmitted.map(report => report.facility))
+  withdrawn = current.filter(cell => replaced.has(cell.key.place)).map(cell => cell.negated())
+  cells.summarize(withdrawn + cells_of(resubmitted), finest)
 }

@@ -1,4 +1,3 @@
-import ./cells
 import ./shapes { Shape, Subject }
 
 const gloves = Name(8)
@@ -30,4 +29,14 @@ test "the largest counts add up exactly" {
   most = Int.max_value()
   batch = cells_of([report(2, [(gloves, most), (masks, most)]), report(3, [(gloves, most)])])
   expect national(batch, :all_items) == Tally { used: i128(most) * 3, facilities: 2 }
+}
+
+test "differences hold only what changed" {
+  batch =
+    batch_of(three_clinics(), [report(2, [(gloves, 3), (masks, 1)]), report(3, [(gloves, 4)])])
+  expect differences(batch, [report(3, [(gloves, 4)])]).is_empty()
+  expect differences(batch, [report(2, [(gloves, 2), (masks, 1)])]) == [
+    Cell { key: Key { place: clinic(2), subject: :item(gloves) }, tally: Tally { used: -1 } },
+    Cell { key: Key { place: clinic(2), subject: :all_items }, tally: Tally { used: -1 } },
+  ]
 }
