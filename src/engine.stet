@@ -6,6 +6,7 @@ import ./cells { Cell }
 import ./intake { Inbox }
 import ./names { Names }
 import ./reports { Report, Roster }
+import ./shapes
 import ./sheets
 import ./store { Store }
 
@@ -68,6 +69,24 @@ pub fn resubmit(folder: Path, month: YearMonth, uploads: [Upload]) -> Resubmitte
   next.months[month] = stored
   finish(edit opened, next)
   Resubmitted { reports: received.size, changed: Set.of(patch.map(cell => cell.key.place)).size }
+}
+
+// Replaces a month's batch and differences with one new batch. Returns how many files of
+// differences there were.
+pub fn merge(folder: Path, month: YearMonth) -> Int {
+  var opened = store.open_to_change(folder), names = Names.new()
+  stored = sealed_month(opened.catalog, month)
+  var next = copy opened.catalog
+  if not stored.patches.is_empty() {
+    merged =
+      cells.summarize(read_patched(opened, stored.batch, stored.patches, edit names), shapes.finest)
+    revision = stored.revision + 1
+    batch = opened.write(catalog.file_name(month, revision, :batch), sheets.encode(merged, names))
+    next.months[month] = Month { revision, batch }
+  }
+
+  finish(edit opened, next)
+  stored.patches.size
 }
 
 // Passes each month's totals to `add`.

@@ -15,11 +15,12 @@ import ./store
 data Options { store: cli.File, command: Command }
 
 type Command =
-  | init                                                   // make an empty store
+  | init  // make an empty store
   | seal(month: YearMonth, reports: List<cli.File>, Seal)  // store a month's reports
-  | resubmit(month: YearMonth, reports: Files)             // replace reports in a sealed month
-  | total(month: YearMonth, last_month: YearMonth?, Ask)   // print totals as CSV
-  | status                                                 // list the store's files
+  | resubmit(month: YearMonth, reports: Files)  // replace reports in a sealed month
+  | merge(month: YearMonth)  // fold a month's resubmissions into its batch
+  | total(month: YearMonth, last_month: YearMonth?, Ask)  // print totals as CSV
+  | status  // list the store's files
 
 type Files = List<cli.File> where it.size > 0
 
@@ -73,6 +74,9 @@ fn run(folder: Path, command: Command) -> Text {
     :resubmit(month, files) => {
       done = engine.resubmit(folder, month, files.map(read_upload))
       "{month}: {done.reports.with_noun("report", "reports")} received, {done.changed} changed"
+    }
+    :merge(month) => {
+      "{month}: merged {engine.merge(folder, month).with_noun("file", "files")} of differences"
     }
     :total(first, last, ask) => total(folder, first, last else first, ask)
     :status => output.status_text(store.open_to_read(folder).catalog)

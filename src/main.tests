@@ -213,3 +213,27 @@ test "damaged differences give no total" (position: u16) with scenarios {
     expect run_command("db total 2026-01") == failure(3, "db/2026-01.2.patch is damaged or missing")
   })
 }
+
+test "a merge keeps every total, and leaves one batch" with scenarios {
+  with_january(() => {
+    _ = resubmit("Ash,soap,1\nCedar,gloves,0")
+    _ = resubmit("Birch,gloves,\nElm,masks,9")
+    before = totals("2026-01 --by facility --by item")
+    expect output("db merge 2026-01") == "2026-01: merged 2 files of differences\n"
+    expect totals("2026-01 --by facility --by item") == before
+    expect read_file_bytes("db/2026-01.4.batch") is not none
+    expect ["1.batch", "2.patch", "3.patch"].all(
+      name => read_file_bytes("db/2026-01.{name}") is none
+    )
+    expect output("db merge 2026-01") == "2026-01: merged 0 files of differences\n"
+    expect run_command("db merge 2026-02") == failure(1, "2026-02 hasn't been sealed")
+  })
+}
+
+test "a change leaves other people's files in the folder alone" with scenarios {
+  with_january(() => {
+    write_file("db/notes.txt", "mine")
+    _ = output("db merge 2026-01")
+    expect read_file_bytes("db/notes.txt") == "mine".bytes
+  })
+}
