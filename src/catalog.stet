@@ -2,6 +2,7 @@
 import bytes { Bytes }
 import crc
 import time { YearMonth }
+import ./shapes { Shape }
 
 pub data Catalog { months: Map<YearMonth, Month> = Map() }
 
@@ -12,6 +13,9 @@ pub data Month {
   batch: StoredFile,
   patches: List<StoredFile> = [],  // The differences that resubmissions have made to the batch.
 }
+
+// A month's batch, rolled up to a shape.
+pub data Summary { month: YearMonth, shape: Shape, file: StoredFile }
 
 pub data StoredFile { name: Text, size: Size, checksum: u32 }
 
