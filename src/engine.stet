@@ -1,4 +1,5 @@
 // What each command does to a store.
+import io
 import time { YearMonth }
 import ./answers { Question, Total }
 import ./catalog { Catalog, Month, StoredFile }
@@ -89,16 +90,19 @@ pub fn merge(folder: Path, month: YearMonth) -> Int {
   stored.patches.size
 }
 
-// Passes each month's totals to `add`.
+// Something that went wrong, but didn't stop a question from being answered.
+pub type Warning = question_not_counted(store.Problem)
+
+// Passes each month's totals to `add`, and counts the question.
 pub fn total(
   folder: Path,
   months: [YearMonth],
   question: Question,
   edit names: Names,
   add: fn(YearMonth, Total, Names),
-) {
+) -> List<Warning> {
   opened = store.open_to_read(folder)
-  var has_totals = false
+  var has_totals = false, warnings = List<Warning>()
   for month in months {
     stored = sealed_month(opened.catalog, month)
     source = read_patched(opened, stored.batch, stored.patches, edit names)
@@ -109,6 +113,14 @@ pub fn total(
   }
 
   if not has_totals { fail Refusal.no_such_place }
+  opened.record_question(months, question.shape()) catch failure {
+    warnings.push(:question_not_counted(match failure {
+      store.Problem(problem) => problem
+      io.Error(e) => :disk(e)
+    }))
+  }
+
+  warnings
 }
 
 fn sealed_month(saved: Catalog, month: YearMonth) -> Month {

@@ -49,8 +49,8 @@ fn main() -> u8 {
     (exit_code, message) = match failure {
       BadInput(input) => (refused, input.message)
       engine.Refusal(refusal) => (refused, refusal_text(refusal))
-      store.Problem(problem) => (storage_failed, problem_text(options.store.text(), problem))
-      io.Error(e) => (storage_failed, e.unquoted())
+      store.Problem(problem) => (storage_failed, problem_text(problem))
+      io.Error(e) => (storage_failed, problem_text(:disk(e)))
     }
 
     return io.report(u8(exit_code), "presum: {system.unquoted_line(message)}")
@@ -79,7 +79,10 @@ fn run(folder: Path, command: Command) -> Text {
       "{month}: merged {engine.merge(folder, month).with_noun("file", "files")} of differences"
     }
     :total(first, last, ask) => total(folder, first, last else first, ask)
-    :status => output.status_text(store.open_to_read(folder).catalog)
+    :status => {
+      opened = store.open_to_read(folder)
+      output.status_text(opened.catalog, opened.questions())
+    }
   }
 }
 
@@ -95,9 +98,17 @@ fn total(folder: Path, first: YearMonth, last: YearMonth, ask: Ask) -> Text {
   }
 
   var totals = TotalsTable.new(question.shape())
-  engine.total(folder, first.through(last), question, edit names, (month, found, known) => {
-    totals.add(month, found, known)
-  })
+  warnings = engine.total(
+    folder,
+    first.through(last),
+    question,
+    edit names,
+    (month, found, known) => { totals.add(month, found, known) },
+  )
+
+  for warning in warnings {
+    Log.line("presum: {system.unquoted_line(warning_text(warning))}")
+  }
 
   totals.take_text()
 }
@@ -118,10 +129,18 @@ fn refusal_text(refusal: engine.Refusal) -> Text {
   }
 }
 
-fn problem_text(folder: Str, problem: store.Problem) -> Text {
+fn warning_text(warning: engine.Warning) -> Text {
+  match warning {
+    :question_not_counted(problem) => "this question wasn't counted: {problem_text(problem)}"
+  }
+}
+
+fn problem_text(problem: store.Problem) -> Text {
   match problem {
-    :not_a_store => "{folder} isn't a store. Make one with init"
-    :not_empty => "{folder} isn't empty"
-    :damaged(name) => "{folder}/{name} is damaged or missing"
+    :not_a_store => "that folder isn't a store. Make one with init"
+    :not_empty => "a store needs an empty folder"
+    :damaged(name) => "the store's file {name} is damaged or missing"
+    :damaged_questions => "the store's file of questions is damaged. Remove it to count afresh"
+    :disk(e) => e.unquoted()
   }
 }

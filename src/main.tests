@@ -81,15 +81,16 @@ test "a mistake in any file seals nothing" with scenarios {
 
 test "a store is only made in an empty folder, and only init makes one" with scenarios {
   with_january(() => {
-    expect run_command("db init") == failure(3, "db isn't empty")
-    expect run_command("other status") == failure(3, "other isn't a store. Make one with init")
+    expect run_command("db init") == failure(3, "a store needs an empty folder")
+    expect run_command("other status")
+      == failure(3, "that folder isn't a store. Make one with init")
   })
 }
 
 test "a damaged catalog is noticed" (position: u16) with scenarios {
   with_january(() => {
     flip_a_bit("db/catalog", position)
-    expect run_command("db status") == failure(3, "db/catalog is damaged or missing")
+    expect run_command("db status") == failure(3, "the store's file catalog is damaged or missing")
   })
 }
 
@@ -154,7 +155,8 @@ test "an item's name can't run as a formula" with scenarios {
 test "a damaged batch gives no total" (position: u16) with scenarios {
   with_january(() => {
     flip_a_bit("db/2026-01.1.batch", position)
-    expect run_command("db total 2026-01") == failure(3, "db/2026-01.1.batch is damaged or missing")
+    expect run_command("db total 2026-01")
+      == failure(3, "the store's file 2026-01.1.batch is damaged or missing")
   })
 }
 
@@ -210,7 +212,8 @@ test "damaged differences give no total" (position: u16) with scenarios {
   with_january(() => {
     _ = resubmit("Elm,gloves,5")
     flip_a_bit("db/2026-01.2.patch", position)
-    expect run_command("db total 2026-01") == failure(3, "db/2026-01.2.patch is damaged or missing")
+    expect run_command("db total 2026-01")
+      == failure(3, "the store's file 2026-01.2.patch is damaged or missing")
   })
 }
 
@@ -235,5 +238,25 @@ test "a change leaves other people's files in the folder alone" with scenarios {
     write_file("db/notes.txt", "mine")
     _ = output("db merge 2026-01")
     expect read_file_bytes("db/notes.txt") == "mine".bytes
+  })
+}
+
+test "questions are counted by the breakdowns that they need" with scenarios {
+  with_january(() => {
+    _ = totals("2026-01 --by district")
+    _ = totals("2026-01 --district Hill --by region")
+    _ = totals("2026-01 --item gloves")
+    _ = run_command("db total 2026-01 --region Nowhere")
+    expect output("db status").lines().filter(line => line.contains("asked"))
+      == ["2026-01 asked by district: 2 times", "2026-01 asked by nation-item: 1 time"]
+  })
+}
+
+test "a question that can't be counted is still answered" with scenarios {
+  with_january(() => {
+    write_file("db/questions", "junk")
+    outcome = run_command("db total 2026-01")
+    expect outcome.exit_code == 0 and outcome.stdout.ends_with("2026-01,27,3,2\n")
+    expect outcome.stderr.contains("this question wasn't counted")
   })
 }

@@ -4,6 +4,7 @@ import time { YearMonth }
 import ./answers { Total }
 import ./catalog { Catalog }
 import ./names { Names }
+import ./questions { Questions }
 import ./shapes { Shape }
 
 // A CSV table of totals. Its names come from districts' files, so none may run as a formula.
@@ -37,12 +38,15 @@ pub fn TotalsTable.add(edit self, month: YearMonth, total: Total, names: Names) 
 
 pub fn TotalsTable.take_text(edit self) -> Text { @writer.take_text() }
 
-pub fn status_text(saved: Catalog) -> Text {
+pub fn status_text(saved: Catalog, asked: Questions) -> Text {
   var text = ""
   for month in saved.months.keys().sorted() {
     stored = saved.months[month]
     text.add("{month} batch: {stored.batch.size} bytes\n")
     for patch in stored.patches { text.add("{month} differences: {patch.size} bytes\n") }
+    for needed, times in asked.about(month) {
+      text.add("{month} asked by {needed.name()}: {times.with_noun("time", "times")}\n")
+    }
   }
 
   text

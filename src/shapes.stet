@@ -62,6 +62,10 @@ pub data Shape { level: Level, by_item: Bool }
 // The shape of a sealed batch, and of a file of differences.
 pub const finest = Shape { level: :facility, by_item: true }
 
+pub fn Shape.name(self) -> Text {
+  if @by_item { "{@level.name}-item" } else { "{@level.name}" }
+}
+
 pub fn Shape.retains(self, needed: Shape) -> Bool {
   @level.depth >= needed.level.depth and (@by_item or not needed.by_item)
 }

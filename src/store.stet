@@ -4,11 +4,15 @@ import bytes { Bytes }
 import crc
 import file_trees
 import io
+import time { YearMonth }
 import ./catalog { Catalog, FileKind, StoredFile }
+import ./questions { Questions }
+import ./shapes { Shape }
 
 const catalog_name = "catalog"
+const questions_name = "questions"
 
-pub type Problem = not_a_store | not_empty | damaged(Text)
+pub type Problem = not_a_store | not_empty | damaged(Text) | damaged_questions | disk(io.Error)
 
 // An open store. Readers share it, and a command that changes it has it alone.
 pub type Store { folder: Path, lock: io.Lock, pub readonly catalog: Catalog }
@@ -66,6 +70,27 @@ pub fn Store.remove_unlisted(self) {
       FileKind.all.any(kind => name.ends_with(kind.suffix)) or file_trees.is_unfinished(name)
     if is_ours and not listed.has(name) { io.remove("{@folder}/{name}") }
   }
+}
+
+pub fn Store.questions(self) -> Questions {
+  saved = io.read("{@folder}/{questions_name}") catch io.Error { reason: :missing, .. } {
+    return Questions {}
+  }
+
+  questions_in(saved)
+}
+
+// Readers call this too. They share the store's lock, and take turns at this one file.
+pub fn Store.record_question(self, months: [YearMonth], needed: Shape) {
+  io.update("{@folder}/{questions_name}", contents => {
+    var asked = if contents is some(saved) { questions_in(saved) } else { Questions {} }
+    for month in months { asked.record(month, needed) }
+    with_checksum(asked)
+  })
+}
+
+fn questions_in(saved: [u8]) -> Questions {
+  checked<Questions>(saved) else fail Problem.damaged_questions
 }
 
 fn with_checksum<T: Bytes<bytes.Anywhere>>(value: T) -> List<u8> {

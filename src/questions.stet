@@ -1,0 +1,24 @@
+// A count of the questions that people have asked, by month and by the shape that each needed.
+import bytes { Bytes }
+import time { YearMonth }
+import ./planner { Demand }
+import ./shapes { Shape }
+
+pub data Questions { by_month: Map<YearMonth, Demand> = Map() }
+
+pub Questions is Bytes { is_saved = true }
+
+pub fn Questions.record(edit self, month: YearMonth, needed: Shape) {
+  @by_month.get_or_insert(month, Map()).get_or_insert(needed, 0) += 1
+}
+
+pub fn Questions.about(self, month: YearMonth) -> Demand { @by_month.get(month) else Map() }
+
+pub fn Questions.about_any_month(self) -> Demand {
+  var all = Map<Shape, Size>()
+  for _, demand in @by_month {
+    for needed, times in demand { all.get_or_insert(needed, 0) += times }
+  }
+
+  all
+}
