@@ -10,6 +10,7 @@ import ./reports { Report, Roster }
 import ./shapes
 import ./sheets
 import ./store { Store }
+import ./summaries
 
 // A CSV file that was handed in.
 pub data Upload { name: Text, text: Text }
@@ -19,6 +20,9 @@ pub type Refusal =
   | already_sealed(YearMonth)
   | not_sealed(YearMonth)
   | no_such_place
+
+// The change was saved, and the next one will try to build the summaries again.
+pub data SummariesNotBuilt { problem: store.Problem }
 
 pub data Sealed { facilities: Int, reported: Int }
 
@@ -35,18 +39,18 @@ pub fn seal(folder: Path, month: YearMonth, facilities: Upload, uploads: [Upload
     reported: received.count(report => not report.counts.is_empty()),
   }
 
-  contents = sheets.encode(reports.batch_of(roster, received), names)
+  batch = reports.batch_of(roster, received)
   var opened = store.open_to_change(folder)
   var next = copy opened.catalog
   if next.months.get(month) is some(earlier) {
-    if not earlier.patches.is_empty() or opened.read(earlier.batch) != contents {
+    if not earlier.patches.is_empty() or opened.read(earlier.batch) != sheets.encode(batch, names) {
       fail Refusal.already_sealed(month)
     }
   } else {
-    batch = opened.write(catalog.file_name(month, 1, :batch), contents)
-    next.months[month] = Month { revision: 1, batch }
+    next.put_batch(month, write_batch(opened, month, 1, batch, names))
   }
 
+  next.choose_summaries(opened.questions(), next.allowance)
   finish(edit opened, next)
   sealed
 }
@@ -56,18 +60,16 @@ pub data Resubmitted { reports: Int, changed: Int }
 // Each report replaces all of that facility's earlier one. Only the differences are stored.
 pub fn resubmit(folder: Path, month: YearMonth, uploads: [Upload]) -> Resubmitted {
   var opened = store.open_to_change(folder), names = Names.new()
-  var stored = sealed_month(opened.catalog, month)
+  stored = sealed_month(opened.catalog, month)
   current = read_patched(opened, stored.batch, stored.patches, edit names)
   received = read_reports(reports.roster_of(current), uploads, edit names)
   patch = reports.differences(current, received)
+  var next = copy opened.catalog
   if not patch.is_empty() {
-    stored.revision += 1
-    name = catalog.file_name(month, stored.revision, :patch)
-    stored.patches.push(opened.write(name, sheets.encode(patch, names)))
+    name = catalog.file_name(month, "{stored.revision + 1}", :patch)
+    next.add_patch(month, opened.write(name, sheets.encode(patch, names)))
   }
 
-  var next = copy opened.catalog
-  next.months[month] = stored
   finish(edit opened, next)
   Resubmitted { reports: received.size, changed: Set.of(patch.map(cell => cell.key.place)).size }
 }
@@ -79,15 +81,23 @@ pub fn merge(folder: Path, month: YearMonth) -> Int {
   stored = sealed_month(opened.catalog, month)
   var next = copy opened.catalog
   if not stored.patches.is_empty() {
-    merged =
-      cells.summarize(read_patched(opened, stored.batch, stored.patches, edit names), shapes.finest)
-    revision = stored.revision + 1
-    batch = opened.write(catalog.file_name(month, revision, :batch), sheets.encode(merged, names))
-    next.months[month] = Month { revision, batch }
+    latest = read_patched(opened, stored.batch, stored.patches, edit names)
+    batch = cells.summarize(latest, shapes.finest)
+    next.put_batch(month, write_batch(opened, month, stored.revision + 1, batch, names))
   }
 
+  next.choose_summaries(opened.questions(), next.allowance)
   finish(edit opened, next)
   stored.patches.size
+}
+
+// Chooses the summaries again, within a new allowance if there is one. Returns the new catalog.
+pub fn summarize(folder: Path, allowance: Size?) -> Catalog {
+  var opened = store.open_to_change(folder)
+  var next = copy opened.catalog
+  next.choose_summaries(opened.questions(), allowance else next.allowance)
+  finish(edit opened, next)
+  opened.catalog
 }
 
 // Something that went wrong, but didn't stop a question from being answered.
@@ -134,13 +144,26 @@ fn read_patched(
   patches: [StoredFile],
   edit names: Names,
 ) -> List<Cell> {
-  var all = read_cells(opened, base, edit names)
-  for patch in patches { all.append(read_cells(opened, patch, edit names)) }
+  var all = opened.read_cells(base, edit names)
+  for patch in patches { all.append(opened.read_cells(patch, edit names)) }
   all
 }
 
-fn read_cells(opened: Store, file: StoredFile, edit names: Names) -> List<Cell> {
-  sheets.decode(opened.read(file), edit names) else fail store.Problem.damaged(file.name)
+fn write_batch(
+  opened: Store,
+  month: YearMonth,
+  revision: Int,
+  batch: [Cell],
+  names: Names,
+) -> Month {
+  Month {
+    revision,
+    batch: opened.write(
+      catalog.file_name(month, "{revision}", :batch),
+      sheets.encode(batch, names),
+    ),
+    candidates: summaries.candidates(month, revision, batch, names),
+  }
 }
 
 fn read_reports(roster: Roster, uploads: [Upload], edit names: Names) -> List<Report> {
@@ -158,5 +181,12 @@ fn read_reports(roster: Roster, uploads: [Upload], edit names: Names) -> List<Re
 // been killed before its catalog was safely on the disk.
 fn finish(edit opened: Store, take next: Catalog) {
   opened.commit(next)
-  opened.remove_unlisted()
+  summaries.build_missing(opened) catch failure {
+    fail SummariesNotBuilt {
+      problem: match failure {
+        store.Problem(problem) => problem
+        io.Error(e) => :disk(e)
+      },
+    }
+  }
 }

@@ -1,6 +1,7 @@
 // The command line: reads the files that it names, calls the engine, and words the outcome.
 import cli
 import io
+import settings
 import system
 import time { YearMonth }
 import unicode
@@ -15,14 +16,23 @@ import ./store
 data Options { store: cli.File, command: Command }
 
 type Command =
-  | init  // make an empty store
+  | init(Init)  // make an empty store
   | seal(month: YearMonth, reports: List<cli.File>, Seal)  // store a month's reports
   | resubmit(month: YearMonth, reports: Files)  // replace reports in a sealed month
   | merge(month: YearMonth)  // fold a month's resubmissions into its batch
   | total(month: YearMonth, last_month: YearMonth?, Ask)  // print totals as CSV
+  | summarize(Summarize)  // choose and build summaries for the questions asked so far
   | status  // list the store's files
 
 type Files = List<cli.File> where it.size > 0
+
+data Init {
+  allowance: Text,  // the space for summaries, such as 4096, 500K or 20M
+}
+
+data Summarize {
+  allowance: Text?,  // change the space for summaries
+}
 
 data Seal {
   facilities: cli.File,  // who should report: a CSV of region, district and facility
@@ -37,6 +47,8 @@ data Ask {
 }
 
 Options is cli.Cli { store as "STORE", command as "COMMAND" }
+Init is cli.Cli { allowance as "--allowance SIZE" }
+Summarize is cli.Cli { allowance as "--allowance SIZE" }
 Seal is cli.Cli { facilities as "--facilities FILE" }
 Ask is cli.Cli { by as "--by" }
 
@@ -49,6 +61,10 @@ fn main() -> u8 {
     (exit_code, message) = match failure {
       BadInput(input) => (refused, input.message)
       engine.Refusal(refusal) => (refused, refusal_text(refusal))
+      engine.SummariesNotBuilt(late) => (
+        storage_failed,
+        "the change was saved, but not its summaries: {problem_text(late.problem)}",
+      )
       store.Problem(problem) => (storage_failed, problem_text(problem))
       io.Error(e) => (storage_failed, problem_text(:disk(e)))
     }
@@ -63,8 +79,8 @@ fn main() -> u8 {
 // Returns what to print.
 fn run(folder: Path, command: Command) -> Text {
   match command {
-    :init => {
-      store.create(folder, Catalog {})
+    :init(init) => {
+      store.create(folder, Catalog.new(read_size(init.allowance)))
       "made an empty store"
     }
     :seal(month, files, seal) => {
@@ -79,6 +95,10 @@ fn run(folder: Path, command: Command) -> Text {
       "{month}: merged {engine.merge(folder, month).with_noun("file", "files")} of differences"
     }
     :total(first, last, ask) => total(folder, first, last else first, ask)
+    :summarize(options) => {
+      allowance: Size? = if options.allowance is some(text) { read_size(text) } else { none }
+      output.space_text(engine.summarize(folder, allowance))
+    }
     :status => {
       opened = store.open_to_read(folder)
       output.status_text(opened.catalog, opened.questions())
@@ -114,6 +134,16 @@ fn total(folder: Path, first: YearMonth, last: YearMonth, ask: Ask) -> Text {
 }
 
 data BadInput { message: Text }
+
+fn read_size(text: Str) -> Size {
+  if settings.SizeBase.binary.parse_size(text) is some(bytes) and Size.of(bytes) is some(size) {
+    return size
+  }
+
+  fail BadInput {
+    message: "the allowance has to be a size from 0 to 64P, such as 4096, 500K or 20M",
+  }
+}
 
 fn read_upload(file: cli.File) -> Upload {
   text = io.read_text(file.path()) catch e { fail BadInput { message: e.unquoted() } }

@@ -29,7 +29,7 @@ fn with_store(scene: fn()) {
     autostart: false,
     files: [("facilities.csv", facilities), ("january.csv", january)],
     () => {
-      _ = output("db init")
+      _ = output("db init --allowance 1K")
       scene()
     },
   )
@@ -81,7 +81,7 @@ test "a mistake in any file seals nothing" with scenarios {
 
 test "a store is only made in an empty folder, and only init makes one" with scenarios {
   with_january(() => {
-    expect run_command("db init") == failure(3, "a store needs an empty folder")
+    expect run_command("db init --allowance 1K") == failure(3, "a store needs an empty folder")
     expect run_command("other status")
       == failure(3, "that folder isn't a store. Make one with init")
   })
@@ -258,5 +258,45 @@ test "a question that can't be counted is still answered" with scenarios {
     outcome = run_command("db total 2026-01")
     expect outcome.exit_code == 0 and outcome.stdout.ends_with("2026-01,27,3,2\n")
     expect outcome.stderr.contains("this question wasn't counted")
+  })
+}
+
+// The summaries that the catalog lists, as in "2026-01 summary by region".
+fn summaries() -> List<Text> {
+  lines = output("db status").lines().filter(line => line.contains("summary by"))
+  lines.map(line => copy line.cut(':').0)
+}
+
+test "summaries are built for the questions asked, as far as the allowance goes" with scenarios {
+  with_january(() => {
+    expect output("db summarize") == "0 summaries in 0 of 1024 bytes\n"
+    _ = totals("2026-01")
+    _ = totals("2026-01 --by district")
+    _ = output("db summarize")
+    expect summaries() == ["2026-01 summary by nation", "2026-01 summary by district"]
+
+    nation = read_file_bytes("db/2026-01.1.nation.summary") else panic("it was built")
+    expect output("db summarize --allowance {nation.size}")
+      == "1 summary in {nation.size} of {nation.size} bytes\n"
+    expect read_file_bytes("db/2026-01.1.district.summary") is none
+
+    _ = output("db summarize --allowance {nation.size - 1}")
+    expect summaries().is_empty() and read_file_bytes("db/2026-01.1.nation.summary") is none
+  })
+}
+
+test "a new month is sealed with summaries for what was asked of earlier ones" with scenarios {
+  with_january(() => {
+    _ = totals("2026-01 --by region")
+    _ = output("db seal 2026-02 --facilities facilities.csv january.csv")
+    expect summaries() == ["2026-01 summary by region", "2026-02 summary by region"]
+  })
+}
+
+test "an allowance has to be a size" with scenarios {
+  with_store(() => {
+    expect output("db summarize --allowance 64P") == "0 summaries in 0 of {1 << 56} bytes\n"
+    expect run_command("db summarize --allowance={each("-1", "lots", "0.5", "65P")}")
+      == failure(1, "the allowance has to be a size from 0 to 64P, such as 4096, 500K or 20M")
   })
 }

@@ -38,12 +38,21 @@ pub fn TotalsTable.add(edit self, month: YearMonth, total: Total, names: Names) 
 
 pub fn TotalsTable.take_text(edit self) -> Text { @writer.take_text() }
 
+pub fn space_text(saved: Catalog) -> Text {
+  count = saved.summaries.size.with_noun("summary", "summaries")
+  "{count} in {saved.summary_bytes()} of {saved.allowance} bytes"
+}
+
 pub fn status_text(saved: Catalog, asked: Questions) -> Text {
-  var text = ""
+  var text = "{space_text(saved)}\n"
   for month in saved.months.keys().sorted() {
     stored = saved.months[month]
     text.add("{month} batch: {stored.batch.size} bytes\n")
     for patch in stored.patches { text.add("{month} differences: {patch.size} bytes\n") }
+    for summary in saved.summaries.filter(each => each.month == month) {
+      text.add("{month} summary by {summary.shape.name()}: {summary.file.size} bytes\n")
+    }
+
     for needed, times in asked.about(month) {
       text.add("{month} asked by {needed.name()}: {times.with_noun("time", "times")}\n")
     }

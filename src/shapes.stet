@@ -62,6 +62,12 @@ pub data Shape { level: Level, by_item: Bool }
 // The shape of a sealed batch, and of a file of differences.
 pub const finest = Shape { level: :facility, by_item: true }
 
+// Every shape but the finest, which the batch already has.
+pub fn summary_shapes() -> List<Shape> {
+  all = Level.all.flat_map(level => [false, true].map(by_item => Shape { level, by_item }))
+  all.filter(shape => shape != finest)
+}
+
 pub fn Shape.name(self) -> Text {
   if @by_item { "{@level.name}-item" } else { "{@level.name}" }
 }

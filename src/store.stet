@@ -5,7 +5,10 @@ import crc
 import file_trees
 import io
 import time { YearMonth }
-import ./catalog { Catalog, FileKind, StoredFile }
+import ./catalog { Catalog, FileKind, StoredFile, Summary }
+import ./cells { Cell }
+import ./names { Names }
+import ./sheets
 import ./questions { Questions }
 import ./shapes { Shape }
 
@@ -51,24 +54,46 @@ pub fn Store.read(self, file: StoredFile) -> List<u8> {
   contents
 }
 
-// Writes a file, which only counts once a catalog that lists it has been committed.
+pub fn Store.read_cells(self, file: StoredFile, edit names: Names) -> List<Cell> {
+  sheets.decode(@read(file), edit names) else fail Problem.damaged(file.name)
+}
+
+pub fn Store.has_intact(self, file: StoredFile) -> Bool {
+  _ = @read(file) catch Problem(_) { return false }
+  true
+}
+
+// Writes a file of reports, which only counts once a catalog that lists it has been committed.
 pub fn Store.write(self, take name: Text, contents: [u8]) -> StoredFile {
   io.save("{@folder}/{name}", contents)
   StoredFile.of(name, contents)
 }
 
-pub fn Store.commit(edit self, take next: Catalog) {
-  io.save("{@folder}/{catalog_name}", with_checksum(next))
-  @catalog = next
+// Writes a summary that the catalog already lists, and so has made room for.
+pub fn Store.write_summary(self, summary: Summary, contents: [u8]) {
+  if not summary.file.matches(contents) { panic("a summary didn't come out as it was measured") }
+
+  // A damaged copy goes first, as there may not be room for both.
+  io.remove("{@folder}/{summary.file.name}")
+  io.save("{@folder}/{summary.file.name}", contents)
 }
 
-// Removes the files that the catalog no longer lists, and those that a crash left behind.
-pub fn Store.remove_unlisted(self) {
-  listed = @catalog.file_names()
+// Summaries that `next` drops are removed before it's saved, so that those on the disk are within
+// the allowance at every moment. Reports are only removed once nothing refers to them.
+pub fn Store.commit(edit self, take next: Catalog) {
+  @remove_unlisted(
+    next,
+    name => name.ends_with(FileKind.summary.suffix) or file_trees.is_unfinished(name),
+  )
+  io.save("{@folder}/{catalog_name}", with_checksum(next))
+  @catalog = next
+  @remove_unlisted(@catalog, name => FileKind.all.any(kind => name.ends_with(kind.suffix)))
+}
+
+fn Store.remove_unlisted(self, listing: Catalog, may_remove: fn(Str) -> Bool) {
+  listed = listing.file_names()
   for name in io.list_names(@folder) {
-    is_ours =
-      FileKind.all.any(kind => name.ends_with(kind.suffix)) or file_trees.is_unfinished(name)
-    if is_ours and not listed.has(name) { io.remove("{@folder}/{name}") }
+    if may_remove(name) and not listed.has(name) { io.remove("{@folder}/{name}") }
   }
 }
 
