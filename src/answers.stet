@@ -44,12 +44,17 @@ fn allows(wanted: Name?, name: Name) -> Bool { wanted is none or wanted == name 
 // `used` is none if no facility reported.
 pub data Total { key: Key, used: i128?, reported: Int, missing: Int }
 
+// A month's cells, and the breakdowns that they retain.
+pub data Source { shape: Shape, cells: List<Cell> }
+
 // Returns a total for each place and subject that's asked about, in the order of their names.
-pub fn answer(question: Question, source: [Cell], names: Names) -> List<Total> {
+pub fn answer(question: Question, source: Source, names: Names) -> List<Total> {
+  require source.shape.retains(question.shape())
+
   shape = question.shape()
-  wanted = source.filter(cell => question.asks_about(cell.key.place.widened_to(shape.level)))
+  wanted = source.cells.filter(cell => question.asks_about(cell.key.place.widened_to(shape.level)))
   tallies = cells.roll_up(wanted, shape)
-  subjects = subjects_of(question, source, names)
+  subjects = subjects_of(question, source.cells, names)
   var totals = List<Total>()
   for place in places_of(tallies, names) {
     for subject in subjects { totals.push(total_of(tallies, Key { place, subject })) }

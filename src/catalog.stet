@@ -77,6 +77,11 @@ fn Catalog.prospects(self, asked: Questions) -> List<Prospect> {
   })
 }
 
+pub fn Catalog.smallest_summary(self, month: YearMonth, needed: Shape) -> Summary? {
+  suitable = @summaries.filter(summary => summary.month == month and summary.shape.retains(needed))
+  suitable.min_by(summary => summary.file.size)
+}
+
 pub fn Catalog.summary_bytes(self) -> Int { @summaries.sum(summary => Int(summary.file.size)) }
 
 pub fn Catalog.file_names(self) -> Set<Text> {

@@ -1,13 +1,12 @@
 // What each command does to a store.
-import io
 import time { YearMonth }
-import ./answers { Question, Total }
+import ./answers { Question, Source, Total }
 import ./catalog { Catalog, Month, StoredFile }
 import ./cells { Cell }
 import ./intake { Inbox }
 import ./names { Names }
 import ./reports { Report, Roster }
-import ./shapes
+import ./shapes { Shape }
 import ./sheets
 import ./store { Store }
 import ./summaries
@@ -61,7 +60,7 @@ pub data Resubmitted { reports: Int, changed: Int }
 pub fn resubmit(folder: Path, month: YearMonth, uploads: [Upload]) -> Resubmitted {
   var opened = store.open_to_change(folder), names = Names.new()
   stored = sealed_month(opened.catalog, month)
-  current = read_patched(opened, stored.batch, stored.patches, edit names)
+  current = read_latest(opened, stored, edit names)
   received = read_reports(reports.roster_of(current), uploads, edit names)
   patch = reports.differences(current, received)
   var next = copy opened.catalog
@@ -81,7 +80,7 @@ pub fn merge(folder: Path, month: YearMonth) -> Int {
   stored = sealed_month(opened.catalog, month)
   var next = copy opened.catalog
   if not stored.patches.is_empty() {
-    latest = read_patched(opened, stored.batch, stored.patches, edit names)
+    latest = read_latest(opened, stored, edit names)
     batch = cells.summarize(latest, shapes.finest)
     next.put_batch(month, write_batch(opened, month, stored.revision + 1, batch, names))
   }
@@ -100,8 +99,11 @@ pub fn summarize(folder: Path, allowance: Size?) -> Catalog {
   opened.catalog
 }
 
-// Something that went wrong, but didn't stop a question from being answered.
-pub type Warning = question_not_counted(store.Problem)
+// How a question was answered, and what went wrong without stopping it.
+pub type Note =
+  | used_files(base: StoredFile, patches: List<StoredFile>)
+  | summary_skipped(store.Problem)
+  | question_not_counted(store.Problem)
 
 // Passes each month's totals to `add`, and counts the question.
 pub fn total(
@@ -110,12 +112,11 @@ pub fn total(
   question: Question,
   edit names: Names,
   add: fn(YearMonth, Total, Names),
-) -> List<Warning> {
+) -> List<Note> {
   opened = store.open_to_read(folder)
-  var has_totals = false, warnings = List<Warning>()
+  var has_totals = false, notes = List<Note>()
   for month in months {
-    stored = sealed_month(opened.catalog, month)
-    source = read_patched(opened, stored.batch, stored.patches, edit names)
+    source = read_source(opened, month, question.shape(), edit names, edit notes)
     for found in answers.answer(question, source, names) {
       add(month, found, names)
       has_totals = true
@@ -123,29 +124,49 @@ pub fn total(
   }
 
   if not has_totals { fail Refusal.no_such_place }
-  opened.record_question(months, question.shape()) catch failure {
-    warnings.push(:question_not_counted(match failure {
-      store.Problem(problem) => problem
-      io.Error(e) => :disk(e)
-    }))
+  opened.record_question(months, question.shape()) catch problem {
+    notes.push(:question_not_counted(problem))
   }
 
-  warnings
+  notes
+}
+
+// Reads the smallest suitable summary, or else the batch, along with the month's differences.
+fn read_source(
+  opened: Store,
+  month: YearMonth,
+  needed: Shape,
+  edit names: Names,
+  edit notes: List<Note>,
+) -> Source {
+  stored = sealed_month(opened.catalog, month)
+  patches = read_all(opened, stored.patches, edit names)
+  if opened.catalog.smallest_summary(month, needed) is some(summary) {
+    {
+      base = opened.read_cells(summary.file, edit names)
+      notes.push(:used_files(summary.file, stored.patches))
+      return Source { shape: summary.shape, cells: base + patches }
+    } catch problem {
+      notes.push(:summary_skipped(problem))
+    }
+  }
+
+  notes.push(:used_files(stored.batch, stored.patches))
+  Source { shape: shapes.finest, cells: opened.read_cells(stored.batch, edit names) + patches }
 }
 
 fn sealed_month(saved: Catalog, month: YearMonth) -> Month {
   saved.months.get(month) else fail Refusal.not_sealed(month)
 }
 
-// Returns the cells of a batch, followed by the differences that have come in since.
-fn read_patched(
-  opened: Store,
-  base: StoredFile,
-  patches: [StoredFile],
-  edit names: Names,
-) -> List<Cell> {
-  var all = opened.read_cells(base, edit names)
-  for patch in patches { all.append(opened.read_cells(patch, edit names)) }
+// Returns the cells of a month's batch, followed by the differences that have come in since.
+fn read_latest(opened: Store, stored: Month, edit names: Names) -> List<Cell> {
+  opened.read_cells(stored.batch, edit names) + read_all(opened, stored.patches, edit names)
+}
+
+fn read_all(opened: Store, files: [StoredFile], edit names: Names) -> List<Cell> {
+  var all = List<Cell>()
+  for file in files { all.append(opened.read_cells(file, edit names)) }
   all
 }
 
@@ -181,12 +202,5 @@ fn read_reports(roster: Roster, uploads: [Upload], edit names: Names) -> List<Re
 // been killed before its catalog was safely on the disk.
 fn finish(edit opened: Store, take next: Catalog) {
   opened.commit(next)
-  summaries.build_missing(opened) catch failure {
-    fail SummariesNotBuilt {
-      problem: match failure {
-        store.Problem(problem) => problem
-        io.Error(e) => :disk(e)
-      },
-    }
-  }
+  summaries.build_missing(opened) catch problem { fail SummariesNotBuilt { problem } }
 }

@@ -44,6 +44,7 @@ data Ask {
   district: Text?,      // only this district
   facility: Text?,      // only this facility
   item: Text?,          // only this item
+  explain: Bool,        // say on standard error which files were read
 }
 
 Options is cli.Cli { store as "STORE", command as "COMMAND" }
@@ -118,16 +119,14 @@ fn total(folder: Path, first: YearMonth, last: YearMonth, ask: Ask) -> Text {
   }
 
   var totals = TotalsTable.new(question.shape())
-  warnings = engine.total(
-    folder,
-    first.through(last),
-    question,
-    edit names,
-    (month, found, known) => { totals.add(month, found, known) },
-  )
+  notes = engine.total(folder, first.through(last), question, edit names, (month, found, known) => {
+    totals.add(month, found, known)
+  })
 
-  for warning in warnings {
-    Log.line("presum: {system.unquoted_line(warning_text(warning))}")
+  for note in notes {
+    if ask.explain or note is not :used_files(_, _) {
+      Log.line("presum: {system.unquoted_line(note_text(note))}")
+    }
   }
 
   totals.take_text()
@@ -159,8 +158,11 @@ fn refusal_text(refusal: engine.Refusal) -> Text {
   }
 }
 
-fn warning_text(warning: engine.Warning) -> Text {
-  match warning {
+fn note_text(note: engine.Note) -> Text {
+  match note {
+    :used_files(base, patches) =>
+      "read " + ([base] + patches).map(file => "{file.name} ({file.size} bytes)").join(", ")
+    :summary_skipped(problem) => "{problem_text(problem)}. Run summarize to build it again"
     :question_not_counted(problem) => "this question wasn't counted: {problem_text(problem)}"
   }
 }

@@ -1,6 +1,7 @@
 // These tests run the real main on a simulated machine.
 import csv
-import server/scenarios { CommandResult, read_file_bytes, run_command, write_file }
+import server/scenarios { CommandResult, main_host, read_file_bytes, run_command, write_file }
+import ./model { Query, Rows }
 
 const facilities = """
   region,district,facility
@@ -51,6 +52,10 @@ fn output(command: Str) -> Text {
 
 fn failure(exit_code: u8, message: Str) -> CommandResult {
   CommandResult { exit_code, stderr: "presum: {message}\n" }
+}
+
+fn file_size(path: Str) -> Int {
+  read_file_bytes(path)?.size else panic("{path} should exist")
 }
 
 fn flip_a_bit(path: Str, position: Size) {
@@ -298,5 +303,126 @@ test "an allowance has to be a size" with scenarios {
     expect output("db summarize --allowance 64P") == "0 summaries in 0 of {1 << 56} bytes\n"
     expect run_command("db summarize --allowance={each("-1", "lots", "0.5", "65P")}")
       == failure(1, "the allowance has to be a size from 0 to 64P, such as 4096, 500K or 20M")
+  })
+}
+
+// The names of the files that a question reads.
+fn files_read(question: Str) -> List<Text> {
+  words = run_command("db total {question} --explain").stderr.words()
+  words.filter(word => word.starts_with("2026-")).map(word => copy word)
+}
+
+fn with_summaries(scene: fn()) {
+  with_january(() => {
+    // If both were asked equally often, one summary by district and item would be the best buy.
+    for _ in 0..10 { _ = totals("2026-01 --by district") }
+    _ = totals("2026-01 --by region --by item")
+    _ = output("db summarize")
+    expect summaries() == ["2026-01 summary by district", "2026-01 summary by region-item"]
+    scene()
+  })
+}
+
+test "a question reads the smallest summary that retains what it needs" with scenarios {
+  with_summaries(() => {
+    expect files_read("2026-01 --by district") == ["2026-01.1.district.summary"]
+    expect files_read("2026-01 --by item") == ["2026-01.1.region-item.summary"]
+    expect files_read("2026-01 --district Hill --item gloves") == ["2026-01.1.batch"]
+    expect files_read("2026-01 --facility Ash") == ["2026-01.1.batch"]
+
+    both = ["2026-01.1.district.summary", "2026-01.1.region-item.summary"]
+    smaller = both.min_by(name => file_size("db/{name}")) else panic("there are two")
+    expect files_read("2026-01 --by region") == ["{smaller}"]
+  })
+}
+
+test "a summary is patched by differences until the month is merged" with scenarios {
+  with_summaries(() => {
+    _ = resubmit("Cedar,soap,2\nDate,gloves,")
+    expected: List<Text> = [
+      "2026-01,North,Hill,20,2,0", "2026-01,North,Lake,2,1,0", "2026-01,South,Bay,,0,2",
+    ]
+    expect totals("2026-01 --by district") == expected
+    expect files_read("2026-01 --by district") == ["2026-01.1.district.summary", "2026-01.2.patch"]
+    _ = output("db merge 2026-01")
+    expect totals("2026-01 --by district") == expected
+    expect files_read("2026-01 --by district") == ["2026-01.3.district.summary"]
+  })
+}
+
+test "a damaged summary is passed over, and built again" (position: u16) with scenarios {
+  with_summaries(() => {
+    expected = output("db total 2026-01 --by district")
+    flip_a_bit("db/2026-01.1.district.summary", position)
+    outcome = run_command("db total 2026-01 --by district")
+    expect outcome.stdout == expected and outcome.exit_code == 0
+    expect outcome.stderr.contains("2026-01.1.district.summary is damaged")
+    _ = output("db summarize")
+    expect output("db total 2026-01 --by district") == expected
+  })
+}
+
+table SampleMonth | text: Str {
+  january         | "2026-01"
+  february        | "2026-02"
+}
+
+type Step =
+  | send(SampleMonth, Rows)  // This seals the month, or resubmits if it's sealed.
+  | merge(SampleMonth)
+  | ask(SampleMonth, Query)
+  | summarize(allowance: u8)
+
+type Steps = List<Step> where it.size <= 12
+
+fn summary_bytes_on_disk() -> Int {
+  main_host().edit_disk(disk => {
+    disk.files
+      .map((path, contents) => if path.contains(".summary") { contents.size } else { 0 })
+      .sum()
+  })
+}
+
+// The questions in `usual` are asked after every step, so that summaries get built and then used.
+test "totals match a plain model, and summaries keep to the allowance" (
+  first: Rows,
+  usual: [Query; 2],
+  steps: Steps,
+) with scenarios {
+  set_time_limit(120s)
+  with_store(() => {
+    write_file("facilities.csv", model.facilities_csv())
+    var latest = Map<SampleMonth, Rows>(), allowance = 1024
+    for step in [Step.send(:january, first), :summarize(255)].list() + steps {
+      match step {
+        :send(month, rows) => {
+          write_file("sent.csv", model.reports_csv(rows))
+          _ = output(
+            if latest.has(month) {
+              "db resubmit {month.text} sent.csv"
+            } else {
+              "db seal {month.text} --facilities facilities.csv sent.csv"
+            }
+          )
+
+          model.resubmit(edit latest.get_or_insert(month, Map()), rows)
+        }
+        :merge(month) => if latest.has(month) { _ = output("db merge {month.text}") }
+        :ask(month, query) => if latest.get(month) is some(rows) {
+          expect totals("{month.text}{query.arguments()}") == query.lines(month.text, rows)
+        }
+        :summarize(size) => {
+          allowance = 4 * Int(size)
+          _ = output("db summarize --allowance {allowance}")
+        }
+      }
+
+      expect summary_bytes_on_disk() <= allowance
+      for month, rows in latest {
+        for query in usual {
+          expect totals("{month.text}{query.arguments()}") == query.lines(month.text, rows)
+        }
+      }
+    }
   })
 }

@@ -46,8 +46,8 @@ fn open(folder: Path, is_shared: Bool) -> Store {
 
 // Returns a file's contents, which are those that the catalog recorded.
 pub fn Store.read(self, file: StoredFile) -> List<u8> {
-  contents = io.read("{@folder}/{file.name}") catch io.Error { reason: :missing, .. } {
-    fail Problem.damaged(file.name)
+  contents = io.read("{@folder}/{file.name}") catch e {
+    fail if e.reason is :missing { Problem.damaged(file.name) } else { Problem.disk(e) }
   }
 
   if not file.matches(contents) { fail Problem.damaged(file.name) }
@@ -59,7 +59,7 @@ pub fn Store.read_cells(self, file: StoredFile, edit names: Names) -> List<Cell>
 }
 
 pub fn Store.has_intact(self, file: StoredFile) -> Bool {
-  _ = @read(file) catch Problem(_) { return false }
+  _ = @read(file) catch :damaged(_) { return false }
   true
 }
 
@@ -74,8 +74,8 @@ pub fn Store.write_summary(self, summary: Summary, contents: [u8]) {
   if not summary.file.matches(contents) { panic("a summary didn't come out as it was measured") }
 
   // A damaged copy goes first, as there may not be room for both.
-  io.remove("{@folder}/{summary.file.name}")
-  io.save("{@folder}/{summary.file.name}", contents)
+  io.remove("{@folder}/{summary.file.name}") catch e { fail Problem.disk(e) }
+  io.save("{@folder}/{summary.file.name}", contents) catch e { fail Problem.disk(e) }
 }
 
 // Summaries that `next` drops are removed before it's saved, so that those on the disk are within
@@ -111,7 +111,9 @@ pub fn Store.record_question(self, months: [YearMonth], needed: Shape) {
     var asked = if contents is some(saved) { questions_in(saved) } else { Questions {} }
     for month in months { asked.record(month, needed) }
     with_checksum(asked)
-  })
+  }) catch io.Error(e) {
+    fail Problem.disk(e)
+  }
 }
 
 fn questions_in(saved: [u8]) -> Questions {
