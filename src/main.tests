@@ -1,6 +1,10 @@
 // These tests run the real main on a simulated machine.
 import csv
-import server/scenarios { CommandResult, main_host, read_file_bytes, run_command, write_file }
+import tasks
+import server/scenarios {
+  CommandResult, check_all_or_nothing, check_concurrent, main_host, read_file_bytes, run_command,
+  write_file,
+}
 import ./model { Query, Rows }
 
 const facilities = """
@@ -424,5 +428,71 @@ test "totals match a plain model, and summaries keep to the allowance" (
         }
       }
     }
+  })
+}
+
+table Action     | arguments: Str {
+  seal           | "db seal 2026-02 --facilities facilities.csv january.csv"
+  resubmit       | "db resubmit 2026-01 late.csv"
+  resubmit_other | "db resubmit 2026-01 later.csv"
+  merge          | "db merge 2026-01"
+  shrink         | "db summarize --allowance 100"
+  total          | "db total 2026-01 --by district"
+}
+
+// A store with summaries, and with differences that haven't been merged.
+fn with_busy_store(scene: fn()) {
+  with_summaries(() => {
+    _ = resubmit("Ash,gloves,1")
+    write_file("late.csv", "facility,item,count\nElm,masks,5\nBirch,gloves,2")
+    write_file("later.csv", "facility,item,count\nElm,gloves,8")
+    scene()
+  })
+}
+
+const every_report = "db total 2026-01 --by facility --by item"
+
+test "two commands at once act as if one ran after the other" (first: Action, second: Action)
+    with scenarios {
+  set_time_limit(120s)
+  with_busy_store(() => check_concurrent(first.arguments, second.arguments))
+}
+
+test "whatever fails, a change is made completely or not at all" with scenarios {
+  set_time_limit(120s)
+  action = each(Action.seal, :resubmit, :merge, :shrink)
+  reads: List<Text> = [every_report, "db total 2026-02 --by facility --by item"]
+  with_busy_store(() => check_all_or_nothing(action.arguments, reads: reads, ignored_files: [
+    "db/questions",
+  ]))
+}
+
+test "whatever fails, init can be run again" with scenarios {
+  with_store(() => check_all_or_nothing("new init --allowance 1K", reads: ["new status"]))
+}
+
+test "whatever fails, summaries agree with the batch and keep to the allowance" with scenarios {
+  set_time_limit(120s)
+  action = each(Action.all)
+  with_busy_store(() => {
+    // There's room for one of the two summaries, so the commands have to swap them.
+    _ = output("db summarize --allowance 150")
+    for _ in 0..30 { _ = totals("2026-01 --by region --by item") }
+    simulate(() => { _ = run_command(action.arguments) })
+
+    allowance = if output("db status").contains("of 100 bytes") { 100 } else { 150 }
+    expect summary_bytes_on_disk() <= allowance
+
+    questions = ["--by district", "--by region --by item"]
+    summed = questions.map(question => run_command("db total 2026-01 {question}").stdout)
+    _ = output("db summarize --allowance 0")
+    expect summed == questions.map(question => output("db total 2026-01 {question}"))
+  })
+}
+
+test "questions that are asked at the same time are all counted" with scenarios {
+  with_january(() => {
+    _ = tasks.map_index(5, _ => run_command("db total 2026-01"))
+    expect output("db status").contains("asked by nation: 5 times")
   })
 }
