@@ -49,7 +49,7 @@ pub data Source { shape: Shape, cells: List<Cell> }
 
 // Returns a total for each place and subject that's asked about, in the order of their names.
 pub fn answer(question: Question, source: Source, names: Names) -> List<Total> {
-  require source.shape.retains(question.shape())
+  proved require source.shape.retains(question.shape())
 
   shape = question.shape()
   wanted = source.cells.filter(cell => question.asks_about(cell.key.place.widened_to(shape.level)))

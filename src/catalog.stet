@@ -11,6 +11,7 @@ pub type Catalog {
   pub readonly months: Map<YearMonth, Month> = Map(),
   pub readonly summaries: List<Summary> = [],  // The candidates that were chosen.
 }
+  claim @summaries.sum(summary => summary.file.size) <= @allowance
 
 pub Catalog is Bytes { is_saved = true }
 
@@ -78,6 +79,16 @@ fn Catalog.prospects(self, asked: Questions) -> List<Prospect> {
 }
 
 pub fn Catalog.smallest_summary(self, month: YearMonth, needed: Shape) -> Summary? {
+  claim if result is some(chosen) {
+    @summaries.has(chosen) and chosen.month == month and chosen.shape.retains(needed)
+  }
+
+  claim every other in @summaries {
+    if other.month == month and other.shape.retains(needed) {
+      result is some(chosen) and chosen.file.size <= other.file.size
+    }
+  }
+
   suitable = @summaries.filter(summary => summary.month == month and summary.shape.retains(needed))
   suitable.min_by(summary => summary.file.size)
 }

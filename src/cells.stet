@@ -10,8 +10,46 @@ pub data Cell { key: Key, tally: Tally }
 
 pub type Tallies = Map<Key, Tally>
 
+pub type Measure = used | facilities
+
+pub spec fn Tally.amount(self, measure: Measure) -> Int {
+  match measure {
+    :used => Int(@used)
+    :facilities => @facilities
+  }
+}
+
+pub spec fn share(key: Key, tally: Tally, of: Key, measure: Measure) -> Int {
+  if key.subject == of.subject and of.place.contains(key.place) { tally.amount(measure) } else { 0 }
+}
+
+// What a list of cells says about one place and subject.
+pub spec fn sum_for(cells: [Cell], key: Key, measure: Measure) -> Int {
+  cells.sum(cell => share(cell.key, cell.tally, key, measure))
+}
+
+spec fn sum_of_tallies(tallies: Tallies, key: Key, measure: Measure) -> Int {
+  tallies.entry_list().sum(entry => share(entry.key, entry.value, key, measure))
+}
+
 // Adds up cells into one tally for each key that `shape` has.
 pub fn roll_up(cells: [Cell], shape: Shape) -> Tallies {
+  claim every key: Key {
+    every measure: Measure {
+      if shape.can_tell(key) {
+        sum_of_tallies(result, key, measure) == sum_for(cells, key, measure)
+      }
+    }
+  }
+
+  claim every key: Key {
+    every measure: Measure {
+      if shape.can_tell(key) and key.place.level() == shape.level {
+        (result.get(key) else Tally {}).amount(measure) == sum_for(cells, key, measure)
+      }
+    }
+  }
+
   var tallies = Map<Key, Tally>()
   for cell in cells {
     if not shape.keeps(cell.key.subject) { continue }
@@ -26,9 +64,26 @@ pub fn roll_up(cells: [Cell], shape: Shape) -> Tallies {
 
 // Rolls cells up into a list, without the cells that add nothing.
 pub fn summarize(cells: [Cell], shape: Shape) -> List<Cell> {
+  // A summary gives the same total as its cells, for all that it retains.
+  claim every key: Key {
+    every measure: Measure {
+      if shape.can_tell(key) {
+        sum_for(result, key, measure) == sum_for(cells, key, measure)
+      }
+    }
+  }
+
   var summary = List<Cell>()
-  for key, tally in roll_up(cells, shape) {
-    if tally != Tally {} { summary.push(Cell { key, tally }) }
+  entries = roll_up(cells, shape).entry_list()
+  for at, entry in entries {
+    invariant every key: Key {
+      every measure: Measure {
+        sum_for(summary, key, measure)
+          == entries[..at].sum(done => share(done.key, done.value, key, measure))
+      }
+    }
+
+    if entry.value != Tally {} { summary.push(Cell { key: entry.key, tally: entry.value }) }
   }
 
   summary

@@ -14,6 +14,8 @@ data Offer { summary: Summary, prospect: Size, saving: i128 }
 // Keeps picking whichever summary saves the most per byte, among those that still fit and save
 // anything. A tie goes to the one that's listed first.
 pub fn plan(prospects: [Prospect], allowance: Size) -> List<Summary> {
+  claim result.sum(summary => summary.file.size) <= allowance
+
   var offers = offers_of(prospects), picks = List<Summary>(), room = allowance
   while best_offer(offers, room) is some(at) {
     best = offers.remove(at)

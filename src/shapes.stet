@@ -50,6 +50,16 @@ pub fn Place.widened_to(self, level: Level) -> Place {
   }
 }
 
+pub spec fn Place.contains(self, other: Place) -> Bool {
+  match (self, other) {
+    (:nation, _) => true
+    (:region(a), :region(b)) | (:region(a), :district(b, _)) | (:region(a), :facility(b, _, _)) =>
+      a == b
+    (:district(a, x), :district(b, y)) | (:district(a, x), :facility(b, y, _)) => a == b and x == y
+    else => self == other
+  }
+}
+
 // What a cell counts. The facilities that reported anything can't be added up from those that
 // reported each item, so `all_items` has cells of its own.
 pub type Subject = roster | all_items | item(Name)
@@ -73,10 +83,21 @@ pub fn Shape.name(self) -> Text {
 }
 
 pub fn Shape.retains(self, needed: Shape) -> Bool {
+  claim if result {
+    every key: Key {
+      if needed.can_tell(key) { @can_tell(key) }
+    }
+  }
+
   @level.depth >= needed.level.depth and (@by_item or not needed.by_item)
 }
 
 pub fn Shape.keeps(self, subject: Subject) -> Bool { @by_item or subject is not :item(_) }
+
+// Whether cells of this shape are fine enough to give the total for `key`.
+pub spec fn Shape.can_tell(self, key: Key) -> Bool {
+  key.place.level().depth <= @level.depth and (@by_item or key.subject is :roster | :all_items)
+}
 
 test "a shape retains coarser places, and items only if it has them" {
   districts = Shape { level: :district, by_item: false }
