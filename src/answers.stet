@@ -1,5 +1,5 @@
 // Works out a question's totals from any cells that retain its shape.
-import ./cells { Cell, Tally }
+import ./cells { Cell, Measure, Tally, sum_for }
 import ./names { Name, Names }
 import ./shapes { Key, Level, Place, Shape, Subject }
 
@@ -46,21 +46,64 @@ pub data Total { key: Key, used: i128?, reported: Int, missing: Int }
 
 // A month's cells, and the breakdowns that they retain.
 pub data Source { shape: Shape, cells: List<Cell> }
+  where every cell in cells { cell.key.place.level().depth >= shape.level.depth }
+
+// Whether a total says just what the cells do.
+pub spec fn Total.agrees_with(self, all: [Cell]) -> Bool {
+  @reported == sum_for(all, @key, :facilities)
+    and @reported + @missing == sum_for(all, Key { ..@key, subject: :roster }, :facilities)
+    and if @used is some(used) {
+      @reported > 0 and used == sum_for(all, @key, :used)
+    } else {
+      @reported <= 0
+    }
+}
 
 // Returns a total for each place and subject that's asked about, in the order of their names.
 pub fn answer(question: Question, source: Source, names: Names) -> List<Total> {
   proved require source.shape.retains(question.shape())
+  claim every total in result {
+    question.shape().can_tell(total.key) and total.agrees_with(source.cells)
+  }
 
   shape = question.shape()
-  wanted = source.cells.filter(cell => question.asks_about(cell.key.place.widened_to(shape.level)))
-  tallies = cells.roll_up(wanted, shape)
+  tallies = cells.roll_up(cells_asked_about(question, source.cells), shape)
   subjects = subjects_of(question, source.cells, names)
+  places = places_of(tallies, names)
+  prove every place in places { place.level() == shape.level and question.asks_about(place) }
   var totals = List<Total>()
-  for place in places_of(tallies, names) {
-    for subject in subjects { totals.push(total_of(tallies, Key { place, subject })) }
+  for place in places {
+    invariant every total in totals {
+      shape.can_tell(total.key) and total.agrees_with(source.cells)
+    }
+
+    for subject in subjects {
+      invariant every total in totals {
+        shape.can_tell(total.key) and total.agrees_with(source.cells)
+      }
+
+      totals.push(total_of(tallies, Key { place, subject }))
+    }
   }
 
   totals
+}
+
+fn cells_asked_about(question: Question, all: [Cell]) -> List<Cell> {
+  claim every cell in result {
+    all.has(cell) and question.asks_about(cell.key.place.widened_to(question.shape().level))
+  }
+
+  claim every key: Key {
+    every measure: Measure {
+      if key.place.level() == question.shape().level and question.asks_about(key.place) {
+        sum_for(result, key, measure) == sum_for(all, key, measure)
+      }
+    }
+  }
+
+  level = question.shape().level
+  all.filter(cell => question.asks_about(cell.key.place.widened_to(level)))
 }
 
 fn total_of(tallies: cells.Tallies, key: Key) -> Total {
@@ -76,12 +119,16 @@ fn total_of(tallies: cells.Tallies, key: Key) -> Total {
 
 // Places come from the roster, so that one where nobody reported still has its line.
 fn places_of(tallies: cells.Tallies, names: Names) -> List<Place> {
+  claim every place in result { tallies.has(Key { place, subject: :roster }) }
+
   places = tallies.filter_map((key, _) => if key.subject is :roster { key.place } else { none })
   places.sorted_by(place => place.path().map(name => copy names.text(name)))
 }
 
 // A breakdown by item lists what anyone reported that month, even outside the places asked about.
 fn subjects_of(question: Question, source: [Cell], names: Names) -> List<Subject> {
+  claim every subject in result { question.shape().keeps(subject) }
+
   if question.item is some(item) { return [:item(item)] }
   if not question.by.has(:item) { return [:all_items] }
 

@@ -34,6 +34,10 @@ spec fn sum_of_tallies(tallies: Tallies, key: Key, measure: Measure) -> Int {
 
 // Adds up cells into one tally for each key that `shape` has.
 pub fn roll_up(cells: [Cell], shape: Shape) -> Tallies {
+  claim every key, _ in result {
+    any cell in cells { key.place == cell.key.place.widened_to(shape.level) }
+  }
+
   claim every key: Key {
     every measure: Measure {
       if shape.can_tell(key) {

@@ -1,7 +1,7 @@
 // Turns facilities' reports into cells.
-import ./cells { Cell, Tally }
+import ./cells { Cell, Measure, Tally, sum_for }
 import ./names { Name }
-import ./shapes { Key, Place, finest }
+import ./shapes { Key, Place, Subject, finest }
 
 pub type Count = Int where it >= 0
 
@@ -11,13 +11,48 @@ pub data Report { facility: Place, counts: Map<Name, Count> }
 // The facilities that are expected to report in a month, by name.
 pub type Roster = Map<Name, Place>
 
+// What one report adds to a total. A count that wasn't given adds no facility, and a zero does.
+pub spec fn Report.amount(self, subject: Subject, measure: Measure) -> Int {
+  match (subject, measure) {
+    (:roster, :used) => 0
+    (:roster, :facilities) => 1
+    (:all_items, :used) => @counts.values().sum()
+    (:all_items, :facilities) => if @counts.size > 0 { 1 } else { 0 }
+    (:item(item), :used) => @counts.get(item) else 0
+    (:item(item), :facilities) => if @counts.has(item) { 1 } else { 0 }
+  }
+}
+
+pub spec fn Report.share(self, key: Key, measure: Measure) -> Int {
+  if key.place.contains(@facility) { @amount(key.subject, measure) } else { 0 }
+}
+
+// The true total: the sum of the reports from the facilities in a place.
+pub spec fn sum_of_reports(reports: [Report], key: Key, measure: Measure) -> Int {
+  reports.sum(report => report.share(key, measure))
+}
+
+pub spec fn adds_up_to(all: [Cell], reports: [Report]) -> Bool {
+  every key: Key {
+    every measure: Measure {
+      sum_for(all, key, measure) == sum_of_reports(reports, key, measure)
+    }
+  }
+}
+
 pub fn cells_of(reports: [Report]) -> List<Cell> {
+  claim adds_up_to(result, reports)
+
   var all = List<Cell>()
   for report in reports { all.append(report.cells()) }
   all
 }
 
 fn Report.cells(self) -> List<Cell> {
+  claim every key: Key {
+    every measure: Measure { sum_for(result, key, measure) == @share(key, measure) }
+  }
+
   var all: List<Cell> = [
     Cell { key: Key { place: @facility, subject: :roster }, tally: Tally { facilities: 1 } },
   ]
@@ -39,8 +74,23 @@ fn Report.cells(self) -> List<Cell> {
 
 // Returns the cells of a month in which only these reports came in.
 pub fn batch_of(roster: Roster, take reports: List<Report>) -> List<Cell> {
+  // The facilities that sent nothing add to no total, and not to the number that reported.
+  claim every key: Key {
+    every measure: Measure {
+      key.subject is :roster
+        or sum_for(result, key, measure) == sum_of_reports(old reports, key, measure)
+    }
+  }
+
   reporting = Set.of(reports.map(report => report.facility))
   for _, facility in roster {
+    invariant every key: Key {
+      every measure: Measure {
+        key.subject is :roster
+          or sum_of_reports(reports, key, measure) == sum_of_reports(old reports, key, measure)
+      }
+    }
+
     if not reporting.has(facility) { reports.push(Report { facility, counts: Map() }) }
   }
 
@@ -60,7 +110,46 @@ pub fn roster_of(batch: [Cell]) -> Roster {
 
 // Returns the cells to add to `current` so that `resubmitted` replaces those facilities' reports.
 pub fn differences(current: [Cell], resubmitted: [Report]) -> List<Cell> {
-  replaced = Set.of(resubmitted.map(report => report.facility))
-  withdrawn = current.filter(cell => replaced.has(cell.key.place)).map(cell => cell.negated())
+  claim every key: Key {
+    every measure: Measure {
+      sum_for(result, key, measure)
+        == sum_of_reports(resubmitted, key, measure)
+          - sum_at(current, resubmitted.map(report => report.facility), key, measure)
+    }
+  }
+
+  withdrawn = withdrawals(current, resubmitted.map(report => report.facility))
   cells.summarize(withdrawn + cells_of(resubmitted), finest)
+}
+
+// The part of a total that comes from some facilities.
+pub spec fn sum_at(all: [Cell], facilities: [Place], key: Key, measure: Measure) -> Int {
+  all.sum(cell => if facilities.has(cell.key.place) {
+    cells.share(cell.key, cell.tally, key, measure)
+  } else {
+    0
+  })
+}
+
+// Returns the cells that cancel out all that `current` says about some facilities.
+fn withdrawals(current: [Cell], facilities: [Place]) -> List<Cell> {
+  claim every key: Key {
+    every measure: Measure {
+      sum_for(result, key, measure) == -sum_at(current, facilities, key, measure)
+    }
+  }
+
+  replaced = Set.of(facilities)
+  var withdrawn = List<Cell>()
+  for at, cell in current {
+    invariant every key: Key {
+      every measure: Measure {
+        sum_for(withdrawn, key, measure) == -sum_at(current[..at], facilities, key, measure)
+      }
+    }
+
+    if replaced.has(cell.key.place) { withdrawn.push(cell.negated()) }
+  }
+
+  withdrawn
 }

@@ -1,0 +1,125 @@
+// Joins the claims of the other modules into the spec's rule: every total equals the sum of the
+// latest reports, whichever summary supplied it. Nothing here runs.
+import ./answers { Question, Source, Total }
+import ./cells { Cell, Measure, sum_for }
+import ./names { Names }
+import ./reports { Report, adds_up_to, sum_at, sum_of_reports }
+import ./shapes { Key, Place }
+
+// Adding a resubmission's differences gives the totals of the reports that are now the latest.
+pub proof fn differences_replace_reports(
+  current: [Cell],
+  latest: [Report],
+  resubmitted: [Report],
+  patch: [Cell],
+) {
+  require adds_up_to(current, latest)
+  require every report in resubmitted { report.facility is :facility(_, _, _) }
+  require patch == reports.differences(current, resubmitted)
+
+  claim adds_up_to(
+    current + patch,
+    not_from(latest, resubmitted.map(report => report.facility)) + resubmitted,
+  )
+
+  spec senders = resubmitted.map(report => report.facility)
+  prove every key: Key {
+    every measure: Measure {
+      sum_at(current, senders, key, measure)
+          + sum_of_reports(not_from(latest, senders), key, measure)
+        == sum_of_reports(latest, key, measure)
+    }
+  } by {
+    cells_at_facilities(current, latest, senders, key, measure)
+  }
+}
+
+spec fn not_from(all: [Report], facilities: [Place]) -> [Report] {
+  all.filter(report => not facilities.has(report.facility))
+}
+
+proof fn cells_at_facilities(
+  current: [Cell],
+  latest: [Report],
+  facilities: [Place],
+  key: Key,
+  measure: Measure,
+) {
+  require adds_up_to(current, latest)
+  require every facility in facilities { facility is :facility(_, _, _) }
+
+  claim sum_at(current, facilities, key, measure)
+      + sum_of_reports(not_from(latest, facilities), key, measure)
+    == sum_of_reports(latest, key, measure)
+
+  if facilities.last() is some(last) {
+    spec rest = facilities[..facilities.size - 1]
+    spec own = Key { place: last, subject: key.subject }
+    spec is_new = key.place.contains(last) and not rest.has(last)
+    cells_at_facilities(current, latest, rest, key, measure)
+    prove every place: Place { facilities.has(place) == (rest.has(place) or place == last) }
+    prove sum_at(current, facilities, key, measure)
+      == sum_at(current, rest, key, measure)
+        + if is_new { sum_for(current, own, measure) } else { 0 }
+    prove sum_of_reports(not_from(latest, rest), key, measure)
+      == sum_of_reports(not_from(latest, facilities), key, measure)
+        + if is_new { sum_of_reports(latest, own, measure) } else { 0 }
+  }
+}
+
+pub proof fn merging_keeps_totals(current: [Cell], latest: [Report]) {
+  require adds_up_to(current, latest)
+
+  claim adds_up_to(cells.summarize(current, shapes.finest), latest)
+}
+
+pub proof fn any_suitable_source_is_right(
+  batch: [Cell],
+  patches: [Cell],
+  latest: [Report],
+  source: Source,
+  question: Question,
+  names: Names,
+) {
+  require adds_up_to(batch + patches, latest)
+  require source.shape.retains(question.shape())
+  require source.cells == batch + patches
+    or source.cells == cells.summarize(batch, source.shape) + patches
+
+  claim every total in answers.answer(question, source, names) { is_right(total, latest) } by {
+    counts_of_facilities(latest, total.key)
+  }
+}
+
+// `latest` has a report for each facility on the month's list, with no counts if it sent none.
+spec fn is_right(total: Total, latest: [Report]) -> Bool {
+  total.reported == reporting(latest, total.key)
+    and total.missing == silent(latest, total.key)
+    and if total.used is some(used) {
+      total.reported > 0 and used == sum_of_reports(latest, total.key, :used)
+    } else {
+      total.reported == 0
+    }
+}
+
+proof fn counts_of_facilities(latest: [Report], key: Key) {
+  claim sum_of_reports(latest, key, :facilities) == reporting(latest, key)
+  claim sum_of_reports(latest, Key { ..key, subject: :roster }, :facilities)
+    == reporting(latest, key) + silent(latest, key)
+}
+
+spec fn reporting(latest: [Report], key: Key) -> Int {
+  latest.count(report => key.place.contains(report.facility) and has_reported(report, key))
+}
+
+spec fn silent(latest: [Report], key: Key) -> Int {
+  latest.count(report => key.place.contains(report.facility) and not has_reported(report, key))
+}
+
+spec fn has_reported(report: Report, key: Key) -> Bool {
+  match key.subject {
+    :roster => true
+    :all_items => report.counts.size > 0
+    :item(item) => report.counts.has(item)
+  }
+}
