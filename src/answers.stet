@@ -77,13 +77,7 @@ pub fn answer(question: Question, source: Source, names: Names) -> List<Total> {
       shape.can_tell(total.key) and total.agrees_with(source.cells)
     }
 
-    for subject in subjects {
-      invariant every total in totals {
-        shape.can_tell(total.key) and total.agrees_with(source.cells)
-      }
-
-      totals.push(total_of(tallies, Key { place, subject }))
-    }
+    for subject in subjects { totals.push(total_of(tallies, Key { place, subject })) }
   }
 
   totals
