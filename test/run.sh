@@ -1,9 +1,47 @@
 #!/bin/sh
-# Tries the built program, $PROGRAM, on a real disk. It runs in an empty folder.
+# Takes the built program, $PROGRAM, through a month on a real disk. It runs in an empty folder.
 set -eu
 
-printf 'region,district,facility\nNorth,Hill,Ash\nNorth,Hill,Birch\n' > facilities.csv
-printf 'facility,item,count\nAsh,gloves,10\n' > january.csv
-"$PROGRAM" db init --allowance 1M
-"$PROGRAM" db seal 2026-01 --facilities facilities.csv january.csv
-"$PROGRAM" db status | grep -q 2026-01
+# Runs a command, saves what it prints in the files out and err, and checks its exit code.
+expect_exit() {
+  expected_code=$1
+  shift
+  code=0
+  "$PROGRAM" db "$@" > out 2> err || code=$?
+  if [ "$code" != "$expected_code" ]; then
+    echo "$*: expected exit code $expected_code, but got $code: $(cat err)"
+    exit 1
+  fi
+}
+
+expect_text() {
+  grep -qF -- "$2" "$1" || { echo "expected '$2' in $1, but got: $(cat "$1")"; exit 1; }
+}
+
+{ echo region,district,facility; for n in $(seq 20); do echo "North,Hill,F$n"; done; } > facilities.csv
+printf 'facility,item,count\nF1,gloves,10\n' > january.csv
+
+expect_exit 3 status
+expect_exit 2 init
+expect_exit 0 init --allowance 1M
+expect_exit 0 seal 2026-01 --facilities facilities.csv january.csv
+expect_exit 1 total 2026-02
+expect_exit 0 total 2026-01 --by region
+expect_text out 2026-01,North,10,1,19
+expect_exit 0 summarize
+
+# Many processes resubmit, merge and ask at once, and no report or question is lost.
+pids=
+for n in $(seq 2 20); do
+  printf 'facility,item,count\nF%s,gloves,1\n' "$n" > "late$n.csv"
+  "$PROGRAM" db resubmit 2026-01 "late$n.csv" > /dev/null & pids="$pids $!"
+  "$PROGRAM" db total 2026-01 --by region > /dev/null & pids="$pids $!"
+  "$PROGRAM" db merge 2026-01 > /dev/null & pids="$pids $!"
+done
+for pid in $pids; do wait "$pid"; done
+
+expect_exit 0 total 2026-01 --by region --explain
+expect_text out 2026-01,North,29,20,0
+expect_text err .region.summary
+expect_exit 0 status
+expect_text out 'asked by region: 21 times'

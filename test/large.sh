@@ -1,0 +1,54 @@
+#!/bin/sh
+# A large country's month, of 20,000 facilities and 200 items, checked against sums made by awk.
+set -eu
+export LC_ALL=C
+
+awk 'BEGIN {
+  print "region,district,facility"
+  for (f = 0; f < 20000; f++) printf "R%02d,D%03d,F%d\n", f % 25, f % 500, f
+}' > facilities.csv
+
+# Every 17th facility sends nothing, and the others leave out a few items.
+awk 'BEGIN {
+  srand(1); print "facility,item,count"
+  for (f = 0; f < 20000; f++) for (i = 0; i < 200; i++)
+    if (f % 17 && rand() < 0.98) printf "F%d,I%03d,%d\n", f, i, rand() * 2000
+}' > first.csv
+
+# One district resubmits, with a new item.
+awk 'BEGIN {
+  srand(2); print "facility,item,count"
+  for (f = 0; f < 20000; f += 500) for (i = 50; i <= 200; i++)
+    printf "F%d,I%03d,%d\n", f, i, rand() * 2000
+}' > again.csv
+
+awk -F, 'FNR > 1 {
+  district = substr($1, 2) % 500
+  if (district == 0 && FILENAME == "first.csv") next
+  used[district, $2] += $3; reported[district, $2]++
+} END {
+  for (d = 0; d < 500; d++) for (i = 0; i <= 200; i++) {
+    item = sprintf("I%03d", i); n = reported[d, item]
+    printf "2026-01,R%02d,D%03d,%s,%s,%d,%d\n", d % 25, d, item, n ? used[d, item] : "", n, 40 - n
+  }
+}' first.csv again.csv | sort > expected
+
+# Checks the totals, and that they came from a file whose name ends in $1.
+check_totals() {
+  "$PROGRAM" db total 2026-01 --by district --by item --explain > out 2> err
+  tail -n +2 out | cmp - expected
+  grep -qF "$1" err
+}
+
+"$PROGRAM" db init --allowance 1M
+"$PROGRAM" db seal 2026-01 --facilities facilities.csv first.csv
+"$PROGRAM" db resubmit 2026-01 again.csv
+check_totals .batch
+"$PROGRAM" db summarize
+check_totals .1.district-item.summary
+"$PROGRAM" db merge 2026-01
+check_totals .3.district-item.summary
+
+test "$(cat db/*.summary | wc -c)" -le 1048576
+"$PROGRAM" db total 2026-01 --by facility --by item > out
+test "$(wc -l < out)" -eq $((20000 * 201 + 1))
