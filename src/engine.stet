@@ -145,6 +145,8 @@ fn read_source(
     {
       base = opened.read_cells(summary.file, edit names)
       notes.push(:used_files(summary.file, stored.patches))
+
+      // allow(slow-guard): these cells come from files, and reading them costs far more.
       return Source { shape: summary.shape, cells: base + patches }
     } catch problem {
       notes.push(:summary_skipped(problem))
@@ -152,6 +154,8 @@ fn read_source(
   }
 
   notes.push(:used_files(stored.batch, stored.patches))
+
+  // allow(slow-guard): these cells come from files, and reading them costs far more.
   Source { shape: shapes.finest, cells: opened.read_cells(stored.batch, edit names) + patches }
 }
 
