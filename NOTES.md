@@ -19,3 +19,30 @@
 5. A report that was accepted is never lost, half applied or applied twice, even if the power fails
    or two commands run at once.
 6. A damaged file never gives a wrong total.
+
+## Other rules
+- The latest report is the one that was resubmitted last. Files carry no dates.
+- A blank count is one that isn't known. A resubmission with only blank counts withdraws a report.
+- A count is a whole number from 0 to 2^63 - 1. Totals are exact, however large.
+- One mistake in any file refuses the whole command. So does a facility that's in two of its files,
+  or has two rows for an item.
+- Files are UTF-8. Their columns can be in any order, and other columns are ignored.
+- Names are compared exactly, apart from spaces around them, so `ORS` and `ors` are two items. A name
+  can't hold control characters or marks that change the direction of text.
+- A facility's name is unique in the country. Two regions can each have a district of the same name,
+  and `--district` then gives a line for each.
+- Picking one place or item needs that breakdown, and adds its column to the answer.
+- `--by item` lists the items that anyone reported that month. If nobody reported any, each place has
+  one line with a blank item. `--item` with an item that nobody reported shows everyone as missing.
+- A question is refused if one of its months isn't sealed, or if its place is in none of them.
+- A name that a spreadsheet would run as a formula is printed with a `'` before it.
+- Sealing a month again is refused, unless it already holds just those reports and no differences.
+- A month's summaries are chosen for the questions asked about it, and the newest month's for those
+  asked about any month. Old questions count as much as new ones, and refused ones don't count.
+- A summary stays in the plan once it's picked, even if later picks take over all of its questions.
+- A summary that's damaged or missing is passed over for the batch, with a warning, and the next
+  change builds it again. A damaged batch or file of differences fails whatever has to read it, and
+  must be restored from a backup.
+- A question that can't be counted, as in a read-only store, is answered with a warning. If the file
+  `questions` is damaged, `seal`, `merge`, `summarize` and `status` fail until it's removed.
+- If a change is saved but its summaries can't be built, the command says so and exits with 3.
