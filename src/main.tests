@@ -5,7 +5,7 @@ import server/scenarios {
   CommandResult, check_all_or_nothing, check_concurrent, main_host, read_file_bytes, run_command,
   write_file,
 }
-import ./model { Query, Rows }
+import ./model { Column, Items, Query, Rows }
 
 const facilities = """
   region,district,facility
@@ -56,6 +56,10 @@ fn output(command: Str) -> Text {
 
 fn failure(exit_code: u8, message: Str) -> CommandResult {
   CommandResult { exit_code, stderr: "presum: {message}\n" }
+}
+
+fn no_such_place() -> CommandResult {
+  failure(1, "no facility was listed in that place at that time")
 }
 
 fn file_size(path: Str) -> Int {
@@ -118,6 +122,15 @@ test "totals come with the number of facilities that haven't reported" with scen
   })
 }
 
+test "a place has to match every name that's picked" with scenarios {
+  with_january(() => {
+    expect totals("2026-01 --region North --district Hill --facility Ash")
+      == ["2026-01,North,Hill,Ash,14,1,0"]
+    elsewhere = each("--region South", "--district Lake", "--region North --district Bay")
+    expect run_command("db total 2026-01 {elsewhere} --facility Ash") == no_such_place()
+  })
+}
+
 test "a reported zero is 0, and a missing report is blank" with scenarios {
   with_january(() => {
     expect output("db total 2026-01 --region North --item gloves --by facility").lines() == [
@@ -147,8 +160,7 @@ test "a question about what isn't there is refused" with scenarios {
   with_january(() => {
     expect run_command("db total 2026-01 2026-02") == failure(1, "2026-02 hasn't been sealed")
     expect run_command("db total 2026-01 2025-12") == failure(1, "2025-12 is before 2026-01")
-    expect run_command("db total 2026-01 --region South --district Hill")
-      == failure(1, "no facility was listed in that place at that time")
+    expect run_command("db total 2026-01 --region South --district Hill") == no_such_place()
     expect run_command("db total 2026-13").exit_code == 2
   })
 }
@@ -387,10 +399,21 @@ fn summary_bytes_on_disk() -> Int {
   })
 }
 
+// Asks the program a question, and expects the model's answer.
+fn ask(month: SampleMonth, query: Query, latest: Rows) {
+  question = "{month.text}{query.arguments()}"
+  expected = query.lines(month.text, latest)
+  if expected.is_empty() {
+    expect run_command("db total {question}") == no_such_place()
+  } else {
+    expect totals(question) == expected
+  }
+}
+
 // The questions in `usual` are asked after every step, so that summaries get built and then used.
 test "totals match a plain model, and summaries keep to the allowance" (
   first: Rows,
-  usual: [Query; 2],
+  usual: [Query; 3],
   steps: Steps,
 ) with scenarios {
   set_time_limit(120s)
@@ -412,9 +435,7 @@ test "totals match a plain model, and summaries keep to the allowance" (
           model.resubmit(edit latest.get_or_insert(month, Map()), rows)
         }
         :merge(month) => if latest.has(month) { _ = output("db merge {month.text}") }
-        :ask(month, query) => if latest.get(month) is some(rows) {
-          expect totals("{month.text}{query.arguments()}") == query.lines(month.text, rows)
-        }
+        :ask(month, query) => if latest.get(month) is some(rows) { ask(month, query, rows) }
         :summarize(size) => {
           allowance = 4 * Int(size)
           _ = output("db summarize --allowance {allowance}")
@@ -423,9 +444,32 @@ test "totals match a plain model, and summaries keep to the allowance" (
 
       expect summary_bytes_on_disk() <= allowance
       for month, rows in latest {
-        for query in usual {
-          expect totals("{month.text}{query.arguments()}") == query.lines(month.text, rows)
-        }
+        for query in usual { ask(month, query, rows) }
+      }
+    }
+  })
+}
+
+test "every combination of picks matches the model, from the batch and from summaries"
+    with scenarios {
+  set_time_limit(120s)
+  by = each(Set<Column>(), Set.of([Column.district]), Set.of([Column.facility, :region]))
+  items = each(Items.together, :separately, :only(:masks))
+  rows: Rows = Map.of_pairs([
+    ((:ash, :gloves), :few),
+    ((:ash, :masks), :zero),
+    ((:birch, :masks), :many),
+    ((:elm, :gloves), :most),
+  ])
+
+  with_store(() => {
+    write_file("facilities.csv", model.facilities_csv())
+    write_file("january.csv", model.reports_csv(rows))
+    _ = output(seal_january)
+    for allowance in ["0", "1M"] {
+      _ = output("db summarize --allowance {allowance}")
+      for picks in model.every_choice_of_picks([:ash, :date]) {
+        ask(:january, Query { by, picks, items }, rows)
       }
     }
   })

@@ -36,40 +36,56 @@ pub fn resubmit(edit latest: Rows, rows: Rows) {
   for key, amount in rows { latest[key] = amount }
 }
 
-pub type Depth = Int where 0 <= it <= 3
-pub type Items = together | separately | only(Supply)
+pub type Column = region | district | facility
+pub type Items = together | separately | only(Supply) | separately_but_only(Supply)
 
-// `near` narrows the question to the name that a clinic has at some depth.
-pub data Query { depth: Depth, near: (Clinic, Depth), items: Items }
-
-const columns = ["region", "district", "facility"]
+// Each pick narrows the question to the name that some clinic has in that column. Together, the
+// picks may match no clinic.
+pub data Query { by: Set<Column>, picks: Map<Column, Clinic>, items: Items }
 
 pub fn Query.arguments(self) -> Text {
-  (clinic, near_depth) = @near
   var words = ""
-  if @depth > 0 { words.add(" --by {columns[@depth - 1]}") }
-  if near_depth > 0 {
-    words.add(" --{columns[near_depth - 1]} {clinic.path[near_depth - 1]}")
-  }
-
+  for column in @by { words.add(" --by {column.name}") }
+  for column, clinic in @picks { words.add(" --{column.name} {clinic.path[Int(column)]}") }
   match @items {
     :together => {}
     :separately => words.add(" --by item")
     :only(supply) => words.add(" --item {supply.name}")
+    :separately_but_only(supply) => words.add(" --by item --item {supply.name}")
   }
 
   words
 }
 
+// Every way to pick or not pick a region, a district and a facility from among some clinics' names.
+pub fn every_choice_of_picks(clinics: [Clinic]) -> List<Map<Column, Clinic>> {
+  var choices: List<Map<Column, Clinic>> = [Map()]
+  for column in Column.all {
+    for picks in copy choices {
+      for clinic in clinics {
+        var more = copy picks
+        more[column] = clinic
+        choices.push(more)
+      }
+    }
+  }
+
+  choices
+}
+
+// How many of the columns of places the answer has.
+fn Query.depth(self) -> Int {
+  (@by.keys() + @picks.keys()).map(column => Int(column) + 1).max() else 0
+}
+
 // The lines of the answer, without the header.
 pub fn Query.lines(self, month: Str, latest: Rows) -> List<Text> {
-  (near, near_depth) = @near
   asked = Clinic.all.filter(clinic => {
-    near_depth == 0 or clinic.path[near_depth - 1] == near.path[near_depth - 1]
+    @picks.all((column, picked) => clinic.path[Int(column)] == picked.path[Int(column)])
   })
 
   var lines = List<Text>()
-  for place, clinics in asked.group_by(clinic => clinic.label(max(@depth, near_depth))) {
+  for place, clinics in asked.group_by(clinic => clinic.label(@depth())) {
     for (item, supplies) in @item_groups(latest) {
       lines.push("{month},{place}{item}{figures(clinics, supplies, latest)}")
     }
@@ -89,7 +105,7 @@ fn Query.item_groups(self, latest: Rows) -> List<(Text, List<Supply>)> {
     :together => [("", Supply.all.list())]
     :separately if reported.is_empty() => [(",", Supply.all.list())]
     :separately => reported.map(supply => ("{supply.name},", [supply].list()))
-    :only(supply) => [("{supply.name},", [supply])]
+    :only(supply) | :separately_but_only(supply) => [("{supply.name},", [supply])]
   }
 }
 
