@@ -5,7 +5,7 @@ import server/scenarios {
   CommandResult, check_all_or_nothing, check_concurrent, main_host, read_file_bytes, run_command,
   write_file,
 }
-import ./model { Column, Items, Query, Rows }
+import ./model { Column, Items, Ministry, Query, Rows, SampleMonth }
 
 const facilities = """
   region,district,facility
@@ -262,14 +262,43 @@ test "a change leaves other people's files in the folder alone" with scenarios {
   })
 }
 
+// The lines of `status` that count questions, sorted.
+fn question_counts() -> List<Text> {
+  output("db status").lines().filter(line => line.contains("asked")).map(line => copy line).sorted()
+}
+
 test "questions are counted by the breakdowns that they need" with scenarios {
   with_january(() => {
     _ = totals("2026-01 --by district")
     _ = totals("2026-01 --district Hill --by region")
     _ = totals("2026-01 --item gloves")
     _ = run_command("db total 2026-01 --region Nowhere")
-    expect output("db status").lines().filter(line => line.contains("asked"))
+    expect question_counts()
       == ["2026-01 asked by district: 2 times", "2026-01 asked by nation-item: 1 time"]
+  })
+}
+
+test "a range is answered and counted for each of its months, and no others" with scenarios {
+  with_store(() => {
+    for count, month in ["2025-10", "2025-11", "2025-12", "2026-01", "2026-02"] {
+      write_file("sent.csv", "facility,item,count\nAsh,gloves,{count}")
+      _ = output("db seal {month} --facilities facilities.csv sent.csv")
+    }
+
+    expect totals("2025-11 2026-01") == ["2025-11,1,1,4", "2025-12,2,1,4", "2026-01,3,1,4"]
+    expect question_counts() == [
+      "2025-11 asked by nation: 1 time",
+      "2025-12 asked by nation: 1 time",
+      "2026-01 asked by nation: 1 time",
+    ]
+  })
+}
+
+test "a range with a gap is refused, and isn't counted" with scenarios {
+  with_january(() => {
+    _ = output("db seal 2026-03 --facilities facilities.csv")
+    expect run_command("db total 2026-01 2026-03") == failure(1, "2026-02 hasn't been sealed")
+    expect question_counts().is_empty()
   })
 }
 
@@ -378,15 +407,12 @@ test "a damaged summary is passed over, and built again" (position: u16) with sc
   })
 }
 
-table SampleMonth | text: Str {
-  january         | "2026-01"
-  february        | "2026-02"
-}
-
 type Step =
-  | send(SampleMonth, Rows)  // This seals the month, or resubmits if it's sealed.
+  | send(SampleMonth, Rows)                  // This seals the month, or resubmits if it's sealed.
+  | send_with_a_stranger(SampleMonth, Rows)  // One facility is only on other months' lists.
   | merge(SampleMonth)
   | ask(SampleMonth, Query)
+  | ask_range(SampleMonth, SampleMonth, Query)
   | summarize(allowance: u8)
 
 type Steps = List<Step> where it.size <= 12
@@ -399,43 +425,63 @@ fn summary_bytes_on_disk() -> Int {
   })
 }
 
-// Asks the program a question, and expects the model's answer.
-fn ask(month: SampleMonth, query: Query, latest: Rows) {
-  question = "{month.text}{query.arguments()}"
-  expected = query.lines(month.text, latest)
-  if expected.is_empty() {
-    expect run_command("db total {question}") == no_such_place()
-  } else {
-    expect totals(question) == expected
+// Returns the command that seals a month with these reports, or resubmits them if it's sealed.
+fn sending(ministry: Ministry, month: SampleMonth, reports: Str) -> Text {
+  write_file("sent.csv", reports)
+  if ministry.latest.has(month) { return "db resubmit {month.text} sent.csv" }
+  write_file("facilities.csv", month.facilities_csv())
+  "db seal {month.text} --facilities facilities.csv sent.csv"
+}
+
+fn send(edit ministry: Ministry, month: SampleMonth, rows: Rows) {
+  _ = output(sending(ministry, month, month.reports_csv(rows)))
+  ministry.receive(month, rows)
+}
+
+// Asks the program about some months in a row, and expects the model's answer.
+fn ask(edit ministry: Ministry, months: [SampleMonth], query: Query) {
+  last = if months.size > 1 { " {months[months.size - 1].text}" } else { "" }
+  question = "{months[0].text}{last}{query.arguments()}"
+  match ministry.ask(months, query) {
+    :lines(lines) => expect totals(question) == lines
+    :no_such_place => expect run_command("db total {question}") == no_such_place()
+    :not_sealed(month) =>
+      expect run_command("db total {question}") == failure(1, "{month.text} hasn't been sealed")
   }
 }
 
 // The questions in `usual` are asked after every step, so that summaries get built and then used.
-test "totals match a plain model, and summaries keep to the allowance" (
-  first: Rows,
+// Until a step seals December, there's a gap between the sealed months.
+test "totals and counts of questions match a plain model, and summaries keep to the allowance" (
+  first: [Rows; 3],
   usual: [Query; 3],
   steps: Steps,
 ) with scenarios {
   set_time_limit(120s)
-  with_store(() => {
-    write_file("facilities.csv", model.facilities_csv())
-    var latest = Map<SampleMonth, Rows>(), allowance = 1024
-    for step in [Step.send(:january, first), :summarize(255)].list() + steps {
-      match step {
-        :send(month, rows) => {
-          write_file("sent.csv", model.reports_csv(rows))
-          _ = output(
-            if latest.has(month) {
-              "db resubmit {month.text} sent.csv"
-            } else {
-              "db seal {month.text} --facilities facilities.csv sent.csv"
-            }
-          )
+  opening: List<Step> = [
+    :send(:january, first[0]),
+    :summarize(255),
+    :send(:february, first[1]),
+    :send(:november, first[2]),
+  ]
 
-          model.resubmit(edit latest.get_or_insert(month, Map()), rows)
+  with_store(() => {
+    var ministry = Ministry {}, allowance = 1024
+    for step in opening + steps {
+      match step {
+        :send(month, rows) => send(edit ministry, month, rows)
+        :send_with_a_stranger(month, rows) => {
+          reports = "{month.reports_csv(rows)}{month.unlisted},gloves,1"
+          problem = "facility {month.unlisted} isn't on this month's list"
+          expect run_command(sending(ministry, month, reports))
+            == failure(1, "sent.csv, line {reports.lines().size}: {problem}")
         }
-        :merge(month) => if latest.has(month) { _ = output("db merge {month.text}") }
-        :ask(month, query) => if latest.get(month) is some(rows) { ask(month, query, rows) }
+        :merge(month) => if ministry.latest.has(month) { _ = output("db merge {month.text}") }
+        :ask(month, query) => ask(edit ministry, [month], query)
+        :ask_range(one, other, query) => {
+          months = if Int(one) <= Int(other) { one.through(other) } else { other.through(one) }
+          ask(edit ministry, months, query)
+        }
         :summarize(size) => {
           allowance = 4 * Int(size)
           _ = output("db summarize --allowance {allowance}")
@@ -443,14 +489,17 @@ test "totals match a plain model, and summaries keep to the allowance" (
       }
 
       expect summary_bytes_on_disk() <= allowance
-      for month, rows in latest {
-        for query in usual { ask(month, query, rows) }
+      for months in SampleMonth.all.split_where(month => not ministry.latest.has(month)) {
+        if months.is_empty() { continue }
+        for query in usual { ask(edit ministry, months, query) }
       }
+
+      expect question_counts() == ministry.question_counts()
     }
   })
 }
 
-test "every combination of picks matches the model, from the batch and from summaries"
+test "every combination of picks matches the model over a range, from batches and from summaries"
     with scenarios {
   set_time_limit(120s)
   by = each(Set<Column>(), Set.of([Column.district]), Set.of([Column.facility, :region]))
@@ -460,18 +509,22 @@ test "every combination of picks matches the model, from the batch and from summ
     ((:ash, :masks), :zero),
     ((:birch, :masks), :many),
     ((:elm, :gloves), :most),
+    ((:ash_moved, :soap), :few),
+    ((:fir, :masks), :few),
   ])
 
   with_store(() => {
-    write_file("facilities.csv", model.facilities_csv())
-    write_file("january.csv", model.reports_csv(rows))
-    _ = output(seal_january)
+    var ministry = Ministry {}
+    for month in SampleMonth.all { send(edit ministry, month, rows) }
+    send(edit ministry, :december, Map.of_pairs([((:birch, :soap), :zero)]))
     for allowance in ["0", "1M"] {
       _ = output("db summarize --allowance {allowance}")
-      for picks in model.every_choice_of_picks([:ash, :date]) {
-        ask(:january, Query { by, picks, items }, rows)
+      for picks in model.every_choice_of_picks([:ash, :date, :fir]) {
+        ask(edit ministry, SampleMonth.all, Query { by, picks, items })
       }
     }
+
+    expect question_counts() == ministry.question_counts()
   })
 }
 

@@ -1,13 +1,28 @@
 // A slow and obvious version of the store, written from the spec. It keeps only the latest reports,
 // and shares no code with the program.
 
-// Two regions each have a district called Hill. The rows are in the order that totals are printed.
+// A row of a list of facilities. Two regions each have a district called Hill, and Ash moves from
+// one region to the other. The rows are in the order that totals are printed.
 pub table Clinic | path: [Str; 3] {
   ash            | ["North", "Hill", "Ash"]
   birch          | ["North", "Hill", "Birch"]
   cedar          | ["North", "Lake", "Cedar"]
+  ash_moved      | ["South", "Bay", "Ash"]
   date           | ["South", "Bay", "Date"]
   elm            | ["South", "Hill", "Elm"]
+  fir            | ["West", "Dune", "Fir"]
+}
+
+// Four months in a row, each with its own list of facilities, and a name that isn't on it.
+pub table SampleMonth | text: Str | clinics: List<Clinic>                   | unlisted: Str {
+  november            | "2025-11" | [:ash, :birch, :date, :elm]             | "Cedar"
+  december            | "2025-12" | [:ash, :birch, :cedar, :date, :fir]     | "Elm"
+  january             | "2026-01" | [:ash, :birch, :cedar, :date, :elm]     | "Fir"
+  february            | "2026-02" | [:cedar, :ash_moved, :date, :elm, :fir] | "Birch"
+}
+
+pub fn SampleMonth.through(self, last: SampleMonth) -> List<SampleMonth> {
+  SampleMonth.all.filter(month => Int(self) <= Int(month) <= Int(last))
 }
 
 pub type Supply = gloves | masks | soap
@@ -22,18 +37,57 @@ pub table Amount | text: Str             | number: i128? {
 
 pub type Rows = Map<(Clinic, Supply), Amount>
 
-pub fn facilities_csv() -> Text {
-  "region,district,facility\n" + Clinic.all.map(clinic => clinic.path.join(",")).join("\n")
+// The file is out of order, as the program mustn't rely on that.
+pub fn SampleMonth.facilities_csv(self) -> Text {
+  "region,district,facility\n" + @clinics.reversed().map(clinic => clinic.path.join(",")).join("\n")
 }
 
-pub fn reports_csv(rows: Rows) -> Text {
-  lines = rows.map(((clinic, supply), amount) => "{clinic.path[2]},{supply.name},{amount.text}")
-  "facility,item,count\n" + lines.join("\n")
+// Leaves out the rows of clinics that aren't on the month's list.
+pub fn SampleMonth.reports_csv(self, rows: Rows) -> Text {
+  var text = "facility,item,count\n"
+  for (clinic, supply), amount in rows {
+    if @clinics.has(clinic) { text.add("{clinic.path[2]},{supply.name},{amount.text}\n") }
+  }
+
+  text
 }
 
-pub fn resubmit(edit latest: Rows, rows: Rows) {
+// The latest reports of each sealed month, and how often each kind of question was asked of it.
+pub data Ministry {
+  latest: Map<SampleMonth, Rows> = Map(),
+  asked: Map<(SampleMonth, Text), Int> = Map(),
+}
+
+pub fn Ministry.receive(edit self, month: SampleMonth, rows: Rows) {
+  edit latest = @latest.get_or_insert(month, Map())
   latest.retain(((clinic, _), _) => not rows.any(((sender, _), _) => sender == clinic))
-  for key, amount in rows { latest[key] = amount }
+  for (clinic, supply), amount in rows {
+    if month.clinics.has(clinic) { latest[(clinic, supply)] = amount }
+  }
+}
+
+// An answer's lines don't include the header.
+pub type Answer = lines(List<Text>) | not_sealed(SampleMonth) | no_such_place
+
+pub fn Ministry.ask(edit self, months: [SampleMonth], query: Query) -> Answer {
+  var lines = List<Text>()
+  for month in months {
+    latest = @latest.get(month) else return :not_sealed(month)
+    lines.append(query.lines(month, latest))
+  }
+
+  if lines.is_empty() { return :no_such_place }
+  for month in months { @asked.increment((month, query.kind())) }
+  :lines(lines)
+}
+
+// The lines of `status` that count questions, sorted.
+pub fn Ministry.question_counts(self) -> List<Text> {
+  lines = @asked.map(((month, kind), times) => {
+    "{month.text} asked by {kind}: {times.with_noun("time", "times")}"
+  })
+
+  lines.sorted()
 }
 
 pub type Column = region | district | facility
@@ -78,16 +132,20 @@ fn Query.depth(self) -> Int {
   (@by.keys() + @picks.keys()).map(column => Int(column) + 1).max() else 0
 }
 
-// The lines of the answer, without the header.
-pub fn Query.lines(self, month: Str, latest: Rows) -> List<Text> {
-  asked = Clinic.all.filter(clinic => {
+fn Query.kind(self) -> Text {
+  level = ["nation", "region", "district", "facility"][@depth()]
+  if @items is :together { "{level}" } else { "{level}-item" }
+}
+
+fn Query.lines(self, month: SampleMonth, latest: Rows) -> List<Text> {
+  asked = month.clinics.filter(clinic => {
     @picks.all((column, picked) => clinic.path[Int(column)] == picked.path[Int(column)])
   })
 
   var lines = List<Text>()
   for place, clinics in asked.group_by(clinic => clinic.label(@depth())) {
     for (item, supplies) in @item_groups(latest) {
-      lines.push("{month},{place}{item}{figures(clinics, supplies, latest)}")
+      lines.push("{month.text},{place}{item}{figures(clinics, supplies, latest)}")
     }
   }
 
