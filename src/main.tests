@@ -343,6 +343,33 @@ test "a new month is sealed with summaries for what was asked of earlier ones" w
   })
 }
 
+test "a month that's sealed late isn't taken for the newest" with scenarios {
+  with_january(() => {
+    _ = totals("2026-01 --by region")
+    _ = output("db seal 2025-12 --facilities facilities.csv january.csv")
+    expect summaries() == ["2026-01 summary by region"]
+  })
+}
+
+test "every kind of question but the finest can get a summary of just its shape" with scenarios {
+  (question, name) = each(
+    ("", "nation"),
+    ("--by item", "nation-item"),
+    ("--by region", "region"),
+    ("--region North --item gloves", "region-item"),
+    ("--district Hill", "district"),
+    ("--by district --by item", "district-item"),
+    ("--facility Ash", "facility"),
+  )
+
+  with_january(() => {
+    _ = totals("2026-01 {question}")
+    _ = output("db summarize")
+    expect summaries() == ["2026-01 summary by {name}"]
+    expect files_read("2026-01 {question}") == ["2026-01.1.{name}.summary"]
+  })
+}
+
 test "an allowance has to be a size" with scenarios {
   with_store(() => {
     expect output("db summarize --allowance 64P") == "0 summaries in 0 of {1 << 56} bytes\n"
