@@ -34,7 +34,7 @@ pub fn seal(folder: Path, month: YearMonth, facilities: Upload, uploads: [Upload
 
   received = read_reports(roster, uploads, edit names)
   sealed = Sealed {
-    facilities: roster.size,
+    facilities: roster.facilities.size,
     reported: received.count(report => not report.counts.is_empty()),
   }
 
@@ -192,6 +192,8 @@ fn write_batch(
 }
 
 fn read_reports(roster: Roster, uploads: [Upload], edit names: Names) -> List<Report> {
+  claim if succeeds { roster.accepts(result) }
+
   var inbox = Inbox.new(roster)
   for upload in uploads {
     inbox.add_file(upload.text, edit names) catch mistake {

@@ -9,38 +9,43 @@ pub data Mistake { line: Int, message: Text }
 
 // Reads a file with the columns region, district and facility.
 pub fn read_roster(text: Str, edit names: Names) -> Roster {
-  var roster = Map<Name, Place>()
+  var roster = Roster.new()
   each_row(text, ["region", "district", "facility"], (line, region, district, facility) => {
     name = read_name(facility, "facility", line, edit names)
-    place = Place.facility(
-      read_name(region, "region", line, edit names),
-      read_name(district, "district", line, edit names),
-      name,
-    )
-
-    if roster.has(name) {
+    region_name = read_name(region, "region", line, edit names)
+    district_name = read_name(district, "district", line, edit names)
+    if roster.facilities.has(name) {
       fail Mistake { line, message: "facility {facility} is listed twice" }
     }
 
-    roster[name] = place
+    roster.add(region_name, district_name, name)
   })
 
-  if roster.is_empty() { fail Mistake { line: 1, message: "it lists no facilities" } }
+  if roster.facilities.is_empty() { fail Mistake { line: 1, message: "it lists no facilities" } }
   roster
 }
 
 // The reports that one command has read so far. Each facility has at most one.
-pub type Inbox { roster: Roster, received: Map<Place, Report> = Map() }
+pub type Inbox { pub readonly roster: Roster, received: Map<Place, Report> = Map() }
+  claim every place, report in @received { report.facility == place and @roster.lists(place) }
 
 pub fn Inbox.new(take roster: Roster) -> Inbox { Inbox { roster } }
 
-pub fn Inbox.into_reports(take self) -> List<Report> { @received.values() }
+pub fn Inbox.into_reports(take self) -> List<Report> {
+  claim (old self).roster.accepts(result)
+
+  @received.values()
+}
 
 // Reads a file with the columns facility, item and count. A blank count is one that isn't known.
 pub fn Inbox.add_file(edit self, text: Str, edit names: Names) {
+  claim identical(@roster, old @roster)
+
   var rows = Map<Place, Map<Name, Count?>>()
   each_row(text, ["facility", "item", "count"], (line, facility, item, count) => {
-    place = @roster.get(read_name(facility, "facility", line, edit names))
+    invariant every place, _ in rows { @roster.lists(place) }
+
+    place = @roster.facilities.get(read_name(facility, "facility", line, edit names))
       else fail Mistake { line, message: "facility {facility} isn't on this month's list" }
     if @received.has(place) {
       fail Mistake { line, message: "facility {facility} is in an earlier file too" }

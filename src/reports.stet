@@ -9,7 +9,63 @@ pub type Count = Int where it >= 0
 pub data Report { facility: Place, counts: Map<Name, Count> }
 
 // The facilities that are expected to report in a month, by name.
-pub type Roster = Map<Name, Place>
+pub type Roster { pub readonly facilities: Map<Name, Place> }
+  claim every name, place in @facilities { place is :facility(_, _, own) and own == name }
+
+pub fn Roster.new() -> Roster { Roster { facilities: Map() } }
+
+// Lists a facility, in place of any that has its name.
+pub fn Roster.add(edit self, region: Name, district: Name, name: Name) {
+  @facilities[name] = :facility(region, district, name)
+}
+
+pub spec fn Roster.lists(self, place: Place) -> Bool {
+  place is :facility(_, _, name) and @facilities.get(name) == place
+}
+
+pub spec fn count_from(reports: [Report], facility: Place) -> Int {
+  reports.count(report => report.facility == facility)
+}
+
+// Whether the reports are all from listed facilities, and no two are from the same one.
+pub spec fn Roster.accepts(self, reports: [Report]) -> Bool {
+  every place: Place {
+    count_from(reports, place) <= if @lists(place) { 1 } else { 0 }
+  }
+}
+
+// Whether there's one report for each listed facility, and no other.
+pub spec fn Roster.is_filled_by(self, reports: [Report]) -> Bool {
+  every place: Place {
+    count_from(reports, place) == if @lists(place) { 1 } else { 0 }
+  }
+}
+
+// The reports that came in, and one with no counts for each listed facility that sent nothing.
+pub spec fn Roster.with_silent(self, received: [Report]) -> [Report] {
+  claim if @accepts(received) { @is_filled_by(result) }
+
+  prove every place: Place {
+    @facilities.values().count(facility => facility == place) == if @lists(place) { 1 } else { 0 }
+  }
+
+  received + blanks_for(@facilities.values(), received)
+}
+
+spec fn blanks_for(facilities: [Place], received: [Report]) -> [Report] {
+  claim every place: Place {
+    count_from(result, place)
+      == if count_from(received, place) == 0 {
+        facilities.count(facility => facility == place)
+      } else {
+        0
+      }
+  }
+
+  facilities
+    .filter(facility => count_from(received, facility) == 0)
+    .map(facility => Report { facility, counts: Map() })
+}
 
 // What one report adds to a total. A count that wasn't given adds no facility, and a zero does.
 pub spec fn Report.amount(self, subject: Subject, measure: Measure) -> Int {
@@ -74,6 +130,8 @@ fn Report.cells(self) -> List<Cell> {
 
 // Returns the cells of a month in which only these reports came in.
 pub fn batch_of(roster: Roster, take reports: List<Report>) -> List<Cell> {
+  claim adds_up_to(result, roster.with_silent(old reports))
+
   // The facilities that sent nothing add to no total, and not to the number that reported.
   claim every key: Key {
     every measure: Measure {
@@ -83,25 +141,25 @@ pub fn batch_of(roster: Roster, take reports: List<Report>) -> List<Cell> {
   }
 
   reporting = Set.of(reports.map(report => report.facility))
-  for _, facility in roster {
-    invariant every key: Key {
-      every measure: Measure {
-        key.subject is :roster
-          or sum_of_reports(reports, key, measure) == sum_of_reports(old reports, key, measure)
-      }
+  silent = roster.facilities.values().filter(facility => not reporting.has(facility))
+  prove every place: Place { reporting.has(place) == (count_from(reports, place) != 0) }
+  blanks = silent.map(facility => Report { facility, counts: Map() })
+  prove identical(blanks, blanks_for(roster.facilities.values(), reports))
+  prove every key: Key {
+    every measure: Measure {
+      key.subject is :roster or sum_of_reports(blanks, key, measure) == 0
     }
-
-    if not reporting.has(facility) { reports.push(Report { facility, counts: Map() }) }
   }
 
+  reports.append(blanks)
   cells_of(reports)
 }
 
 pub fn roster_of(batch: [Cell]) -> Roster {
-  var roster = Map<Name, Place>()
+  var roster = Roster.new()
   for cell in batch {
-    if cell.key.subject is :roster and cell.key.place is :facility(_, _, name) {
-      roster[name] = cell.key.place
+    if cell.key.subject is :roster and cell.key.place is :facility(region, district, name) {
+      roster.add(region, district, name)
     }
   }
 

@@ -14,7 +14,11 @@ fn national(batch: [Cell], subject: Subject) -> Tally? {
   tallies.get(Key { place: :nation, subject })
 }
 
-fn three_clinics() -> Roster { Map.of([2, 3, 4], n => (Name(u32(n)), clinic(u32(n)))) }
+fn three_clinics() -> Roster {
+  var roster = Roster.new()
+  for number in 2..=4 { roster.add(Name(0), Name(1), Name(u32(number))) }
+  roster
+}
 
 test "a zero counts as reported, and a facility that sent nothing is only expected" {
   batch =
