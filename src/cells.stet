@@ -66,6 +66,19 @@ pub fn roll_up(cells: [Cell], shape: Shape) -> Tallies {
   tallies
 }
 
+pub spec fn has_facilities(tallies: Tallies, key: Key) -> Bool {
+  tallies.get(key) is some(tally) and tally.facilities > 0
+}
+
+// Leaves out the keys whose cells cancel out, as those of a withdrawn report do.
+pub fn keys_with_facilities(tallies: Tallies) -> List<Key> {
+  claim every key: Key {
+    result.count_of(key) == if has_facilities(tallies, key) { 1 } else { 0 }
+  }
+
+  tallies.filter_map((key, tally) => if tally.facilities > 0 { key } else { none })
+}
+
 // Rolls cells up into a list, without the cells that add nothing.
 pub fn summarize(cells: [Cell], shape: Shape) -> List<Cell> {
   // A summary gives the same total as its cells, for all that it retains.

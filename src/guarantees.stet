@@ -2,7 +2,7 @@
 // latest reports, whichever summary supplied it. Nothing here runs.
 import ./answers { Question, Source, Total }
 import ./cells { Cell, Measure, sum_for }
-import ./names { Names }
+import ./names { Name, Names }
 import ./reports { Report, adds_up_to, sum_at, sum_of_reports }
 import ./shapes { Key, Place }
 
@@ -86,9 +86,83 @@ pub proof fn any_suitable_source_is_right(
   require source.cells == batch + patches
     or source.cells == cells.summarize(batch, source.shape) + patches
 
-  claim every total in answers.answer(question, source, names) { is_right(total, latest) } by {
+  claim if answers.answer(question, source, names) returns totals {
+    is_the_answer(totals, question, latest)
+  }
+
+  prove gives_totals(source, latest)
+
+  if answers.answer(question, source, names) returns totals {
+    answer_is_right(totals, question, source, latest)
+  }
+}
+
+// Whether a source has the sums of these reports, for all that its shape can tell.
+pub spec fn gives_totals(source: Source, latest: [Report]) -> Bool {
+  every key: Key {
+    every measure: Measure {
+      if source.shape.can_tell(key) {
+        sum_for(source.cells, key, measure) == sum_of_reports(latest, key, measure)
+      }
+    }
+  }
+}
+
+pub proof fn answer_is_right(
+  totals: [Total],
+  question: Question,
+  source: Source,
+  latest: [Report],
+) {
+  require source.shape.retains(question.shape()) and gives_totals(source, latest)
+  require question.is_answered_by(totals, source.cells)
+
+  claim is_the_answer(totals, question, latest)
+
+  prove every total in totals { is_right(total, latest) } by {
     counts_of_facilities(latest, total.key)
   }
+
+  prove every place: Place {
+    if question.selects(place) {
+      answers.is_listed(source.cells, place) == is_listed(latest, place)
+    }
+  } by {
+    someone_counts(latest, Key { place, subject: :roster })
+  }
+
+  prove every item: Name {
+    if question.by.has(:item) {
+      answers.is_counted(source.cells, item) == is_reported(latest, item)
+    }
+  } by {
+    someone_counts(latest, Key { place: :nation, subject: :item(item) })
+  }
+}
+
+// Whether every total is right, and there's one for each listed place and item that's asked about.
+pub spec fn is_the_answer(totals: [Total], question: Question, latest: [Report]) -> Bool {
+  (every total in totals { is_right(total, latest) }) and every key: Key {
+    is_wanted = question.selects(key.place)
+      and is_listed(latest, key.place)
+      and question.shows(key.subject, item => is_reported(latest, item))
+    answers.lines_for(totals, key) == if is_wanted { 1 } else { 0 }
+  }
+}
+
+spec fn is_listed(latest: [Report], place: Place) -> Bool {
+  latest.any(report => place.contains(report.facility))
+}
+
+spec fn is_reported(latest: [Report], item: Name) -> Bool {
+  latest.any(report => report.counts.has(item))
+}
+
+proof fn someone_counts(latest: [Report], key: Key) {
+  claim (sum_of_reports(latest, key, :facilities) > 0)
+    == latest.any(report => key.place.contains(report.facility) and has_reported(report, key))
+
+  counts_of_facilities(latest, key)
 }
 
 // `latest` has a report for each facility on the month's list, with no counts if it sent none.
