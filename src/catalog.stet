@@ -12,6 +12,11 @@ pub type Catalog {
   pub readonly summaries: List<Summary> = [],  // The candidates that were chosen.
 }
   claim @summaries.sum(summary => summary.file.size) <= @allowance
+  // No summary is of another month, or of a batch that has been replaced.
+  claim every summary in @summaries {
+    @months.get(summary.month) is some(stored) and stored.candidates.has(summary)
+  }
+  claim every month, stored in @months { stored.is_all_of(month) }
 
 pub Catalog is Bytes { is_saved = true }
 
@@ -20,6 +25,10 @@ pub data Month {
   batch: StoredFile,
   candidates: List<Summary>,       // Each summary that could be built from the batch.
   patches: List<StoredFile> = [],  // The differences that resubmissions have made to the batch.
+}
+
+pub fn Month.is_all_of(self, month: YearMonth) -> Bool {
+  @candidates.all(summary => summary.month == month)
 }
 
 // A month's batch, rolled up to a shape.
@@ -47,8 +56,17 @@ pub fn file_name(month: YearMonth, label: Str, kind: FileKind) -> Text {
 
 pub fn Catalog.new(allowance: Size) -> Catalog { Catalog { allowance } }
 
+pub spec fn Catalog.keeps_other_months(self, earlier: Catalog, changed: YearMonth) -> Bool {
+  every month: YearMonth {
+    month == changed or @months.get(month) == earlier.months.get(month)
+  }
+}
+
 // Gives a month a new batch. The summaries of its old one no longer apply.
 pub fn Catalog.put_batch(edit self, month: YearMonth, take stored: Month) {
+  proved require stored.is_all_of(month)
+  claim @months.get(month) == old stored and @keeps_other_months(old self, month)
+
   @summaries.retain(summary => summary.month != month)
   @months[month] = stored
 }
@@ -62,6 +80,8 @@ pub fn Catalog.add_patch(edit self, month: YearMonth, take patch: StoredFile) {
 }
 
 pub fn Catalog.choose_summaries(edit self, asked: Questions, allowance: Size) {
+  claim @allowance == allowance and identical(@months, old @months)
+
   picks = planner.plan(@prospects(asked), allowance)
   @allowance = allowance
   @summaries = picks
@@ -70,12 +90,32 @@ pub fn Catalog.choose_summaries(edit self, asked: Questions, allowance: Size) {
 // The newest month comes first, so it wins ties. It's expected to get the questions that have been
 // asked about any month, or it would have no summaries just when it's most wanted.
 fn Catalog.prospects(self, asked: Questions) -> List<Prospect> {
-  newest = @months.keys().max()
-  @months.keys().sorted().reversed().map(month => Prospect {
+  claim result.size == @months.size
+  claim every at, month in @newest_first() {
+    result[at].batch_size == @months[month].batch.size
+      and result[at].candidates == @months[month].candidates
+      and every needed: Shape {
+        (result[at].demand.get(needed) else 0)
+          == if at == 0 { asked.times_in_all(needed) } else { asked.times(month, needed) }
+      }
+  }
+
+  months = @newest_first()
+  months.map(month => Prospect {
     batch_size: @months[month].batch.size,
     candidates: @months[month].candidates,
-    demand: if month == newest { asked.about_any_month() } else { asked.about(month) },
+    demand: if month == months[0] { asked.about_any_month() } else { asked.about(month) },
   })
+}
+
+fn Catalog.newest_first(self) -> List<YearMonth> {
+  claim result.size == @months.size
+    and every month: YearMonth { result.has(month) == @months.has(month) }
+  claim every later in 0..result.size {
+    every earlier in later + 1..result.size { result[earlier] < result[later] }
+  }
+
+  @months.keys().sorted().reversed()
 }
 
 pub fn Catalog.smallest_summary(self, month: YearMonth, needed: Shape) -> Summary? {

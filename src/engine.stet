@@ -181,6 +181,8 @@ fn write_batch(
   batch: [Cell],
   names: Names,
 ) -> Month {
+  claim if succeeds { result.is_all_of(month) }
+
   Month {
     revision,
     batch: opened.write(

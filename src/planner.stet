@@ -15,9 +15,13 @@ data Offer { summary: Summary, prospect: Size, saving: i128 }
 // anything. A tie goes to the one that's listed first.
 pub fn plan(prospects: [Prospect], allowance: Size) -> List<Summary> {
   claim result.sum(summary => summary.file.size) <= allowance
+  claim every pick in result { is_offered(prospects, pick) }
 
   var offers = offers_of(prospects), picks = List<Summary>(), room = allowance
   while best_offer(offers, room) is some(at) {
+    invariant every offer in offers { is_offered(prospects, offer.summary) }
+    invariant every pick in picks { is_offered(prospects, pick) }
+
     best = offers.remove(at)
     picks.push(best.summary)
     room -= best.summary.file.size
@@ -33,7 +37,13 @@ pub fn plan(prospects: [Prospect], allowance: Size) -> List<Summary> {
   picks
 }
 
+pub spec fn is_offered(prospects: [Prospect], summary: Summary) -> Bool {
+  any prospect in prospects { prospect.candidates.has(summary) }
+}
+
 fn offers_of(prospects: [Prospect]) -> List<Offer> {
+  claim every offer in result { is_offered(prospects, offer.summary) }
+
   var offers = List<Offer>()
   for at, prospect in prospects {
     for summary in prospect.candidates {

@@ -10,6 +10,8 @@ import ./store { Store }
 
 // Describes each summary that could be built from a batch, so that planning needn't read it.
 pub fn candidates(month: YearMonth, revision: Int, batch: [Cell], names: Names) -> List<Summary> {
+  claim every summary in result { summary.month == month }
+
   shapes.summary_shapes().map(shape => {
     name = catalog.file_name(month, "{revision}.{shape.name()}", :summary)
     Summary { month, shape, file: StoredFile.of(name, contents_of(batch, shape, names)) }
