@@ -31,7 +31,7 @@ fn chosen(
     saved.put_batch(sample.month, stored)
   }
 
-  for (sample, level) in questions { asked.record(sample.month, by(level)) }
+  for (sample, level) in questions { asked.record([sample.month], by(level)) }
   saved.choose_summaries(asked, allowance)
   expect saved.allowance == allowance
   saved.summaries

@@ -3,6 +3,8 @@ import time { YearMonth }
 import ./answers { Question, Source, Total }
 import ./catalog { Catalog, Month, StoredFile }
 import ./cells { Cell }
+import ./contents { Contents, reads_agree, records }
+import ./guarantees
 import ./intake { Inbox }
 import ./names { Names }
 import ./reports { Report, Roster }
@@ -113,11 +115,25 @@ pub fn total(
   edit names: Names,
   add: fn(YearMonth, Total, Names),
 ) -> List<Note> {
+  // Each month is answered once and in order, and the question is counted for all of them.
+  claim before answer_month(_, month, asked, _, _) {
+    months.get(answer_month.calls.size) == month and asked == question
+  }
+
+  claim if succeeds {
+    answer_month.calls.size == months.size and Store.record_question called
+  }
+
+  claim before Store.record_question(_, counted, needed) {
+    counted == months and needed == question.shape()
+  }
+
   opened = store.open_to_read(folder)
   var has_totals = false, notes = List<Note>()
-  for month in months {
-    source = read_source(opened, month, question.shape(), edit names, edit notes)
-    for found in answers.answer(question, source, names) {
+  for at, month in months {
+    invariant answer_month.calls.size == at
+
+    for found in answer_month(opened, month, question, edit names, edit notes) {
       add(month, found, names)
       has_totals = true
     }
@@ -131,6 +147,35 @@ pub fn total(
   notes
 }
 
+fn answer_month(
+  opened: Store,
+  month: YearMonth,
+  question: Question,
+  edit names: Names,
+  edit notes: List<Note>,
+) -> List<Total> {
+  // The answer is that of the latest reports, whichever summary supplied it.
+  claim every disk: Contents {
+    every latest: List<Report> {
+      if succeeds and reads_agree(disk) and records(disk, opened.catalog.months[month], latest) {
+        guarantees.is_the_answer(result, question, latest)
+      }
+    }
+  }
+
+  source = read_source(opened, month, question.shape(), edit names, edit notes)
+  totals = answers.answer(question, source, names)
+  prove every latest: List<Report> {
+    if guarantees.gives_totals(source, latest) {
+      guarantees.is_the_answer(totals, question, latest)
+    }
+  } by {
+    guarantees.answer_is_right(totals, question, source, latest)
+  }
+
+  totals
+}
+
 // Reads the smallest suitable summary, or else the batch, along with the month's differences.
 fn read_source(
   opened: Store,
@@ -139,6 +184,24 @@ fn read_source(
   edit names: Names,
   edit notes: List<Note>,
 ) -> Source {
+  claim if succeeds {
+    opened.catalog.months.has(month) and result.shape.retains(needed)
+  }
+
+  // The smallest suitable summary is only passed over if it can't be read.
+  claim if succeeds and opened.catalog.smallest_summary(month, needed) is some(smallest) {
+    Store.read_cells(file: smallest.file) failed _
+      or (last Store.read_cells(_, file, _) returned _ and file == smallest.file)
+  }
+
+  claim every disk: Contents {
+    every latest: List<Report> {
+      if succeeds and reads_agree(disk) and records(disk, opened.catalog.months[month], latest) {
+        guarantees.gives_totals(result, latest)
+      }
+    }
+  }
+
   stored = sealed_month(opened.catalog, month)
   patches = read_all(opened, stored.patches, edit names)
   if opened.catalog.smallest_summary(month, needed) is some(summary) {
@@ -169,8 +232,19 @@ fn read_latest(opened: Store, stored: Month, edit names: Names) -> List<Cell> {
 }
 
 fn read_all(opened: Store, files: [StoredFile], edit names: Names) -> List<Cell> {
+  claim every disk: Contents {
+    if succeeds and reads_agree(disk) { contents.hold_together(disk, files, result) }
+  }
+
   var all = List<Cell>()
-  for file in files { all.append(opened.read_cells(file, edit names)) }
+  for at, file in files {
+    invariant every disk: Contents {
+      if reads_agree(disk) { contents.hold_together(disk, files[..at], all) }
+    }
+
+    all.append(opened.read_cells(file, edit names))
+  }
+
   all
 }
 

@@ -2,7 +2,7 @@
 // latest reports, whichever summary supplied it. Nothing here runs.
 import ./answers { Question, Source, Total }
 import ./cells { Cell, Measure, sum_for }
-import ./names { Name, Names }
+import ./names { Name }
 import ./reports { Report, adds_up_to, sum_at, sum_of_reports }
 import ./shapes { Key, Place }
 
@@ -71,30 +71,6 @@ pub proof fn merging_keeps_totals(current: [Cell], latest: [Report]) {
   require adds_up_to(current, latest)
 
   claim adds_up_to(cells.summarize(current, shapes.finest), latest)
-}
-
-pub proof fn any_suitable_source_is_right(
-  batch: [Cell],
-  patches: [Cell],
-  latest: [Report],
-  source: Source,
-  question: Question,
-  names: Names,
-) {
-  require adds_up_to(batch + patches, latest)
-  require source.shape.retains(question.shape())
-  require source.cells == batch + patches
-    or source.cells == cells.summarize(batch, source.shape) + patches
-
-  claim if answers.answer(question, source, names) returns totals {
-    is_the_answer(totals, question, latest)
-  }
-
-  prove gives_totals(source, latest)
-
-  if answers.answer(question, source, names) returns totals {
-    answer_is_right(totals, question, source, latest)
-  }
 }
 
 // Whether a source has the sums of these reports, for all that its shape can tell.

@@ -16,8 +16,18 @@ pub spec fn Questions.times_in_all(self, needed: Shape) -> Int {
   @by_month.values().sum(demand => demand.get(needed) else 0)
 }
 
-pub fn Questions.record(edit self, month: YearMonth, needed: Shape) {
-  @by_month.get_or_insert(month, Map()).get_or_insert(needed, 0) += 1
+// A question about several months counts once for each of them.
+pub fn Questions.record(edit self, months: [YearMonth], needed: Shape) {
+  claim every month: YearMonth {
+    every shape: Shape {
+      @times(month, shape)
+        == (old self).times(month, shape) + if shape == needed { months.count_of(month) } else { 0 }
+    }
+  }
+
+  for month in months {
+    @by_month.get_or_insert(month, Map()).get_or_insert(needed, 0) += 1
+  }
 }
 
 pub fn Questions.about(self, month: YearMonth) -> Demand { @by_month.get(month) else Map() }

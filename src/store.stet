@@ -109,7 +109,7 @@ pub fn Store.questions(self) -> Questions {
 pub fn Store.record_question(self, months: [YearMonth], needed: Shape) {
   io.update("{@folder}/{questions_name}", contents => {
     var asked = if contents is some(saved) { questions_in(saved) } else { Questions {} }
-    for month in months { asked.record(month, needed) }
+    asked.record(months, needed)
     with_checksum(asked)
   }) catch io.Error(e) {
     fail Problem.disk(e)

@@ -1,0 +1,65 @@
+// What a store's files hold, in terms that claims can use. Nothing here runs.
+//
+// A proof can't see the disk, so the claims about commands hold for any `Contents` that agrees with
+// what the command read and wrote. That the real disk is one rests on the file format and the
+// checksums, which are only tested.
+import ./catalog { Month, StoredFile, Summary }
+import ./cells { Cell, Measure, sum_for }
+import ./reports { Report, sum_of_reports }
+import ./shapes { Key }
+import ./store { Store }
+
+// The cells that each name, size and checksum stands for.
+pub type Contents = Map<StoredFile, List<Cell>>
+
+pub spec fn sum_in(disk: Contents, file: StoredFile, key: Key, measure: Measure) -> Int {
+  if disk.get(file) is some(held) { sum_for(held, key, measure) } else { 0 }
+}
+
+pub spec fn sum_in_all(disk: Contents, files: [StoredFile], key: Key, measure: Measure) -> Int {
+  files.sum(file => sum_in(disk, file, key, measure))
+}
+
+// A file doesn't keep the order of its cells, so only their sums are compared.
+pub spec fn holds(disk: Contents, file: StoredFile, all: [Cell]) -> Bool {
+  every key: Key {
+    every measure: Measure {
+      sum_in(disk, file, key, measure) == sum_for(all, key, measure)
+    }
+  }
+}
+
+pub spec fn hold_together(disk: Contents, files: [StoredFile], all: [Cell]) -> Bool {
+  every key: Key {
+    every measure: Measure {
+      sum_in_all(disk, files, key, measure) == sum_for(all, key, measure)
+    }
+  }
+}
+
+// Whether each file that has been read gave the cells that it stands for.
+pub spec fn reads_agree(disk: Contents) -> Bool {
+  every Store.read_cells(_, file, _) returned found { holds(disk, file, found) }
+}
+
+pub spec fn summarizes(disk: Contents, summary: Summary, batch: StoredFile) -> Bool {
+  every key: Key {
+    every measure: Measure {
+      if summary.shape.can_tell(key) {
+        sum_in(disk, summary.file, key, measure) == sum_in(disk, batch, key, measure)
+      }
+    }
+  }
+}
+
+// The rule that every command keeps for a month: its batch and differences add up to the latest
+// reports, and each summary that could be built is of that batch.
+pub spec fn records(disk: Contents, stored: Month, latest: [Report]) -> Bool {
+  (every summary in stored.candidates { summarizes(disk, summary, stored.batch) })
+    and every key: Key {
+      every measure: Measure {
+        sum_in(disk, stored.batch, key, measure) + sum_in_all(disk, stored.patches, key, measure)
+          == sum_of_reports(latest, key, measure)
+      }
+    }
+}
