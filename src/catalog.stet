@@ -56,8 +56,9 @@ pub fn file_name(month: YearMonth, label: Str, kind: FileKind) -> Text {
 
 pub fn Catalog.new(allowance: Size) -> Catalog { Catalog { allowance } }
 
-pub spec fn Catalog.keeps_other_months(self, earlier: Catalog, changed: YearMonth) -> Bool {
-  every month: YearMonth {
+// Whether the allowance and the other months are as they were. The chosen summaries may differ.
+pub spec fn Catalog.keeps_all_but(self, earlier: Catalog, changed: YearMonth) -> Bool {
+  @allowance == earlier.allowance and every month: YearMonth {
     month == changed or @months.get(month) == earlier.months.get(month)
   }
 }
@@ -65,7 +66,7 @@ pub spec fn Catalog.keeps_other_months(self, earlier: Catalog, changed: YearMont
 // Gives a month a new batch. The summaries of its old one no longer apply.
 pub fn Catalog.put_batch(edit self, month: YearMonth, take stored: Month) {
   proved require stored.is_all_of(month)
-  claim @months.get(month) == old stored and @keeps_other_months(old self, month)
+  claim @months.get(month) == old stored and @keeps_all_but(old self, month)
 
   @summaries.retain(summary => summary.month != month)
   @months[month] = stored

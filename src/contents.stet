@@ -8,6 +8,7 @@ import ./cells { Cell, Measure, sum_for }
 import ./reports { Report, sum_of_reports }
 import ./shapes { Key }
 import ./store { Store }
+import ./summaries
 
 // The cells that each name, size and checksum stands for.
 pub type Contents = Map<StoredFile, List<Cell>>
@@ -42,7 +43,28 @@ pub spec fn reads_agree(disk: Contents) -> Bool {
   every Store.read_cells(_, file, _) returned found { holds(disk, file, found) }
 }
 
-pub spec fn summarizes(disk: Contents, summary: Summary, batch: StoredFile) -> Bool {
+// Whether each summary that has been described stands for the cells that it was described from.
+pub spec fn descriptions_agree(disk: Contents) -> Bool {
+  every summaries.describe(_, all, _) returned file { holds(disk, file, all) }
+}
+
+// Whether each file that has been written or described stands for the cells that it was made from.
+pub spec fn writes_agree(disk: Contents) -> Bool {
+  descriptions_agree(disk)
+    and every Store.write_cells(_, _, all, _) returned file { holds(disk, file, all) }
+}
+
+pub spec fn holds_summary(disk: Contents, summary: Summary, batch: [Cell]) -> Bool {
+  every key: Key {
+    every measure: Measure {
+      if summary.shape.can_tell(key) {
+        sum_in(disk, summary.file, key, measure) == sum_for(batch, key, measure)
+      }
+    }
+  }
+}
+
+spec fn summarizes(disk: Contents, summary: Summary, batch: StoredFile) -> Bool {
   every key: Key {
     every measure: Measure {
       if summary.shape.can_tell(key) {

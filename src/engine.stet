@@ -3,7 +3,7 @@ import time { YearMonth }
 import ./answers { Question, Source, Total }
 import ./catalog { Catalog, Month, StoredFile }
 import ./cells { Cell }
-import ./contents { Contents, reads_agree, records }
+import ./contents { Contents, reads_agree, records, writes_agree }
 import ./guarantees
 import ./intake { Inbox }
 import ./names { Names }
@@ -29,6 +29,26 @@ pub data Sealed { facilities: Int, reported: Int }
 
 // Sealing the same reports again succeeds, so that a command that was cut off can be repeated.
 pub fn seal(folder: Path, month: YearMonth, facilities: Upload, uploads: [Upload]) -> Sealed {
+  // A new month holds the reports that were read, and each other listed facility as missing.
+  claim before Store.commit(opened, next) {
+    opened.catalog.months.has(month)
+      or (last intake.read_roster returned roster
+        and last read_reports returned received
+        and roster.is_filled_by(roster.with_silent(received))
+        and next.months.get(month) is some(stored)
+        and every disk: Contents {
+          if writes_agree(disk) { records(disk, stored, roster.with_silent(received)) }
+        })
+  }
+
+  // No month that's already sealed changes.
+  claim before Store.commit(opened, next) {
+    next.keeps_all_but(opened.catalog, month)
+      and (not opened.catalog.months.has(month) or next.months == opened.catalog.months)
+  }
+
+  claim if succeeds { Store.commit returned _ }
+
   var names = Names.new()
   roster = intake.read_roster(facilities.text, edit names) catch mistake {
     fail Refusal.bad_upload(facilities.name, mistake)
@@ -68,7 +88,7 @@ pub fn resubmit(folder: Path, month: YearMonth, uploads: [Upload]) -> Resubmitte
   var next = copy opened.catalog
   if not patch.is_empty() {
     name = catalog.file_name(month, "{stored.revision + 1}", :patch)
-    next.add_patch(month, opened.write(name, sheets.encode(patch, names)))
+    next.add_patch(month, opened.write_cells(name, patch, names))
   }
 
   finish(edit opened, next)
@@ -78,6 +98,23 @@ pub fn resubmit(folder: Path, month: YearMonth, uploads: [Upload]) -> Resubmitte
 // Replaces a month's batch and differences with one new batch. Returns how many files of
 // differences there were.
 pub fn merge(folder: Path, month: YearMonth) -> Int {
+  // No total changes, and no differences are left.
+  claim before Store.commit(opened, next) {
+    next.keeps_all_but(opened.catalog, month)
+      and opened.catalog.months.get(month) is some(earlier)
+      and next.months.get(month) is some(merged)
+      and merged.patches.is_empty()
+      and every disk: Contents {
+        every latest: List<Report> {
+          if reads_agree(disk) and writes_agree(disk) and records(disk, earlier, latest) {
+            records(disk, merged, latest)
+          }
+        }
+      }
+  }
+
+  claim if succeeds { Store.commit returned _ }
+
   var opened = store.open_to_change(folder), names = Names.new()
   stored = sealed_month(opened.catalog, month)
   var next = copy opened.catalog
@@ -94,6 +131,11 @@ pub fn merge(folder: Path, month: YearMonth) -> Int {
 
 // Chooses the summaries again, within a new allowance if there is one. Returns the new catalog.
 pub fn summarize(folder: Path, allowance: Size?) -> Catalog {
+  claim before Store.commit(opened, next) {
+    next.months == opened.catalog.months
+      and next.allowance == (allowance else opened.catalog.allowance)
+  }
+
   var opened = store.open_to_change(folder)
   var next = copy opened.catalog
   next.choose_summaries(opened.questions(), allowance else next.allowance)
@@ -228,6 +270,14 @@ fn sealed_month(saved: Catalog, month: YearMonth) -> Month {
 
 // Returns the cells of a month's batch, followed by the differences that have come in since.
 fn read_latest(opened: Store, stored: Month, edit names: Names) -> List<Cell> {
+  claim every disk: Contents {
+    every latest: List<Report> {
+      if succeeds and reads_agree(disk) and records(disk, stored, latest) {
+        reports.adds_up_to(result, latest)
+      }
+    }
+  }
+
   opened.read_cells(stored.batch, edit names) + read_all(opened, stored.patches, edit names)
 }
 
@@ -257,12 +307,17 @@ fn write_batch(
 ) -> Month {
   claim if succeeds { result.is_all_of(month) }
 
+  claim every disk: Contents {
+    every latest: List<Report> {
+      if succeeds and writes_agree(disk) and reports.adds_up_to(batch, latest) {
+        records(disk, result, latest)
+      }
+    }
+  }
+
   Month {
     revision,
-    batch: opened.write(
-      catalog.file_name(month, "{revision}", :batch),
-      sheets.encode(batch, names),
-    ),
+    batch: opened.write_cells(catalog.file_name(month, "{revision}", :batch), batch, names),
     candidates: summaries.candidates(month, revision, batch, names),
   }
 }

@@ -67,12 +67,6 @@ proof fn cells_at_facilities(
   }
 }
 
-pub proof fn merging_keeps_totals(current: [Cell], latest: [Report]) {
-  require adds_up_to(current, latest)
-
-  claim adds_up_to(cells.summarize(current, shapes.finest), latest)
-}
-
 // Whether a source has the sums of these reports, for all that its shape can tell.
 pub spec fn gives_totals(source: Source, latest: [Report]) -> Bool {
   every key: Key {

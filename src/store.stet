@@ -64,7 +64,8 @@ pub fn Store.has_intact(self, file: StoredFile) -> Bool {
 }
 
 // Writes a file of reports, which only counts once a catalog that lists it has been committed.
-pub fn Store.write(self, take name: Text, contents: [u8]) -> StoredFile {
+pub fn Store.write_cells(self, take name: Text, all: [Cell], names: Names) -> StoredFile {
+  contents = sheets.encode(all, names)
   io.save("{@folder}/{name}", contents)
   StoredFile.of(name, contents)
 }

@@ -3,23 +3,39 @@
 import time { YearMonth }
 import ./catalog { StoredFile, Summary }
 import ./cells { Cell }
+import ./contents { Contents }
 import ./names { Names }
-import ./shapes { Shape }
+import ./shapes
 import ./sheets
 import ./store { Store }
 
 // Describes each summary that could be built from a batch, so that planning needn't read it.
 pub fn candidates(month: YearMonth, revision: Int, batch: [Cell], names: Names) -> List<Summary> {
   claim every summary in result { summary.month == month }
+  claim every disk: Contents {
+    if contents.descriptions_agree(disk) {
+      every summary in result { contents.holds_summary(disk, summary, batch) }
+    }
+  }
 
-  shapes.summary_shapes().map(shape => {
+  var all = List<Summary>()
+  for shape in shapes.summary_shapes() {
+    invariant every disk: Contents {
+      if contents.descriptions_agree(disk) {
+        every summary in all { contents.holds_summary(disk, summary, batch) }
+      }
+    }
+
     name = catalog.file_name(month, "{revision}.{shape.name()}", :summary)
-    Summary { month, shape, file: StoredFile.of(name, contents_of(batch, shape, names)) }
-  })
+    all.push(Summary { month, shape, file: describe(name, cells.summarize(batch, shape), names) })
+  }
+
+  all
 }
 
-fn contents_of(batch: [Cell], shape: Shape, names: Names) -> List<u8> {
-  sheets.encode(cells.summarize(batch, shape), names)
+// The file that these cells would make. Other bytes can't be written or read under its checksum.
+pub fn describe(take name: Text, all: [Cell], names: Names) -> StoredFile {
+  StoredFile.of(name, sheets.encode(all, names))
 }
 
 // Builds the summaries that the catalog lists, unless their files are there and sound.
@@ -29,7 +45,7 @@ pub fn build_missing(opened: Store) {
     var names = Names.new()
     batch = opened.read_cells(opened.catalog.months[month].batch, edit names)
     for summary in group {
-      opened.write_summary(summary, contents_of(batch, summary.shape, names))
+      opened.write_summary(summary, sheets.encode(cells.summarize(batch, summary.shape), names))
     }
   }
 }
