@@ -85,3 +85,13 @@ pub spec fn records(disk: Contents, stored: Month, latest: [Report]) -> Bool {
       }
     }
 }
+
+// Whether a month differs from what it was just by these cells among its differences.
+pub spec fn is_patched(disk: Contents, earlier: Month, stored: Month, patch: [Cell]) -> Bool {
+  stored.batch == earlier.batch and stored.candidates == earlier.candidates and every key: Key {
+    every measure: Measure {
+      sum_in_all(disk, stored.patches, key, measure)
+        == sum_in_all(disk, earlier.patches, key, measure) + sum_for(patch, key, measure)
+    }
+  }
+}

@@ -80,15 +80,62 @@ pub data Resubmitted { reports: Int, changed: Int }
 
 // Each report replaces all of that facility's earlier one. Only the differences are stored.
 pub fn resubmit(folder: Path, month: YearMonth, uploads: [Upload]) -> Resubmitted {
+  // The month then holds the new reports in place of those facilities' old ones, and still has one
+  // for each facility that it was sealed with.
+  claim before Store.commit(opened, next) {
+    next.keeps_all_but(opened.catalog, month)
+      and opened.catalog.months.get(month) is some(earlier)
+      and next.months.get(month) is some(patched)
+      and last read_reports returned received
+      and every disk: Contents {
+        every latest: List<Report> {
+          if reads_agree(disk) and writes_agree(disk) and records(disk, earlier, latest) {
+            records(disk, patched, guarantees.replaced(latest, received))
+              and guarantees.keeps_the_list(latest, received)
+          }
+        }
+      }
+  }
+
+  claim if succeeds { Store.commit returned _ }
+
   var opened = store.open_to_change(folder), names = Names.new()
   stored = sealed_month(opened.catalog, month)
   current = read_latest(opened, stored, edit names)
-  received = read_reports(reports.roster_of(current), uploads, edit names)
+  roster = reports.roster_of(current)
+  received = read_reports(roster, uploads, edit names)
   patch = reports.differences(current, received)
+  prove every latest: List<Report> {
+    if reports.adds_up_to(current, latest) {
+      reports.adds_up_to(current + patch, guarantees.replaced(latest, received))
+        and guarantees.keeps_the_list(latest, received)
+    }
+  } by {
+    guarantees.differences_replace_reports(current, latest, roster, received, patch)
+    guarantees.the_list_is_kept(latest, roster, received)
+  }
+
   var next = copy opened.catalog
   if not patch.is_empty() {
     name = catalog.file_name(month, "{stored.revision + 1}", :patch)
-    next.add_patch(month, opened.write_cells(name, patch, names))
+    file = opened.write_cells(name, patch, names)
+    prove every disk: Contents {
+      if writes_agree(disk) { contents.holds(disk, file, patch) }
+    }
+
+    next.add_patch(month, file)
+  }
+
+  prove every disk: Contents {
+    if writes_agree(disk) { contents.is_patched(disk, stored, next.months[month], patch) }
+  }
+
+  prove every disk: Contents {
+    every latest: List<Report> {
+      if reads_agree(disk) and writes_agree(disk) and records(disk, stored, latest) {
+        records(disk, next.months[month], guarantees.replaced(latest, received))
+      }
+    }
   }
 
   finish(edit opened, next)

@@ -1,26 +1,64 @@
-// Joins the claims of the other modules into the spec's rule: every total equals the sum of the
-// latest reports, whichever summary supplied it. Nothing here runs.
+// What a right answer and a resubmission mean, in terms of reports alone, with the lemmas that the
+// claims in engine.stet need to get there from cells. Nothing here runs.
 import ./answers { Question, Source, Total }
 import ./cells { Cell, Measure, sum_for }
 import ./names { Name }
-import ./reports { Report, adds_up_to, sum_at, sum_of_reports }
+import ./reports { Report, Roster, adds_up_to, count_from, sum_at, sum_of_reports }
 import ./shapes { Key, Place }
+
+// The latest reports after a resubmission.
+pub spec fn replaced(latest: [Report], resubmitted: [Report]) -> [Report] {
+  not_from(latest, resubmitted.map(report => report.facility)) + resubmitted
+}
+
+// Whether a resubmission leaves one report for each facility that the month was sealed with.
+pub spec fn keeps_the_list(latest: [Report], resubmitted: [Report]) -> Bool {
+  every sealed: Roster {
+    if sealed.is_filled_by(latest) { sealed.is_filled_by(replaced(latest, resubmitted)) }
+  }
+}
+
+pub proof fn the_list_is_kept(latest: [Report], read: Roster, resubmitted: [Report]) {
+  require read.accepts(resubmitted)
+  require every place: Place {
+    if read.lists(place) {
+      sum_of_reports(latest, Key { place, subject: :roster }, :facilities) > 0
+    }
+  }
+
+  claim keeps_the_list(latest, resubmitted)
+
+  spec senders = resubmitted.map(report => report.facility)
+  prove every place: Place {
+    if read.lists(place) {
+      count_from(latest, place)
+        == sum_of_reports(latest, Key { place, subject: :roster }, :facilities)
+    }
+  }
+
+  prove every place: Place { senders.has(place) == (count_from(resubmitted, place) > 0) }
+  prove every place: Place {
+    count_from(not_from(latest, senders), place)
+      == if senders.has(place) { 0 } else { count_from(latest, place) }
+  }
+}
 
 // Adding a resubmission's differences gives the totals of the reports that are now the latest.
 pub proof fn differences_replace_reports(
   current: [Cell],
   latest: [Report],
+  roster: Roster,
   resubmitted: [Report],
   patch: [Cell],
 ) {
-  require adds_up_to(current, latest)
-  require every report in resubmitted { report.facility is :facility(_, _, _) }
-  require patch == reports.differences(current, resubmitted)
+  require adds_up_to(current, latest) and roster.accepts(resubmitted)
+  require reports.are_differences(patch, current, resubmitted)
 
-  claim adds_up_to(
-    current + patch,
-    not_from(latest, resubmitted.map(report => report.facility)) + resubmitted,
-  )
+  claim adds_up_to(current + patch, replaced(latest, resubmitted))
+
+  prove every report in resubmitted { roster.lists(report.facility) } by {
+    prove count_from(resubmitted, report.facility) > 0
+  }
 
   spec senders = resubmitted.map(report => report.facility)
   prove every key: Key {

@@ -53,6 +53,15 @@ Summarize is cli.Cli { allowance as "--allowance SIZE" }
 Seal is cli.Cli { facilities as "--facilities FILE" }
 Ask is cli.Cli { by as "--by" }
 
+// Each of these has a claim about what it commits. A new command that changes a store needs one
+// too.
+claim never uses store.Store.commit except [
+  engine.seal,
+  engine.resubmit,
+  engine.merge,
+  engine.summarize,
+]
+
 const refused = 1
 const storage_failed = 3
 

@@ -1,7 +1,7 @@
 // Turns facilities' reports into cells.
 import ./cells { Cell, Measure, Tally, sum_for }
 import ./names { Name }
-import ./shapes { Key, Place, Subject, finest }
+import ./shapes { Key, Place, Shape, Subject, finest }
 
 pub type Count = Int where it >= 0
 
@@ -156,9 +156,22 @@ pub fn batch_of(roster: Roster, take reports: List<Report>) -> List<Cell> {
 }
 
 pub fn roster_of(batch: [Cell]) -> Roster {
+  claim every place: Place {
+    if result.lists(place) {
+      sum_for(batch, Key { place, subject: :roster }, :facilities) > 0
+    }
+  }
+
+  tallies = cells.roll_up(batch, Shape { level: :facility, by_item: false })
   var roster = Roster.new()
-  for cell in batch {
-    if cell.key.subject is :roster and cell.key.place is :facility(region, district, name) {
+  for key in cells.keys_with_facilities(tallies) {
+    invariant every place: Place {
+      if roster.lists(place) {
+        cells.has_facilities(tallies, Key { place, subject: :roster })
+      }
+    }
+
+    if key.subject is :roster and key.place is :facility(region, district, name) {
       roster.add(region, district, name)
     }
   }
@@ -168,16 +181,20 @@ pub fn roster_of(batch: [Cell]) -> Roster {
 
 // Returns the cells to add to `current` so that `resubmitted` replaces those facilities' reports.
 pub fn differences(current: [Cell], resubmitted: [Report]) -> List<Cell> {
-  claim every key: Key {
+  claim are_differences(result, current, resubmitted)
+
+  withdrawn = withdrawals(current, resubmitted.map(report => report.facility))
+  cells.summarize(withdrawn + cells_of(resubmitted), finest)
+}
+
+pub spec fn are_differences(patch: [Cell], current: [Cell], resubmitted: [Report]) -> Bool {
+  every key: Key {
     every measure: Measure {
-      sum_for(result, key, measure)
+      sum_for(patch, key, measure)
         == sum_of_reports(resubmitted, key, measure)
           - sum_at(current, resubmitted.map(report => report.facility), key, measure)
     }
   }
-
-  withdrawn = withdrawals(current, resubmitted.map(report => report.facility))
-  cells.summarize(withdrawn + cells_of(resubmitted), finest)
 }
 
 // The part of a total that comes from some facilities.

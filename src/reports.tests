@@ -1,5 +1,3 @@
-import ./shapes { Shape, Subject }
-
 const gloves = Name(8)
 const masks = Name(9)
 
