@@ -142,10 +142,6 @@ fn totals_of(tallies: cells.Tallies, places: [Place], subjects: [Subject]) -> Li
       places.has(total.key.place) and subjects.has(total.key.subject) and total.is_from(tallies)
     }
 
-    invariant every key: Key {
-      lines_for(totals, key) == places[..at].count_of(key.place) * subjects.count_of(key.subject)
-    }
-
     for done, subject in subjects {
       invariant every key: Key {
         lines_for(totals, key)

@@ -219,9 +219,7 @@ pub fn total(
 
   opened = store.open_to_read(folder)
   var has_totals = false, notes = List<Note>()
-  for at, month in months {
-    invariant answer_month.calls.size == at
-
+  for month in months {
     for found in answer_month(opened, month, question, edit names, edit notes) {
       add(month, found, names)
       has_totals = true

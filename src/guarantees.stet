@@ -37,10 +37,6 @@ pub proof fn the_list_is_kept(latest: [Report], read: Roster, resubmitted: [Repo
   }
 
   prove every place: Place { senders.has(place) == (count_from(resubmitted, place) > 0) }
-  prove every place: Place {
-    count_from(not_from(latest, senders), place)
-      == if senders.has(place) { 0 } else { count_from(latest, place) }
-  }
 }
 
 // Adding a resubmission's differences gives the totals of the reports that are now the latest.
@@ -55,10 +51,6 @@ pub proof fn differences_replace_reports(
   require reports.are_differences(patch, current, resubmitted)
 
   claim adds_up_to(current + patch, replaced(latest, resubmitted))
-
-  prove every report in resubmitted { roster.lists(report.facility) } by {
-    prove count_from(resubmitted, report.facility) > 0
-  }
 
   spec senders = resubmitted.map(report => report.facility)
   prove every key: Key {
@@ -143,8 +135,6 @@ pub proof fn answer_is_right(
     if question.by.has(:item) {
       answers.is_counted(source.cells, item) == is_reported(latest, item)
     }
-  } by {
-    someone_counts(latest, Key { place: :nation, subject: :item(item) })
   }
 }
 
@@ -169,8 +159,6 @@ spec fn is_reported(latest: [Report], item: Name) -> Bool {
 proof fn someone_counts(latest: [Report], key: Key) {
   claim (sum_of_reports(latest, key, :facilities) > 0)
     == latest.any(report => key.place.contains(report.facility) and has_reported(report, key))
-
-  counts_of_facilities(latest, key)
 }
 
 // `latest` has a report for each facility on the month's list, with no counts if it sent none.

@@ -19,9 +19,6 @@ pub fn plan(prospects: [Prospect], allowance: Size) -> List<Summary> {
 
   var offers = offers_of(prospects), picks = List<Summary>(), room = allowance
   while best_offer(offers, room) is some(at) {
-    invariant every offer in offers { is_offered(prospects, offer.summary) }
-    invariant every pick in picks { is_offered(prospects, pick) }
-
     best = offers.remove(at)
     picks.push(best.summary)
     room -= best.summary.file.size

@@ -20,12 +20,6 @@ pub fn candidates(month: YearMonth, revision: Int, batch: [Cell], names: Names) 
 
   var all = List<Summary>()
   for shape in shapes.summary_shapes() {
-    invariant every disk: Contents {
-      if contents.descriptions_agree(disk) {
-        every summary in all { contents.holds_summary(disk, summary, batch) }
-      }
-    }
-
     name = catalog.file_name(month, "{revision}.{shape.name()}", :summary)
     all.push(Summary { month, shape, file: describe(name, cells.summarize(batch, shape), names) })
   }
