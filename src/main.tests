@@ -165,6 +165,24 @@ test "a question about what isn't there is refused" with scenarios {
   })
 }
 
+test "names are compared exactly, apart from spaces around them" with scenarios {
+  with_january(() => {
+    _ = resubmit("Ash,ors,1\nAsh, ORS ,2\nBirch,ORS,3")
+    expect totals("2026-01 --by item")
+      == ["2026-01,ORS,5,2,3", "2026-01,gloves,7,1,4", "2026-01,ors,1,1,4"]
+    expect totals(`2026-01 --region " North" --district "Hill " --facility " Ash " --item " ORS"`)
+      == ["2026-01,North,Hill,Ash,ORS,2,1,0"]
+  })
+}
+
+test "items are listed by name, whichever file they came from" with scenarios {
+  with_january(() => {
+    _ = resubmit("Cedar,soap,1\nCedar,bandages,2")
+    expect totals("2026-01 --by item").map(line => copy line.split(',').list()[1])
+      == ["bandages", "gloves", "masks", "soap"]
+  })
+}
+
 test "an item's name can't run as a formula" with scenarios {
   with_store(() => {
     write_file("january.csv", "facility,item,count\nAsh,=1+1,2\n")
@@ -311,6 +329,17 @@ test "a question that can't be counted is still answered" with scenarios {
   })
 }
 
+test "nothing is planned from a damaged file of questions" (position: u16) with scenarios {
+  with_january(() => {
+    _ = totals("2026-01")
+    flip_a_bit("db/questions", position)
+    for command in [seal_january, "db merge 2026-01", "db summarize", "db status"] {
+      expect run_command(command)
+        == failure(3, "the store's file of questions is damaged. Remove it to count afresh")
+    }
+  })
+}
+
 // The summaries that the catalog lists, as in "2026-01 summary by region".
 fn summaries() -> List<Text> {
   lines = output("db status").lines().filter(line => line.contains("summary by"))
@@ -431,6 +460,25 @@ test "a damaged summary is passed over, and built again" (position: u16) with sc
     expect outcome.stderr.contains("2026-01.1.district.summary is damaged")
     _ = output("db summarize")
     expect output("db total 2026-01 --by district") == expected
+  })
+}
+
+test "a resubmission builds a damaged summary again too" with scenarios {
+  with_summaries(() => {
+    flip_a_bit("db/2026-01.1.district.summary", 0)
+    _ = resubmit("Elm,gloves,5")
+    expect files_read("2026-01 --by district") == ["2026-01.1.district.summary", "2026-01.2.patch"]
+  })
+}
+
+test "a change that's saved without its summaries says so" with scenarios {
+  with_january(() => {
+    _ = totals("2026-01")
+    flip_a_bit("db/2026-01.1.batch", 0)
+    problem = "the store's file 2026-01.1.batch is damaged or missing"
+    expect run_command("db seal 2026-02 --facilities facilities.csv january.csv")
+      == failure(3, "the change was saved, but not its summaries: {problem}")
+    expect run_command("db total 2026-02").stdout.ends_with("2026-02,27,3,2\n")
   })
 }
 
@@ -611,6 +659,26 @@ test "whatever fails, summaries agree with the batch and keep to the allowance" 
     summed = questions.map(question => run_command("db total 2026-01 {question}").stdout)
     _ = output("db summarize --allowance 0")
     expect summed == questions.map(question => output("db total 2026-01 {question}"))
+  })
+}
+
+fn allowance_in_force() -> Int {
+  output("db status").words().get(5)?.to_int() else panic("status begins with the space in use")
+}
+
+// Here the summaries fill the allowance, so one that stays a moment too long is over it.
+test "whatever fails, a summary is removed before its room is given up or used again"
+    with scenarios {
+  set_time_limit(120s)
+  with_summaries(() => {
+    district = file_size("db/2026-01.1.district.summary")
+    _ = output("db summarize --allowance {district}")
+    expect summary_bytes_on_disk() == district
+    command = each("db summarize --allowance 0", "db merge 2026-01", "db summarize")
+    if command.contains("merge") { _ = resubmit("Ash,gloves,11\nAsh,masks,4") }
+    if command == "db summarize" { flip_a_bit("db/2026-01.1.district.summary", 0) }
+    simulate(() => { _ = run_command(command) })
+    expect summary_bytes_on_disk() <= allowance_in_force()
   })
 }
 
