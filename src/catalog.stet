@@ -82,6 +82,7 @@ pub fn Catalog.add_patch(edit self, month: YearMonth, take patch: StoredFile) {
 
 pub fn Catalog.choose_summaries(edit self, asked: Questions, allowance: Size) {
   claim @allowance == allowance and identical(@months, old @months)
+  claim @summaries == planner.plan((old self).prospects(asked), allowance)
 
   picks = planner.plan(@prospects(asked), allowance)
   @allowance = allowance
@@ -112,8 +113,8 @@ fn Catalog.prospects(self, asked: Questions) -> List<Prospect> {
 fn Catalog.newest_first(self) -> List<YearMonth> {
   claim result.size == @months.size
     and every month: YearMonth { result.has(month) == @months.has(month) }
-  claim every later in 0..result.size {
-    every earlier in later + 1..result.size { result[earlier] < result[later] }
+  claim every newer in 0..result.size {
+    every older in newer + 1..result.size { result[older] < result[newer] }
   }
 
   @months.keys().sorted().reversed()

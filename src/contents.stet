@@ -2,7 +2,8 @@
 //
 // A proof can't see the disk, so the claims about commands hold for any `Contents` that agrees with
 // what the command read and wrote. That the real disk is one rests on the file format and the
-// checksums, which are only tested.
+// checksums, which are only tested. Each run numbers the names afresh, so its `Contents` are the
+// last run's under other numbers.
 import ./catalog { Month, StoredFile, Summary }
 import ./cells { Cell, Measure, sum_for }
 import ./reports { Report, sum_of_reports }

@@ -89,6 +89,16 @@ pub fn Shape.retains(self, needed: Shape) -> Bool {
     }
   }
 
+  // No shape is passed over that could have answered.
+  claim result or any key: Key { needed.can_tell(key) and not @can_tell(key) }
+
+  spec name = Name(0)
+  spec hardest = Key {
+    place: Place.facility(name, name, name).widened_to(needed.level),
+    subject: if needed.by_item { :item(name) } else { :all_items },
+  }
+
+  prove needed.can_tell(hardest)
   @level.depth >= needed.level.depth and (@by_item or not needed.by_item)
 }
 

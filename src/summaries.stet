@@ -27,7 +27,7 @@ pub fn candidates(month: YearMonth, revision: Int, batch: [Cell], names: Names) 
   all
 }
 
-// The file that these cells would make. Other bytes can't be written or read under its checksum.
+// The file that these cells would make. It's checked against this when it's written or read.
 pub fn describe(take name: Text, all: [Cell], names: Names) -> StoredFile {
   StoredFile.of(name, sheets.encode(all, names))
 }
