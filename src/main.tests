@@ -463,6 +463,36 @@ test "a damaged summary is passed over, and built again" (position: u16) with sc
   })
 }
 
+test "a file that's lost or emptied is never read as having no cells" with scenarios {
+  name = each("2026-01.1.batch", "2026-01.2.patch", "2026-01.1.district.summary")
+  with_summaries(() => {
+    _ = resubmit("Elm,gloves,5")
+    expected = output("db total 2026-01 --by district")
+    if each(true, false) {
+      write_file("db/{name}", "")
+    } else {
+      _ = main_host().edit_disk(disk => disk.files.swap_remove("db/{name}"))
+    }
+
+    problem = "the store's file {name} is damaged or missing"
+    if name.ends_with(".summary") {
+      expect run_command("db total 2026-01 --by district") == CommandResult {
+        exit_code: 0,
+        stdout: expected,
+        stderr: "presum: {problem}. Run summarize to build it again\n",
+      }
+    } else {
+      for command in [
+        "total 2026-01 --by facility",
+        "merge 2026-01",
+        "resubmit 2026-01 again.csv",
+      ] {
+        expect run_command("db {command}") == failure(3, problem)
+      }
+    }
+  })
+}
+
 test "a resubmission builds a damaged summary again too" with scenarios {
   with_summaries(() => {
     flip_a_bit("db/2026-01.1.district.summary", 0)
