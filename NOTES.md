@@ -26,12 +26,14 @@
 - A count is a whole number from 0 to 2^63 - 1. Totals are exact, however large.
 - One mistake in any file refuses the whole command. So does a facility that's in two of its files,
   or has two rows for an item.
-- Files are UTF-8. Their columns can be in any order, and other columns are ignored.
+- Files are UTF-8. Their columns can be in any order, and other columns are ignored. A file is
+  refused if two of its columns have the same name.
 - Names are compared exactly, apart from spaces around them, so `ORS` and `ors` are two items. A name
   can't hold control characters or marks that change the direction of text.
 - A facility's name is unique in the country. Two regions can each have a district of the same name,
   and `--district` then gives a line for each.
-- Picking one place or item needs that breakdown, and adds its column to the answer.
+- Picking one place or item needs that breakdown, and adds its column to the answer. A place has to
+  match every name that's picked.
 - `--by item` lists the items that anyone reported that month. If nobody reported any, each place has
   one line with a blank item. `--item` with an item that nobody reported shows everyone as missing.
 - A question is refused if one of its months isn't sealed, or if its place is in none of them.
@@ -39,6 +41,10 @@
 - Sealing a month again is refused, unless it already holds just those reports and no differences.
 - A month's summaries are chosen for the questions asked about it, and the newest month's for those
   asked about any month. Old questions count as much as new ones, and refused ones don't count.
+- A question about a range counts once for each of its months, so the newest month's plan counts it
+  that many times.
+- The newest month is the latest in time, whenever it was sealed. If two summaries save as much per
+  byte, the newer month's is built first.
 - A summary stays in the plan once it's picked, even if later picks take over all of its questions.
 - A summary that's damaged or missing is passed over for the batch, with a warning, and the next
   change builds it again. A damaged batch or file of differences fails whatever has to read it, and

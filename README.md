@@ -63,22 +63,38 @@ memory. A total by region took 0.3 s from the 19 MB batch, and under 0.01 s from
 
 ## How sure it is
 
-**Proved,** for the values that the program holds in memory (start at src/guarantees.stet):
-- Each total that's given equals the sum of the latest reports, whether it comes from the batch or
-  from any summary that retains the question's breakdowns. Resubmitting and merging keep that true.
-- Each total has the exact numbers of facilities that did and didn't give a count, and is blank just
-  when none did. That takes the batch to have each listed facility once, which is only tested.
+**Proved** (start at the claims in src/engine.stet):
+- A month's files always add up to its latest reports, with one report, which may be empty, for each
+  facility on its list. `seal` starts that off, and `resubmit`, `merge` and `summarize` each keep it.
+  None of them changes another month's reports, and no other code commits a change.
+- For such a month, each total equals the sum of the latest reports, whether it comes from the batch
+  or from a summary. It has the exact numbers of facilities that did and didn't give a count, and is
+  blank just when none did.
+- An answer has one total for each listed place and each item that the question asks about, and no
+  others. Every month that `total` is given is answered, once and in order.
 - The sizes that the catalog records for its summaries never add up to more than the allowance.
-- A question is only answered from a shape that retains its breakdowns, and the summary that's
-  picked is the smallest such one that the catalog lists for that month.
+- A question is only answered from a file that retains the breakdowns it needs. That's the smallest
+  such summary that the catalog lists for the month, unless it can't be read.
+- The planner is given the months newest first, each with its own questions, and the newest with
+  those of all months.
 
-**Checked at run time:** every file's checksum as it's read, and that a summary has its recorded
-size before it's written.
+**Where the proofs stop.** They begin with the reports, the list of facilities, the question and the
+list of months as values, and end with the totals and the catalog as values. They take it that a
+file gives back the cells and names that it was made from (src/contents.stet), and that each command
+starts from the catalog that the last one committed. They also allow a command to fail. All of that
+is only tested.
+
+**Checked at run time:** every file's checksum as it's read, the catalog's own rules as it's read,
+and that a summary has its recorded size and checksum before it's written.
 
 **Only tested:**
-- Reading CSV, printing, the file format, and that commands read and write the right files. Also
-  which breakdowns a question needs, and which lines its answer has. Generated runs of commands are
-  compared with a plain model, and a large month with awk's sums.
-- That the plan is the greedy one, against a slow search.
+- Reading CSV and the command line, the order and printing of lines, the file format, and that valid
+  commands succeed and others are refused. Generated runs of commands are compared with a plain
+  model, over ranges of four months with different facilities. A large month is compared with awk's
+  sums.
+- That a question needs no more breakdowns than it names, and that the counts of questions are saved
+  and reach the planner.
+- That the plan is the greedy one, with ties to the newer month, against a slow search.
+- That a file which is damaged, emptied or lost gives no wrong total.
 - That a kill, a power cut or a failing disk leaves a change whole or unmade, with the files on the
   disk within the allowance, and that commands which run at once act as if they took turns.
