@@ -66,7 +66,7 @@ memory. A total by region took 0.3 s from the 19 MB batch, and under 0.01 s from
 **Proved** (start at the claims in src/engine.stet):
 - A month's files always add up to its latest reports, with one report, which may be empty, for each
   facility on its list. `seal` starts that off, and `resubmit`, `merge` and `summarize` each keep it.
-  None of them changes another month's reports, and no other code commits a change.
+  None of them changes another month's reports, and no other code calls `Store.commit`.
 - For such a month, each total equals the sum of the latest reports, whether it comes from the batch
   or from a summary. It has the exact numbers of facilities that did and didn't give a count, and is
   blank just when none did.
