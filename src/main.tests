@@ -280,6 +280,14 @@ test "a change leaves other people's files in the folder alone" with scenarios {
   })
 }
 
+test "a district's file in the folder is still there after it's been resubmitted" with scenarios {
+  with_january(() => {
+    write_file("db/hill.patch", january)
+    _ = output("db resubmit 2026-01 db/hill.patch")
+    expect read_file_bytes("db/hill.patch") == january.bytes
+  })
+}
+
 // The lines of `status` that count questions, sorted.
 fn question_counts() -> List<Text> {
   output("db status").lines().filter(line => line.contains("asked")).map(line => copy line).sorted()
