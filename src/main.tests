@@ -662,6 +662,45 @@ fn with_busy_store(scene: fn()) {
 
 const every_report = "db total 2026-01 --by facility --by item"
 
+// The store's names are a month, a revision and an ending. These have one part or more that isn't.
+fn look_alike_names() -> List<Text> {
+  var names = List<Text>()
+  for month in ["2026-01", "copy of 2026-01", "2026-1", "2026-13", ""] {
+    for revision in [".1", "", ".01", ".0", ".+1", ".old", ".1.1"] {
+      for ending in [
+        ".batch", ".patch", ".district.summary", ".summary", ".hill.summary", ".district.patch",
+        ".facility-item.summary", ".batch.bak", ".BATCH",
+      ] {
+        names.push("{month}{revision}{ending}")
+      }
+    }
+  }
+
+  own = ["2026-01.1.batch", "2026-01.1.patch", "2026-01.1.district.summary"]
+  names.filter(name => not own.has(name))
+}
+
+test "no command touches a file or a folder that only looks like the store's" with scenarios {
+  action = each(Action.all)
+  inside = each("", "/kept")
+  with_busy_store(() => {
+    paths = look_alike_names().map(name => "db/{name}{inside}")
+    for path in paths { write_file(path, "mine") }
+    _ = output(action.arguments)
+    expect paths.first_where(path => read_file_bytes(path) != "mine".bytes) is none
+  })
+}
+
+test "a change clears away each kind of file that a command which was cut off can leave"
+    with scenarios {
+  with_january(() => {
+    left = ["2026-02.1.batch", "2026-01.12.patch", "2025-12.3.region-item.summary"]
+    for name in left { write_file("db/{name}", "") }
+    _ = output("db summarize")
+    expect left.all(name => read_file_bytes("db/{name}") is none)
+  })
+}
+
 test "two commands at once act as if one ran after the other" (first: Action, second: Action)
     with scenarios {
   set_time_limit(120s)
