@@ -49,6 +49,8 @@
 - A summary that's damaged or missing is passed over for the batch, with a warning, and the next
   change builds it again. A damaged batch or file of differences fails whatever has to read it, and
   must be restored from a backup.
+- Other people's files in the store's folder are left alone. But a file that's named exactly as the
+  store names its own, such as `2026-01.3.batch`, is removed by a change unless the catalog lists it.
 - A question that can't be counted, as in a read-only store, is answered with a warning. If the file
   `questions` is damaged, `seal`, `merge`, `summarize` and `status` fail until it's removed.
 - If a change is saved but its summaries can't be built, the command says so and exits with 3.

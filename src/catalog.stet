@@ -44,14 +44,24 @@ pub fn StoredFile.matches(self, contents: [u8]) -> Bool {
   contents.size == @size and crc.crc32(0, contents) == @checksum
 }
 
-pub table FileKind | suffix: Str {
-  batch            | ".batch"
-  patch            | ".patch"
-  summary          | ".summary"
+pub type FileKind = batch | patch | summary(Shape)
+
+pub fn file_name(month: YearMonth, revision: Int, kind: FileKind) -> Text {
+  match kind {
+    :batch => "{month}.{revision}.batch"
+    :patch => "{month}.{revision}.patch"
+    :summary(shape) => "{month}.{revision}.{shape.name()}.summary"
+  }
 }
 
-pub fn file_name(month: YearMonth, label: Str, kind: FileKind) -> Text {
-  "{month}.{label}{kind.suffix}"
+// Returns none unless a store could have given a file this very name.
+pub fn kind_of(name: Str) -> FileKind? {
+  parts = name.split('.').list()
+  month = try YearMonth.parse(try parts.get(0))
+  revision = try (try parts.get(1)).to_int()
+  if revision < 1 { return none }
+  kinds = [FileKind.batch, :patch] + shapes.summary_shapes().map(shape => FileKind.summary(shape))
+  kinds.first_where(kind => file_name(month, revision, kind) == name)
 }
 
 pub fn Catalog.new(allowance: Size) -> Catalog { Catalog { allowance } }

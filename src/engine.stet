@@ -117,7 +117,7 @@ pub fn resubmit(folder: Path, month: YearMonth, uploads: [Upload]) -> Resubmitte
 
   var next = copy opened.catalog
   if not patch.is_empty() {
-    name = catalog.file_name(month, "{stored.revision + 1}", :patch)
+    name = catalog.file_name(month, stored.revision + 1, :patch)
     file = opened.write_cells(name, patch, names)
     prove every disk: Contents {
       if writes_agree(disk) { contents.holds(disk, file, patch) }
@@ -362,7 +362,7 @@ fn write_batch(
 
   Month {
     revision,
-    batch: opened.write_cells(catalog.file_name(month, "{revision}", :batch), batch, names),
+    batch: opened.write_cells(catalog.file_name(month, revision, :batch), batch, names),
     candidates: summaries.candidates(month, revision, batch, names),
   }
 }

@@ -5,7 +5,7 @@ import crc
 import file_trees
 import io
 import time { YearMonth }
-import ./catalog { Catalog, FileKind, StoredFile, Summary }
+import ./catalog { Catalog, StoredFile, Summary }
 import ./cells { Cell }
 import ./names { Names }
 import ./sheets
@@ -84,11 +84,11 @@ pub fn Store.write_summary(self, summary: Summary, contents: [u8]) {
 pub fn Store.commit(edit self, take next: Catalog) {
   @remove_unlisted(
     next,
-    name => name.ends_with(FileKind.summary.suffix) or file_trees.is_unfinished(name),
+    name => catalog.kind_of(name) is some(:summary(_)) or file_trees.is_unfinished(name),
   )
   io.save("{@folder}/{catalog_name}", with_checksum(next))
   @catalog = next
-  @remove_unlisted(@catalog, name => FileKind.all.any(kind => name.ends_with(kind.suffix)))
+  @remove_unlisted(@catalog, name => catalog.kind_of(name) is not none)
 }
 
 fn Store.remove_unlisted(self, listing: Catalog, may_remove: fn(Str) -> Bool) {

@@ -20,7 +20,7 @@ pub fn candidates(month: YearMonth, revision: Int, batch: [Cell], names: Names) 
 
   var all = List<Summary>()
   for shape in shapes.summary_shapes() {
-    name = catalog.file_name(month, "{revision}.{shape.name()}", :summary)
+    name = catalog.file_name(month, revision, :summary(shape))
     all.push(Summary { month, shape, file: describe(name, cells.summarize(batch, shape), names) })
   }
 
