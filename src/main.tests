@@ -165,6 +165,26 @@ test "a question about what isn't there is refused" with scenarios {
   })
 }
 
+test "an option that takes one value can't be given two" with scenarios {
+  (command, option, first, second) = each(
+    ("db seal 2026-02", "--facilities", "facilities.csv", "west.csv"),
+    ("db total 2026-01", "--region", "North", "South"),
+    ("db total 2026-01", "--district", "Hill", "Lake"),
+    ("db total 2026-01", "--facility", "Ash", "Birch"),
+    ("db total 2026-01", "--item", "gloves", "masks"),
+    ("db summarize", "--allowance", "1M", "0"),
+    ("new init", "--allowance", "1M", "0"),
+  )
+
+  with_january(() => {
+    write_file("west.csv", "region,district,facility\nWest,Dune,Fir")
+    status = output("db status")
+    expect run_command("{command} {option} {first} {option} {second}")
+      == failure(2, "{option} was given twice (see --help)")
+    expect output("db status") == status
+  })
+}
+
 test "names are compared exactly, apart from spaces around them" with scenarios {
   with_january(() => {
     _ = resubmit("Ash,ors,1\nAsh, ORS ,2\nBirch,ORS,3")
