@@ -66,7 +66,7 @@ const refused = 1
 const storage_failed = 3
 
 fn main() -> u8 {
-  options = cli.read<Options>("presum") catch e { return cli.report(e) }
+  options = cli.read<Options>("presum", reject_repeats: true) catch e { return cli.report(e) }
   text = run(options.store.path(), options.command) catch failure {
     (exit_code, message) = match failure {
       BadInput(input) => (refused, input.message)
