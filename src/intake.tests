@@ -67,3 +67,8 @@ test "a list of facilities is checked" {
   expect mistake_in_roster("region,facility\nNorth,A") == "1: there's no column called district"
   expect mistake_in_roster("") == "1: there's no column called region"
 }
+
+test "the header of a second list isn't taken for a facility" {
+  expect mistake_in_roster("{two_clinics}region,district,facility\nSouth,Bay,C")
+    == "4: this row is a second header"
+}
