@@ -72,3 +72,34 @@ test "the header of a second list isn't taken for a facility" {
   expect mistake_in_roster("{two_clinics}region,district,facility\nSouth,Bay,C")
     == "4: this row is a second header"
 }
+
+type Heading = region | district | facility | note
+type Spelling = plain | capitals | spaced | quoted
+
+// One way to save a list. The columns are in the order of their ranks.
+data Layout { ranks: [u8; 4], spelling: Spelling, has_byte_order_mark: Bool }
+
+fn Layout.list_of(self, cells: [Str; 4]) -> Text {
+  order = Heading.all.sorted_by(heading => @ranks[Int(heading)])
+  header = order.map(heading => match @spelling {
+    :plain => "{heading.name}"
+    :capitals => heading.name.upper_ascii()
+    :spaced => " {heading.name} "
+    :quoted => "\"{heading.name}\""
+  })
+
+  mark = if @has_byte_order_mark { "\u{feff}" } else { "" }
+  "{mark}{header.join(",")}\r\n{order.map(heading => cells[Int(heading)]).join(",")}\r\n"
+}
+
+test "lists that are each read alone are refused where they're joined" (
+  first: Layout,
+  second: Layout,
+) {
+  north = first.list_of(["North", "Hill", "A", "new"])
+
+  // A name may well be that of a column.
+  south = second.list_of(["South", "District", "Facility", "old"])
+  expect mistake_in_roster(north) == "none" and mistake_in_roster(south) == "none"
+  expect mistake_in_roster(north + south).starts_with("3: ")
+}
