@@ -27,7 +27,7 @@
 - One mistake in any file refuses the whole command. So does a facility that's in two of its files,
   or has two rows for an item.
 - Files are UTF-8. Their columns can be in any order, and other columns are ignored. A file is
-  refused if two of its columns have the same name.
+  refused if two of its columns have the same name, or if it has a second header, as joined files do.
 - Names are compared exactly, apart from spaces around them, so `ORS` and `ors` are two items. A name
   can't hold control characters or marks that change the direction of text.
 - A facility's name is unique in the country. Two regions can each have a district of the same name,

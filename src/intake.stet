@@ -101,6 +101,10 @@ fn each_row(text: Str, columns: [Str; 3], handle: fn(Int, Str, Str, Str) fails M
     while reader.next() {
       // A spreadsheet saves an empty row as commas.
       if reader.row.all(cell => cell.is_blank()) { continue }
+      if is_header(reader.row, columns) {
+        fail Mistake { line: reader.line, message: "this row is a second header" }
+      }
+
       handle(
         reader.line,
         unicode.trim(reader.row[positions[0]]),
@@ -111,4 +115,11 @@ fn each_row(text: Str, columns: [Str; 3], handle: fn(Int, Str, Str, Str) fails M
   } catch csv.ParseError(e) {
     fail Mistake { line: e.line, message: "{e.kind.message()}" }
   }
+}
+
+// Files that are joined end to end keep their headers, each perhaps with a byte-order mark.
+fn is_header(row: [Text], columns: [Str]) -> Bool {
+  columns.all(column => {
+    row.any(cell => cell.trim_prefix("\u{feff}").trim().equals_no_case_ascii(column))
+  })
 }
