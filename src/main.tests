@@ -3,7 +3,7 @@ import csv
 import tasks
 import server/scenarios {
   CommandResult, check_all_or_nothing, check_concurrent, main_host, read_file_bytes, run_command,
-  write_file,
+  start_command, write_file,
 }
 import ./model { Column, Items, Ministry, Query, Rows, SampleMonth }
 
@@ -783,5 +783,28 @@ test "questions that are asked at the same time are all counted" with scenarios 
   with_january(() => {
     _ = tasks.map_index(5, _ => run_command("db total 2026-01"))
     expect output("db status").contains("asked by nation: 5 times")
+  })
+}
+
+// Whatever reads this file waits, as if it were huge, until this is called again.
+fn slow_down(path: Text?) { expect main_host().edit_disk(disk => disk.stall(path)) }
+
+// Starts a command, and gives it time to finish or to start waiting.
+fn start_and_pause(command: Str) -> scenarios.HostProcess {
+  process = start_command(command)
+  _ = process.wait_for_exit(1s)
+  process
+}
+
+test "a new question doesn't get ahead of a resubmission that's waiting" with scenarios {
+  with_january(() => {
+    _ = output("db seal 2026-02 --facilities facilities.csv")
+    slow_down("db/2026-01.1.batch")
+    slow = start_and_pause("db total 2026-01")
+    change = start_and_pause("db resubmit 2026-02 january.csv")
+    later = start_and_pause("db total 2026-02")
+    slow_down(none)
+    for process in [slow, change, later] { expect process.wait_for_exit(5s) == 0 }
+    expect later.stdout().ends_with("2026-02,27,3,2\n")
   })
 }
