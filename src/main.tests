@@ -808,3 +808,22 @@ test "a new question doesn't get ahead of a resubmission that's waiting" with sc
     expect later.stdout().ends_with("2026-02,27,3,2\n")
   })
 }
+
+test "readers share the store, but every change goes before those that come after it"
+    with scenarios {
+  change = each(Action.seal, :resubmit, :merge, :shrink)
+  reader = each("db status", every_report)
+  with_busy_store(() => {
+    _ = output("db seal 2025-12 --facilities facilities.csv")
+    slow_down("db/2025-12.1.batch")
+    slow = start_and_pause("db total 2025-12")
+    expect start_and_pause(reader).exit_code() == 0
+
+    waiting = start_and_pause(change.arguments)
+    later = start_and_pause(reader)
+    expect later.exit_code() is none
+    slow_down(none)
+    for process in [slow, waiting, later] { expect process.wait_for_exit(5s) == 0 }
+    expect later.stdout() == output(reader)
+  })
+}
