@@ -50,6 +50,8 @@
 - A summary that's damaged or missing is passed over for the batch, with a warning, and the next
   change builds it again. A damaged batch or file of differences fails whatever has to read it, and
   must be restored from a backup.
+- A change waits for the questions that are being answered, and new ones wait for it. The store's
+  empty folder `.gate` is for that, and needn't be backed up.
 - Other people's files in the store's folder are left alone. But a file that's named exactly as the
   store names its own, such as `2026-01.3.batch`, is removed by a change unless the catalog lists it.
 - A question that can't be counted, as in a read-only store, is answered with a warning. If the file

@@ -15,10 +15,14 @@ import ./shapes { Shape }
 const catalog_name = "catalog"
 const questions_name = "questions"
 
+// An empty folder that a change keeps locked, and that readers only pass through. So a change waits
+// just for the readers that came before it, where it could otherwise wait forever for a gap.
+const gate_name = ".gate"
+
 pub type Problem = not_a_store | not_empty | damaged(Text) | damaged_questions | disk(io.Error)
 
 // An open store. Readers share it, and a command that changes it has it alone.
-pub type Store { folder: Path, lock: io.Lock, pub readonly catalog: Catalog }
+pub type Store { folder: Path, lock: io.Lock, gate: io.Lock?, pub readonly catalog: Catalog }
 
 pub fn create(folder: Path, empty: Catalog) {
   io.make_folders(folder)
@@ -30,15 +34,36 @@ pub fn create(folder: Path, empty: Catalog) {
   io.save("{folder}/{catalog_name}", with_checksum(empty))
 }
 
-pub fn open_to_read(folder: Path) -> Store { open(folder, is_shared: true) }
+pub fn open_to_read(folder: Path) -> Store {
+  pass_gate(folder)
+  open(folder, gate: none)
+}
 
-pub fn open_to_change(folder: Path) -> Store { open(folder, is_shared: false) }
+// A store has no gate until its first change.
+fn pass_gate(folder: Path) {
+  gate = io.lock("{folder}/{gate_name}/", shared: true) catch io.Error { reason: :missing, .. } {
+    return
+  }
 
-fn open(folder: Path, is_shared: Bool) -> Store {
+  _ = take gate
+}
+
+pub fn open_to_change(folder: Path) -> Store {
+  if not io.exists("{folder}/{catalog_name}") { fail Problem.not_a_store }
+  io.make_folders("{folder}/{gate_name}", durable: false)
+  open(folder, gate: io.lock("{folder}/{gate_name}/"))
+}
+
+fn open(folder: Path, take gate: io.Lock?) -> Store {
   {
-    lock = io.lock("{folder}/", shared: is_shared)
+    lock = io.lock("{folder}/", shared: gate is none)
     saved = io.read("{folder}/{catalog_name}")
-    Store { folder, lock, catalog: checked<Catalog>(saved) else fail Problem.damaged(catalog_name) }
+    Store {
+      folder,
+      lock,
+      gate,
+      catalog: checked<Catalog>(saved) else fail Problem.damaged(catalog_name),
+    }
   } catch io.Error { reason: :missing, .. } {
     fail Problem.not_a_store
   }
