@@ -540,6 +540,18 @@ test "a change that's saved without its summaries says so" with scenarios {
   })
 }
 
+test "one month's damaged batch doesn't keep another from getting its summary" with scenarios {
+  with_january(() => {
+    _ = output("db seal 2026-02 --facilities facilities.csv january.csv")
+    _ = totals("2026-01")
+    flip_a_bit("db/2026-02.1.batch", 0)
+    problem = "the store's file 2026-02.1.batch is damaged or missing"
+    expect run_command("db summarize")
+      == failure(3, "the change was saved, but not its summaries: {problem}")
+    expect totals("2026-01") == ["2026-01,27,3,2"]
+  })
+}
+
 type Step =
   | send(SampleMonth, Rows)                  // This seals the month, or resubmits if it's sealed.
   | send_with_a_stranger(SampleMonth, Rows)  // One facility is only on other months' lists.
