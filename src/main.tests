@@ -1,5 +1,6 @@
 // These tests run the real main on a simulated machine.
 import csv
+import file_details
 import tasks
 import server/scenarios {
   CommandResult, check_all_or_nothing, check_concurrent, main_host, read_file_bytes, run_command,
@@ -549,6 +550,42 @@ test "one month's damaged batch doesn't keep another from getting its summary" w
     expect run_command("db summarize")
       == failure(3, "the change was saved, but not its summaries: {problem}")
     expect totals("2026-01") == ["2026-01,27,3,2"]
+  })
+}
+
+type Harm = flipped | lost | unreadable
+type MonthFile = batch | summary
+
+fn Harm.do_to(self, name: Str) {
+  match self {
+    :flipped => flip_a_bit("db/{name}", 0)
+    :lost => _ = main_host().edit_disk(disk => disk.files.swap_remove("db/{name}"))
+    :unreadable => main_host().run_function(() => file_details.chmod("db/{name}", 0))
+  }
+}
+
+test "whatever is wrong with other files, a change builds each summary whose batch is sound" (
+  harms: Map<(SampleMonth, MonthFile), Harm>,
+) with scenarios {
+  with_store(() => {
+    for month in SampleMonth.all {
+      _ = output("db seal {month.text} --facilities facilities.csv january.csv")
+    }
+
+    _ = totals("2025-11 2026-02")
+    _ = output("db summarize")
+    for (month, file), harm in harms {
+      harm.do_to("{month.text}.1.{if file is :batch { "batch" } else { "nation.summary" }}")
+    }
+
+    hopeless = SampleMonth.all.filter(month => {
+      harms.has((month, :batch)) and harms.has((month, :summary))
+    })
+
+    expect run_command("db summarize").exit_code == if hopeless.is_empty() { 0 } else { 3 }
+    for month in SampleMonth.all {
+      if not hopeless.has(month) { expect totals(month.text) == ["{month.text},27,3,2"] }
+    }
   })
 }
 
