@@ -47,9 +47,9 @@
 - The newest month is the latest in time, whenever it was sealed. If two summaries save as much per
   byte, the newer month's is built first.
 - A summary stays in the plan once it's picked, even if later picks take over all of its questions.
-- A summary that's damaged or missing is passed over for the batch, with a warning, and the next
-  change builds it again. A damaged batch or file of differences fails whatever has to read it, and
-  must be restored from a backup.
+- A summary that's damaged, missing or unreadable is passed over for the batch, with a warning, and
+  the next change builds it again if that month's batch is sound. A damaged batch or file of
+  differences fails whatever has to read it, and must be restored from a backup.
 - A change waits for the questions that are being answered, and new ones wait for it. The store's
   empty folder `.gate` is for that, and needn't be backed up.
 - Other people's files in the store's folder are left alone. But a file that's named exactly as the

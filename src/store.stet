@@ -83,8 +83,9 @@ pub fn Store.read_cells(self, file: StoredFile, edit names: Names) -> List<Cell>
   sheets.decode(@read(file), edit names) else fail Problem.damaged(file.name)
 }
 
+// A file that can't be read, for whatever reason, is of no more use than a damaged one.
 pub fn Store.has_intact(self, file: StoredFile) -> Bool {
-  _ = @read(file) catch :damaged(_) { return false }
+  _ = @read(file) catch _ { return false }
   true
 }
 

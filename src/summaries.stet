@@ -32,14 +32,24 @@ pub fn describe(take name: Text, all: [Cell], names: Names) -> StoredFile {
   StoredFile.of(name, sheets.encode(all, names))
 }
 
-// Builds the summaries that the catalog lists, unless their files are there and sound.
+// Builds the summaries that the catalog lists, unless their files are there and sound. Every month
+// is tried, and then it fails with the first problem, if there was one.
 pub fn build_missing(opened: Store) {
   missing = opened.catalog.summaries.filter(summary => not opened.has_intact(summary.file))
+  var problems = List<store.Problem>()
   for month, group in missing.group_by(summary => summary.month) {
-    var names = Names.new()
-    batch = opened.read_cells(opened.catalog.months[month].batch, edit names)
-    for summary in group {
-      opened.write_summary(summary, sheets.encode(cells.summarize(batch, summary.shape), names))
+    build(opened, opened.catalog.months[month].batch, group) catch problem {
+      problems.push(problem)
     }
+  }
+
+  if problems.first() is some(first) { fail first }
+}
+
+fn build(opened: Store, batch_file: StoredFile, wanted: [Summary]) {
+  var names = Names.new()
+  batch = opened.read_cells(batch_file, edit names)
+  for summary in wanted {
+    opened.write_summary(summary, sheets.encode(cells.summarize(batch, summary.shape), names))
   }
 }
