@@ -541,6 +541,17 @@ test "a change that's saved without its summaries says so" with scenarios {
   })
 }
 
+test "a change that's saved says so, even if an old file can't be cleared away" with scenarios {
+  with_january(() => {
+    write_file("db/2025-12.1.batch/stuck", "")
+    write_file("late.csv", "facility,item,count\nElm,gloves,5")
+    problem = "db/2025-12.1.batch: the folder isn't empty"
+    expect run_command("db resubmit 2026-01 late.csv")
+      == failure(3, "the change was saved, but not its summaries: {problem}")
+    expect totals("2026-01") == ["2026-01,32,4,1"]
+  })
+}
+
 test "one month's damaged batch doesn't keep another from getting its summary" with scenarios {
   with_january(() => {
     _ = output("db seal 2026-02 --facilities facilities.csv january.csv")
