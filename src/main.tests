@@ -796,6 +796,28 @@ test "whatever fails, a change is made completely or not at all" with scenarios 
   ]))
 }
 
+test "wherever the disk fails, a command says truly whether its change was saved" with scenarios {
+  set_time_limit(120s)
+  action = each(Action.seal, :resubmit, :merge, :shrink)
+  most_steps = 50
+  failing_step = each(0..=most_steps)
+  with_busy_store(() => {
+    before = output("db status")
+    main_host().edit_disk(disk => { disk.failing_changes = [failing_step] })
+    outcome = run_command(action.arguments)
+    has_failed = main_host().edit_disk(disk => replace(edit disk.failing_changes, []).is_empty())
+    expect failing_step < most_steps or not has_failed
+
+    is_saved = output("db status") != before
+    if outcome.stderr.starts_with("presum: the change may or may not have been saved") {
+      expect outcome.exit_code == 3 and outcome.stderr.contains("db/catalog")
+    } else {
+      expect is_saved
+        == (outcome.exit_code == 0 or outcome.stderr.starts_with("presum: the change was saved"))
+    }
+  })
+}
+
 test "whatever fails, init can be run again" with scenarios {
   with_store(() => check_all_or_nothing("new init --allowance 1K", reads: ["new status"]))
 }
