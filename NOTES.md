@@ -56,4 +56,6 @@
   store names its own, such as `2026-01.3.batch`, is removed by a change unless the catalog lists it.
 - A question that can't be counted, as in a read-only store, is answered with a warning. If the file
   `questions` is damaged, `seal`, `merge`, `summarize` and `status` fail until it's removed.
-- If a change is saved but its summaries can't be built, the command says so and exits with 3.
+- If a change is saved but its summaries can't be built, the command says so and exits with 3. If the
+  disk fails just as it's being saved, the command says that it's in doubt. Any other exit with 1, 2
+  or 3 leaves the reports and the allowance as they were.

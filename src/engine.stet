@@ -383,6 +383,13 @@ fn read_reports(roster: Roster, uploads: [Upload], edit names: Names) -> List<Re
 // Every change ends here. It commits even if nothing has changed, since an earlier run may have
 // been killed before its catalog was safely on the disk.
 fn finish(edit opened: Store, take next: Catalog) {
+  claim before Store.remove_old_reports(_) { Store.commit returned _ }
+
   opened.commit(next)
-  summaries.build_missing(opened) catch problem { fail SummariesNotBuilt { problem } }
+  {
+    opened.remove_old_reports()
+    summaries.build_missing(opened)
+  } catch problem {
+    fail SummariesNotBuilt { problem }
+  }
 }

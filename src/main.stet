@@ -183,5 +183,6 @@ fn problem_text(problem: store.Problem) -> Text {
     :damaged(name) => "the store's file {name} is damaged or missing"
     :damaged_questions => "the store's file of questions is damaged. Remove it to count afresh"
     :disk(e) => e.unquoted()
+    :in_doubt(e) => "the change may or may not have been saved, so run it again: {e.unquoted()}"
   }
 }

@@ -19,7 +19,13 @@ const questions_name = "questions"
 // just for the readers that came before it, where it could otherwise wait forever for a gap.
 const gate_name = ".gate"
 
-pub type Problem = not_a_store | not_empty | damaged(Text) | damaged_questions | disk(io.Error)
+pub type Problem =
+  | not_a_store
+  | not_empty
+  | damaged(Text)
+  | damaged_questions
+  | disk(io.Error)
+  | in_doubt(io.Error)
 
 // An open store. Readers share it, and a command that changes it has it alone.
 pub type Store { folder: Path, lock: io.Lock, gate: io.Lock?, pub readonly catalog: Catalog }
@@ -106,15 +112,23 @@ pub fn Store.write_summary(self, summary: Summary, contents: [u8]) {
 }
 
 // Summaries that `next` drops are removed before it's saved, so that those on the disk are within
-// the allowance at every moment. Reports are only removed once nothing refers to them.
+// the allowance at every moment.
 pub fn Store.commit(edit self, take next: Catalog) {
   @remove_unlisted(
     next,
     name => catalog.kind_of(name) is some(:summary(_)) or file_trees.is_unfinished(name),
   )
-  io.save("{@folder}/{catalog_name}", with_checksum(next))
+
+  // A save can fail after the new file has taken the old one's place.
+  io.save("{@folder}/{catalog_name}", with_checksum(next)) catch e { fail Problem.in_doubt(e) }
   @catalog = next
-  @remove_unlisted(@catalog, name => catalog.kind_of(name) is not none)
+}
+
+// Call this only after a commit, when the catalog that has dropped them is safely on the disk.
+pub fn Store.remove_old_reports(self) {
+  @remove_unlisted(@catalog, name => catalog.kind_of(name) is not none) catch e {
+    fail Problem.disk(e)
+  }
 }
 
 fn Store.remove_unlisted(self, listing: Catalog, may_remove: fn(Str) -> Bool) {
