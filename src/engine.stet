@@ -183,6 +183,8 @@ pub fn summarize(folder: Path, allowance: Size?) -> Catalog {
       and next.allowance == (allowance else opened.catalog.allowance)
   }
 
+  claim if succeeds { Store.commit returned _ }
+
   var opened = store.open_to_change(folder)
   var next = copy opened.catalog
   next.choose_summaries(opened.questions(), allowance else next.allowance)

@@ -83,6 +83,19 @@ test "a month is sealed once" with scenarios {
   })
 }
 
+test "sealing again is refused if one count or one place differs" with scenarios {
+  with_january(() => {
+    if each(true, false) {
+      write_file("january.csv", january.replace("Date,gloves,7", "Date,gloves,8"))
+    } else {
+      write_file("facilities.csv", facilities.replace("Lake", "Pond"))
+    }
+
+    expect run_command(seal_january)
+      == failure(1, "2026-01 is already sealed. Use resubmit to change its reports")
+  })
+}
+
 test "a mistake in any file seals nothing" with scenarios {
   with_store(() => {
     write_file("late.csv", "facility,item,count\nElm,gloves,3\nFir,gloves,1\n")
