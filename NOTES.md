@@ -9,6 +9,22 @@
   it was sealed with, and a report from a facility that isn't on it is refused.
 - **Do files of differences count against the allowance?** We say no, since they hold reports, which
   can't be dropped to make room. The allowance is for the summary files of all months together.
+- **How much should past questions weigh for the newest month?** We say once for each month that they
+  were about. So one question about a year can take the room from three about the newest month
+  itself. Counting it once would need a new count in the file `questions`.
+- **Can a month that was sealed by mistake be removed?** We say no, and any month from 0000-01 to
+  9999-12 can be sealed. So a slip such as 2062-01 stays the newest month, and the months that follow
+  get no summaries until they're asked about. We could refuse months in the future, or add `unseal`.
+- **Should a report's own `month`, `region` or `district` column be checked?** We say no. They're
+  ignored like any other, so December's file is accepted for January. We could refuse a mismatch.
+- **May two ignored columns share a name?** We say no, unless both are unnamed. So a file with two
+  columns called `note` is refused, though it could be read.
+- **How is a damaged or lost catalog restored?** We say with the whole folder, from one backup. An
+  older catalog alone is believed: totals leave out the later reports with no warning, and the next
+  change removes their files. We could set such files aside, but a crash leaves them too.
+- **Should a small fault cost less?** A damaged summary is passed over for the batch, and not for the
+  next smallest summary. A damaged file of questions stops `seal` until someone removes it. Both say
+  so, and neither gives a wrong total.
 
 ## Rules that must always hold
 1. Every total equals the sum of the latest reports, whichever summary supplied it.

@@ -56,7 +56,9 @@ printf 'facility,item,count\nCedar,gloves,5\n' > lake.csv
 | `status` | Lists the files, their sizes and the questions asked |
 
 It exits with 1 if the input is refused, 2 for a wrong command line, and 3 if the store or the disk
-is at fault. A command that was cut off can be run again. [NOTES.md](NOTES.md) has the finer rules.
+is at fault. If its output can't be written, it exits with 101, and any change has been made. A
+command that was cut off can be run again. Back up and restore a store's folder as a whole.
+[NOTES.md](NOTES.md) has the finer rules.
 
 For a month of 20,000 facilities and 200 items (100 MB of CSV), sealing took 1.6 s and 700 MB of
 memory. A total by region took 0.3 s from the 19 MB batch, and under 0.01 s from its summary.
@@ -80,9 +82,11 @@ memory. A total by region took 0.3 s from the 19 MB batch, and under 0.01 s from
 
 **Where the proofs stop.** They begin with the reports, the list of facilities, the question and the
 list of months as values, and end with the totals and the catalog as values. They take it that a
-file gives back the cells and names that it was made from (src/contents.stet), and that each command
-starts from the catalog that the last one committed. They also allow a command to fail. All of that
-is only tested.
+file gives back the cells and names that it was made from (src/contents.stet), that no file of
+reports is removed or overwritten while the catalog lists it, and that each command starts from the
+catalog that the last one committed. They don't say that each total is passed on to be printed, or
+that sealing a month again with other reports is refused. They also allow a command to fail. All of
+that is only tested.
 
 **Checked at run time:** every file's checksum as it's read, the catalog's own rules as it's read,
 and that a summary has its recorded size and checksum before it's written.
@@ -95,6 +99,10 @@ and that a summary has its recorded size and checksum before it's written.
 - That a question needs no more breakdowns than it names, and that the counts of questions are saved
   and reach the planner.
 - That the plan is the greedy one, with ties to the newer month, against a slow search.
-- That a file which is damaged, emptied or lost gives no wrong total.
+- That a file which is damaged, emptied or lost gives no wrong total, and that each summary whose
+  batch is sound is built again.
+- That other people's files in the folder are left alone.
 - That a kill, a power cut or a failing disk leaves a change whole or unmade, with the files on the
   disk within the allowance, and that commands which run at once act as if they took turns.
+- That a command which fails says whether its change was saved, and that new questions don't keep a
+  change waiting.
