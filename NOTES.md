@@ -1,20 +1,6 @@
 # Notes
 
 ## Open questions about the spec
-- **Is an item that a report leaves out a zero?** We say no. For that item the facility counts as
-  missing. In a total over all items, a facility has reported if it gave any count at all.
-- **How much does a resubmission replace?** We say the whole report of each facility that it names,
-  and nothing of the district's other facilities.
-- **Can a sealed month's list of facilities be corrected?** We say no. Each month keeps the list that
-  it was sealed with, and a report from a facility that isn't on it is refused.
-- **Do files of differences count against the allowance?** We say no, since they hold reports, which
-  can't be dropped to make room. The allowance is for the summary files of all months together.
-- **How much should past questions weigh for the newest month?** We say once for each month that they
-  were about. So one question about a year can take the room from three about the newest month
-  itself. Counting it once would need a new count in the file `questions`.
-- **Can a month that was sealed by mistake be removed?** We say no, and any month from 0000-01 to
-  9999-12 can be sealed. So a slip such as 2062-01 stays the newest month, and the months that follow
-  get no summaries until they're asked about. We could refuse months in the future, or add `unseal`.
 - **Should a report's own `month`, `region` or `district` column be checked?** We say no. They're
   ignored like any other, so December's file is accepted for January. We could refuse a mismatch.
 - **May two ignored columns share a name?** We say no, unless both are unnamed. So a file with two
@@ -22,9 +8,6 @@
 - **How is a damaged or lost catalog restored?** We say with the whole folder, from one backup. An
   older catalog alone is believed: totals leave out the later reports with no warning, and the next
   change removes their files. We could set such files aside, but a crash leaves them too.
-- **Should a small fault cost less?** A damaged summary is passed over for the batch, and not for the
-  next smallest summary. A damaged file of questions stops `seal` until someone removes it. Both say
-  so, and neither gives a wrong total.
 
 ## Rules that must always hold
 1. Every total equals the sum of the latest reports, whichever summary supplied it.
@@ -38,6 +21,10 @@
 
 ## Other rules
 - The latest report is the one that was resubmitted last. Files carry no dates.
+- An item that a report leaves out isn't a zero: for that item the facility counts as missing. In a
+  total over all items, a facility has reported if it gave any count at all.
+- A resubmission replaces the whole report of each facility that it names, and nothing of the
+  district's other facilities.
 - A blank count is one that isn't known. A resubmission with only blank counts withdraws a report.
 - A count is a whole number from 0 to 2^63 - 1. Totals are exact, however large.
 - One mistake in any file refuses the whole command. So does a facility that's in two of its files,
@@ -56,6 +43,12 @@
 - A question is refused if one of its months isn't sealed, or if its place is in none of them.
 - A name that a spreadsheet would run as a formula is printed with a `'` before it.
 - Sealing a month again is refused, unless it already holds just those reports and no differences.
+- Each month keeps the list that it was sealed with, and a report from a facility that isn't on it is
+  refused.
+- Any month from 0000-01 to 9999-12 can be sealed, and none can be removed. So a slip such as 2062-01
+  stays the newest month, and the months that follow get no summaries until they're asked about.
+- The allowance is for the summary files of all months together. Files of differences don't count
+  against it.
 - A month's summaries are chosen for the questions asked about it, and the newest month's for those
   asked about any month. Old questions count as much as new ones, and refused ones don't count.
 - A question about a range counts once for each of its months, so the newest month's plan counts it
@@ -63,9 +56,10 @@
 - The newest month is the latest in time, whenever it was sealed. If two summaries save as much per
   byte, the newer month's is built first.
 - A summary stays in the plan once it's picked, even if later picks take over all of its questions.
-- A summary that's damaged, missing or unreadable is passed over for the batch, with a warning, and
-  the next change builds it again if that month's batch is sound. A damaged batch or file of
-  differences fails whatever has to read it, and must be restored from a backup.
+- A summary that's damaged, missing or unreadable is passed over, with a warning, for the batch and
+  not for the next smallest summary. The next change builds it again if that month's batch is sound.
+  A damaged batch or file of differences fails whatever has to read it, and must be restored from a
+  backup.
 - A change waits for the questions that are being answered, and new ones wait for it. The store's
   empty folder `.gate` is for that, and needn't be backed up.
 - Other people's files in the store's folder are left alone. But a file that's named exactly as the
