@@ -922,3 +922,60 @@ test "readers share the store, but every change goes before those that come afte
     expect later.stdout() == output(reader)
   })
 }
+
+// The contents of the store's files, by name.
+type Backup = Map<Text, List<u8>>
+
+fn store_files() -> Backup {
+  var files: Backup = Map()
+  for path, contents in main_host().edit_disk(disk => copy disk.files) {
+    if path.strip_prefix("db/") is some(name) { files[name] = contents }
+  }
+
+  files
+}
+
+type Restored = catalog_alone | whole_backup
+
+// Copies from a backup over the folder, and removes nothing.
+fn restore(backup: Backup, restored: Restored) {
+  for name, contents in backup {
+    if name == "catalog" or restored is :whole_backup { write_file("db/{name}", contents) }
+  }
+}
+
+fn move_out(file_names: [Text]) {
+  for name in file_names { Harm.lost.do_to(name) }
+}
+
+fn older_catalog(file_names: [Text]) -> CommandResult {
+  advice = "Put the right catalog back, or move those files out to accept the older state"
+  failure(3, "the catalog is older than the reports in {file_names.join(", ")}. {advice}")
+}
+
+test "an older catalog gives no total, until the later reports are moved out" with scenarios {
+  with_january(() => {
+    backup = store_files()
+    _ = resubmit("Cedar,gloves,5")
+    _ = output(Action.seal.arguments)
+    restore(backup, :catalog_alone)
+    later: List<Text> = ["2026-01.2.patch", "2026-02.1.batch"]
+    expect run_command("db total 2026-01") == older_catalog(later)
+    expect run_command("db summarize") == older_catalog(later)
+    move_out(later)
+    expect totals("2026-01") == ["2026-01,27,3,2"]
+  })
+}
+
+test "a catalog from before a merge doesn't cost the month its only batch" with scenarios {
+  with_january(() => {
+    _ = resubmit("Cedar,gloves,5")
+    backup = store_files()
+    _ = output("db merge 2026-01")
+    merged = store_files()
+    restore(backup, :catalog_alone)
+    expect run_command("db summarize") == older_catalog(["2026-01.3.batch"])
+    restore(merged, :catalog_alone)
+    expect totals("2026-01") == ["2026-01,32,4,1"]
+  })
+}
