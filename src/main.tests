@@ -979,3 +979,133 @@ test "a catalog from before a merge doesn't cost the month its only batch" with 
     expect totals("2026-01") == ["2026-01,32,4,1"]
   })
 }
+
+// This includes commands that would be refused anyway.
+fn expect_every_command_refused(later: [Text]) {
+  before = store_files()
+  for command in [
+    "init --allowance 1K",
+    "init --allowance lots",
+    "seal 2026-03 --facilities facilities.csv",
+    "seal 2026-03 --facilities january.csv",
+    "resubmit 2026-01 january.csv",
+    "resubmit 2026-01 lost.csv",
+    "merge 2026-01",
+    "total 2026-01",
+    "total 2026-01 2025-12",
+    "summarize",
+    "summarize --allowance lots",
+    "status",
+  ] {
+    expect run_command("db {command}") == older_catalog(later)
+  }
+
+  expect store_files() == before
+}
+
+fn reports_in(files: Backup) -> Set<(Text, List<u8>)> {
+  all = files.map((name, contents) => (name, contents))
+  Set.of(all.filter(((name, _)) => name.ends_with(".batch") or name.ends_with(".patch")))
+}
+
+fn every_total() -> List<CommandResult> {
+  SampleMonth.all.map(month => run_command("db total {month.text} --by facility --by item"))
+}
+
+// A backup, with what the store answered then and every file of reports that led up to it.
+data Past { backup: Backup, answers: List<CommandResult>, history: Set<(Text, List<u8>)> }
+
+type Event = send(SampleMonth, Rows) | correct(count: u8) | merge | summarize | go_back(u8)
+type Events = List<Event> where it.size <= 12
+
+// Restores a backup, first its catalog and then all of it, and accepts its state.
+fn go_back_to(past: Past) {
+  (present, answers) = (store_files(), every_total())
+  unknown = reports_in(present).difference(past.history).map(((name, _)) => name)
+
+  // A file that has the name of one in the backup is taken for a damaged copy of it.
+  later = unknown.filter(name => not past.backup.has(name)).sorted()
+  restore(past.backup, :catalog_alone)
+  if not later.is_empty() { expect_every_command_refused(later) }
+  restore(present, :catalog_alone)
+  expect every_total() == answers
+
+  restore(past.backup, :whole_backup)
+  if not later.is_empty() { expect_every_command_refused(later) }
+  move_out(later)
+  expect every_total() == past.answers
+}
+
+// Changes go on after a backup has been accepted, so the same names are given to other reports.
+fn check_backups(events: [Event]) {
+  with_store(() => {
+    var history = Set<(Text, List<u8>)>()
+    var pasts: List<Past> = [Past { backup: store_files(), answers: every_total(), history }]
+    for event in events {
+      match event {
+        :send(month, rows) => seal_or_resubmit(month, month.reports_csv(rows))
+        :correct(count) => seal_or_resubmit(:january, "facility,item,count\nAsh,gloves,{count}")
+        :merge => {
+          if not is_sealed(:january) { continue }
+          _ = output("db merge 2026-01")
+        }
+        :summarize => _ = output("db summarize")
+        :go_back(choice) => {
+          past = pasts[Int(choice) % pasts.size]
+          go_back_to(past)
+          history = past.history
+          continue
+        }
+      }
+
+      history.add_all(reports_in(store_files()))
+      pasts.push(Past { backup: store_files(), answers: every_total(), history })
+    }
+  })
+}
+
+fn is_sealed(month: SampleMonth) -> Bool { output("db status").contains("{month.text} batch") }
+
+fn seal_or_resubmit(month: SampleMonth, reports: Str) {
+  var ministry = Ministry {}
+  if is_sealed(month) { ministry.receive(month, Map()) }
+  _ = output(sending(ministry, month, reports))
+}
+
+test "any backup is refused just while the folder holds reports that it doesn't know" (
+  events: Events,
+  last: u8,
+) with scenarios {
+  set_time_limit(120s)
+  opening: List<Event> = [:correct(1), :correct(2)]
+  check_backups(opening + events + [Event.go_back(last)])
+}
+
+test "a later report isn't taken for a merged one that had the same name" with scenarios {
+  check_backups([:correct(1), :correct(2), :merge, :go_back(1), :correct(3), :go_back(3)])
+}
+
+test "a backup made after any failure doesn't hide the change once it has succeeded"
+    with scenarios {
+  set_time_limit(120s)
+  (action, written) = each(
+    (Action.seal, "2026-02.1.batch"),
+    (Action.resubmit, "2026-01.3.patch"),
+    (Action.merge, "2026-01.3.batch"),
+  )
+
+  with_busy_store(() => {
+    before = output("db status")
+    simulate(() => { _ = run_command(action.arguments) })
+    (backup, was_saved) = (store_files(), output("db status") != before)
+    _ = output(action.arguments)
+    answers = every_total()
+
+    restore(backup, :whole_backup)
+    if was_saved {
+      expect every_total() == answers
+    } else {
+      expect run_command("db status") == older_catalog(["{written}"])
+    }
+  })
+}
