@@ -148,7 +148,11 @@ pub fn Catalog.smallest_summary(self, month: YearMonth, needed: Shape) -> Summar
 pub fn Catalog.summary_bytes(self) -> Int { @summaries.sum(summary => Int(summary.file.size)) }
 
 pub fn Catalog.file_names(self) -> Set<Text> {
-  var names = Set.of(@summaries.map(summary => summary.file.name))
+  @report_names().union(Set.of(@summaries.map(summary => summary.file.name)))
+}
+
+pub fn Catalog.report_names(self) -> Set<Text> {
+  var names = Set<Text>()
   for _, month in @months {
     names.add(month.batch.name)
     for patch in month.patches { names.add(patch.name) }

@@ -762,7 +762,8 @@ fn look_alike_names() -> List<Text> {
     for revision in [".1", "", ".01", ".0", ".+1", ".old", ".1.1"] {
       for ending in [
         ".batch", ".patch", ".district.summary", ".summary", ".hill.summary", ".district.patch",
-        ".facility-item.summary", ".batch.bak", ".BATCH",
+        ".facility-item.summary", ".batch.bak", ".BATCH", ".pending", ".district.summary.pending",
+        ".batch.pending.pending",
       ] {
         names.push("{month}{revision}{ending}")
       }
@@ -787,10 +788,36 @@ test "no command touches a file or a folder that only looks like the store's" wi
 test "a change clears away each kind of file that a command which was cut off can leave"
     with scenarios {
   with_january(() => {
-    left = ["2026-02.1.batch", "2026-01.12.patch", "2025-12.3.region-item.summary"]
+    left = [
+      "2026-02.1.batch", "2026-01.12.patch", "2025-12.3.region-item.summary",
+      "2026-02.1.batch.pending", "2026-01.12.patch.pending", "2026-01.1.batch.pending",
+    ]
+
     for name in left { write_file("db/{name}", "") }
     _ = output("db summarize")
     expect left.all(name => read_file_bytes("db/{name}") is none)
+  })
+}
+
+test "a change that was saved and then cut off is read, and the next one finishes it"
+    with scenarios {
+  with_january(() => {
+    _ = resubmit("Elm,gloves,5")
+    patch = read_file_bytes("db/2026-01.2.patch") else panic("it has its final name")
+    write_file("db/2026-01.2.patch.pending", patch)
+    Harm.lost.do_to("2026-01.2.patch")
+    expect totals("2026-01") == ["2026-01,32,4,1"]
+    _ = output("db summarize")
+    expect read_file_bytes("db/2026-01.2.patch") == patch
+    expect read_file_bytes("db/2026-01.2.patch.pending") is none
+  })
+}
+
+test "an empty file with the next report's name doesn't take its place" with scenarios {
+  with_january(() => {
+    write_file("db/2026-01.2.patch", "")
+    _ = resubmit("Elm,gloves,5")
+    expect totals("2026-01") == ["2026-01,32,4,1"]
   })
 }
 

@@ -19,6 +19,10 @@ const questions_name = "questions"
 // just for the readers that came before it, where it could otherwise wait forever for a gap.
 const gate_name = ".gate"
 
+// A file of reports has this after its name until a catalog that lists it is safely on the disk. So
+// a change that was never saved leaves no file under its final name.
+const pending_suffix = ".pending"
+
 pub type Problem =
   | not_a_store
   | not_empty
@@ -77,12 +81,18 @@ fn open(folder: Path, take gate: io.Lock?) -> Store {
 
 // Returns a file's contents, which are those that the catalog recorded.
 pub fn Store.read(self, file: StoredFile) -> List<u8> {
-  contents = io.read("{@folder}/{file.name}") catch e {
-    fail if e.reason is :missing { Problem.damaged(file.name) } else { Problem.disk(e) }
-  }
-
+  contents = @read_if_present(file.name)
+    else @read_if_present(file.name + pending_suffix)
+    else fail Problem.damaged(file.name)
   if not file.matches(contents) { fail Problem.damaged(file.name) }
   contents
+}
+
+fn Store.read_if_present(self, name: Str) -> List<u8>? {
+  io.read("{@folder}/{name}") catch e {
+    if e.reason is :missing { return none }
+    fail Problem.disk(e)
+  }
 }
 
 pub fn Store.read_cells(self, file: StoredFile, edit names: Names) -> List<Cell> {
@@ -98,7 +108,11 @@ pub fn Store.has_intact(self, file: StoredFile) -> Bool {
 // Writes a file of reports, which only counts once a catalog that lists it has been committed.
 pub fn Store.write_cells(self, take name: Text, all: [Cell], names: Names) -> StoredFile {
   contents = sheets.encode(all, names)
-  io.save("{@folder}/{name}", contents)
+
+  // Anything that had the final name would be read in place of this file.
+  io.remove("{@folder}/{name}", durable: false)
+  pending = name + pending_suffix
+  io.save("{@folder}/{pending}", contents)
   StoredFile.of(name, contents)
 }
 
@@ -124,9 +138,29 @@ pub fn Store.commit(edit self, take next: Catalog) {
   @catalog = next
 }
 
-// Call this only after a commit, when the catalog that has dropped them is safely on the disk.
+// Gives the listed files their final names, including any that an earlier change didn't get to.
+pub fn Store.confirm_reports(self) {
+  {
+    listed = @catalog.report_names()
+    present = io.list_names(@folder)
+    for pending in present {
+      name = pending.strip_suffix(pending_suffix) else continue
+      if listed.has(name) and not present.has(name) {
+        io.rename("{@folder}/{pending}", "{@folder}/{name}")
+      }
+    }
+  } catch e {
+    fail Problem.disk(e)
+  }
+}
+
+// Call this only after a commit, when the catalog that has dropped them is safely on the disk, and
+// once the files that it lists have their final names.
 pub fn Store.remove_old_reports(self) {
-  @remove_unlisted(@catalog, name => catalog.kind_of(name) is not none) catch e {
+  @remove_unlisted(
+    @catalog,
+    name => catalog.kind_of(name.trim_suffix(pending_suffix)) is some(:batch | :patch),
+  ) catch e {
     fail Problem.disk(e)
   }
 }
