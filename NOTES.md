@@ -5,9 +5,6 @@
   ignored like any other, so December's file is accepted for January. We could refuse a mismatch.
 - **May two ignored columns share a name?** We say no, unless both are unnamed. So a file with two
   columns called `note` is refused, though it could be read.
-- **How is a damaged or lost catalog restored?** We say with the whole folder, from one backup. An
-  older catalog alone is believed: totals leave out the later reports with no warning, and the next
-  change removes their files. We could set such files aside, but a crash leaves them too.
 
 ## Rules that must always hold
 1. Every total equals the sum of the latest reports, whichever summary supplied it.
@@ -18,6 +15,8 @@
 5. A report that was accepted is never lost, half applied or applied twice, even if the power fails
    or two commands run at once.
 6. A damaged file never gives a wrong total.
+7. An older catalog never gives a total that leaves out later reports in the folder, and never costs
+   those reports, within the limits that README.md gives.
 
 ## Other rules
 - The latest report is the one that was resubmitted last. Files carry no dates.
@@ -63,7 +62,11 @@
 - A change waits for the questions that are being answered, and new ones wait for it. The store's
   empty folder `.gate` is for that, and needn't be backed up.
 - Other people's files in the store's folder are left alone. But a file that's named exactly as the
-  store names its own, such as `2026-01.3.batch`, is removed by a change unless the catalog lists it.
+  store names its own is taken for the store's. An unlisted `2026-01.3.batch` counts as later reports,
+  unless it's empty or has been merged. A change removes those, and unlisted summaries and pending
+  files, but keeps all of a month's files of reports while its batch is missing.
+- An older catalog is reported in place of any other fault, apart from a wrong command line. One
+  that has only missed changes to the summaries or the allowance is accepted.
 - A question that can't be counted, as in a read-only store, is answered with a warning. If the file
   `questions` is damaged, `seal`, `merge`, `summarize` and `status` fail until it's removed.
 - If a change is saved but its summaries can't be built, the command says so and exits with 3. If the

@@ -57,11 +57,29 @@ printf 'facility,item,count\nCedar,gloves,5\n' > lake.csv
 
 It exits with 1 if the input is refused, 2 for a wrong command line, and 3 if the store or the disk
 is at fault. If its output can't be written, it exits with 101, and any change has been made. A
-command that was cut off can be run again. Back up and restore a store's folder as a whole.
-[NOTES.md](NOTES.md) has the finer rules.
+command that was cut off can be run again. [NOTES.md](NOTES.md) has the finer rules.
 
 For a month of 20,000 facilities and 200 items (100 MB of CSV), sealing took 1.6 s and 700 MB of
 memory. A total by region took 0.3 s from the 19 MB batch, and under 0.01 s from its summary.
+
+## Restoring a backup
+
+Back up a store's folder as a whole. If you put back an older `catalog`, or copy an older backup over
+the folder, and later reports are still there, every command exits with 3, changes nothing and names
+their files. Put the right catalog back, or move those files out of the folder to accept the older
+state. If the month has been merged since, that state also needs its own files from the backup.
+
+A command that was cut off isn't mistaken for this, since a file of reports ends in `.pending` until
+its catalog has been saved. The limits are:
+- A change that's cut off or fails between saving its catalog and renaming its file is in the totals,
+  but isn't protected until it's run again or another change succeeds. Until then, an older catalog
+  undoes it with no warning.
+- Earlier versions had no `.pending`. Their reports are protected too, but so is a file that one left
+  when it was cut off before saving its catalog. Move that file out, and run the command again.
+- Later files that are gone or empty aren't noticed.
+- Once you've accepted an older state, changes use the same file names again. A backup from the state
+  that you gave up can overwrite those files, and its catalog alone calls them damaged. If an earlier
+  version had merged a file of that name, the new one is taken for it, and is ignored and removed.
 
 ## How sure it is
 
@@ -101,6 +119,8 @@ and that a summary has its recorded size and checksum before it's written.
 - That the plan is the greedy one, with ties to the newer month, against a slow search.
 - That a file which is damaged, emptied or lost gives no wrong total, and that each summary whose
   batch is sound is built again.
+- That an older catalog is noticed, over generated histories of changes and restored backups, and
+  that a store from an earlier version still opens.
 - That other people's files in the folder are left alone.
 - That a kill, a power cut or a failing disk leaves a change whole or unmade, with the files on the
   disk within the allowance, and that commands which run at once act as if they took turns.

@@ -25,6 +25,14 @@ pub data Month {
   batch: StoredFile,
   candidates: List<Summary>,       // Each summary that could be built from the batch.
   patches: List<StoredFile> = [],  // The differences that resubmissions have made to the batch.
+  merged: List<StoredFile> = [],   // The earlier files of reports that went into the batch.
+}
+
+// There's one for each revision, unless the month was merged before `merged` was kept.
+pub fn Month.history(self) -> List<StoredFile> { @merged + [@batch] + @patches }
+
+pub fn Month.history_begins_after(self, revision: Int) -> Bool {
+  revision <= @revision - @history().size
 }
 
 pub fn Month.is_all_of(self, month: YearMonth) -> Bool {
@@ -54,14 +62,22 @@ pub fn file_name(month: YearMonth, revision: Int, kind: FileKind) -> Text {
   }
 }
 
+pub data NameParts { month: YearMonth, revision: Int, kind: FileKind }
+
 // Returns none unless a store could have given a file this very name.
-pub fn kind_of(name: Str) -> FileKind? {
+pub fn parse_name(name: Str) -> NameParts? {
   parts = name.split('.').list()
   month = try YearMonth.parse(try parts.get(0))
   revision = try (try parts.get(1)).to_int()
   if revision < 1 { return none }
   kinds = [FileKind.batch, :patch] + shapes.summary_shapes().map(shape => FileKind.summary(shape))
-  kinds.first_where(kind => file_name(month, revision, kind) == name)
+  kind = try kinds.first_where(each => file_name(month, revision, each) == name)
+  NameParts { month, revision, kind }
+}
+
+pub fn parse_report_name(name: Str) -> NameParts? {
+  parts = try parse_name(name)
+  if parts.kind is :summary(_) { none } else { parts }
 }
 
 pub fn Catalog.new(allowance: Size) -> Catalog { Catalog { allowance } }

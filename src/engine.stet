@@ -168,7 +168,8 @@ pub fn merge(folder: Path, month: YearMonth) -> Int {
   if not stored.patches.is_empty() {
     latest = read_latest(opened, stored, edit names)
     batch = cells.summarize(latest, shapes.finest)
-    next.put_batch(month, write_batch(opened, month, stored.revision + 1, batch, names))
+    written = write_batch(opened, month, stored.revision + 1, batch, names)
+    next.put_batch(month, Month { ..written, merged: stored.history() })
   }
 
   next.choose_summaries(opened.questions(), next.allowance)

@@ -88,6 +88,14 @@ fn main() -> u8 {
 
 // Returns what to print.
 fn run(folder: Path, command: Command) -> Text {
+  carry_out(folder, command) catch failure {
+    // A command can fail before it opens the store, and an older catalog matters more.
+    store.refuse_older_catalog(folder)
+    fail failure
+  }
+}
+
+fn carry_out(folder: Path, command: Command) -> Text {
   match command {
     :init(init) => {
       store.create(folder, Catalog.new(read_size(init.allowance)))
@@ -182,6 +190,8 @@ fn problem_text(problem: store.Problem) -> Text {
     :not_empty => "a store needs an empty folder"
     :damaged(name) => "the store's file {name} is damaged or missing"
     :damaged_questions => "the store's file of questions is damaged. Remove it to count afresh"
+    :older_catalog(later) => "the catalog is older than the reports in {later.join(", ")}. "
+      + "Put the right catalog back, or move those files out to accept the older state"
     :disk(e) => e.unquoted()
     :in_doubt(e) => "the change may or may not have been saved, so run it again: {e.unquoted()}"
   }

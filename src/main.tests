@@ -1,4 +1,5 @@
 // These tests run the real main on a simulated machine.
+import codec
 import csv
 import file_details
 import tasks
@@ -1134,5 +1135,67 @@ test "a backup made after any failure doesn't hide the change once it has succee
     } else {
       expect run_command("db status") == older_catalog(["{written}"])
     }
+  })
+}
+
+test "a damaged file of later reports still shows that the catalog is older" with scenarios {
+  with_january(() => {
+    backup = store_files()
+    _ = resubmit("Cedar,gloves,5")
+    restore(backup, :catalog_alone)
+    each(Harm.flipped, :unreadable).do_to("2026-01.2.patch")
+    expect run_command("db total 2026-01") == older_catalog(["2026-01.2.patch"])
+  })
+}
+
+test "merged files that come back are cleared away, but not while their batch is missing"
+    with scenarios {
+  with_january(() => {
+    _ = resubmit("Cedar,gloves,5")
+    unmerged = store_files()
+    _ = output("db merge 2026-01")
+    merged = store_files()
+    restore(unmerged, :whole_backup)
+    move_out(["2026-01.3.batch"])
+
+    restore(merged, :catalog_alone)
+    _ = output("db summarize")
+    expect reports_in(store_files()) == reports_in(unmerged)
+    restore(merged, :whole_backup)
+    _ = output("db summarize")
+    expect reports_in(store_files()) == reports_in(merged)
+  })
+}
+
+// The program wrote these before its catalog listed merged files. Ash had corrected 1 glove to 2.
+const early_catalog = """
+  g9ozLXr60mJHMjAyNi0wMYQxKKSojrn4xacD5UR/0Kn9gkYPRHwAwG2ERzIwMjYtMDGD3zCHq/z6WBgyMDI2LTAxLjMubmF0
+  aW9uLnN1bW1hcnkbhT0IPBgdgkYPRHwBwG2ERzIwMjYtMDGD3zCHq/z6WB0yMDI2LTAxLjMubmF0aW9uLWl0ZW0uc3VtbWFy
+  eRs1pShCGCeCRg9EfADAZ/1HMjAyNi0wMYPfMIer/PpYGDIwMjYtMDEuMy5yZWdpb24uc3VtbWFyeRs8xSfFGCSCRg9EfAHA
+  Z/1HMjAyNi0wMYPfMIer/PpYHTIwMjYtMDEuMy5yZWdpb24taXRlbS5zdW1tYXJ5G/3qP5kYLoJGD0R8AMDpFUcyMDI2LTAx
+  g98wh6v8+lgaMjAyNi0wMS4zLmRpc3RyaWN0LnN1bW1hcnkb3sEkoBgqgkYPRHwBwOkVRzIwMjYtMDGD3zCHq/z6WB8yMDI2
+  LTAxLjMuZGlzdHJpY3QtaXRlbS5zdW1tYXJ5G9xOzAIYNIJGD0R8AMCC9EcyMDI2LTAxg98wh6v8+lgaMjAyNi0wMS4zLmZh
+  Y2lsaXR5LnN1bW1hcnkbtmMf3hgvYAOD3zCHq/z6TzIwMjYtMDEuMy5iYXRjaBv4Bg53GDkZAARgywqdVg==
+  """
+const early_patch = "g/YJLC+vmWFGZ2xvdmVzY0NBc2hESGlsbEVOb3J0aKEEyARpBdAsscliAQFCAABCAQJDAgEA"
+const early_batch = "g/YJLC+vmWFGZ2xvdmVzY0NBc2hESGlsbEVOb3J0aKEEyARpBdAsscljAAICQwEBAUMAAQJDAgEA"
+
+test "a store from an earlier version opens after a cut-off merge, and is protected"
+    with scenarios {
+  with_store(() => {
+    for (name, encoded) in [
+      ("catalog", early_catalog),
+      ("2026-01.2.patch", early_patch),
+      ("2026-01.3.batch", early_batch),
+    ] {
+      write_file("db/{name}", codec.from_base64(encoded) else panic("it's base64"))
+    }
+
+    backup = store_files()
+    expect totals("2026-01") == ["2026-01,2,1,0"]
+    _ = resubmit("Ash,gloves,3")
+    expect totals("2026-01") == ["2026-01,3,1,0"] and read_file_bytes("db/2026-01.2.patch") is none
+    restore(backup, each(Restored.all))
+    expect_every_command_refused(["2026-01.4.patch"])
   })
 }

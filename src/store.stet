@@ -28,6 +28,7 @@ pub type Problem =
   | not_empty
   | damaged(Text)
   | damaged_questions
+  | older_catalog(later_reports: List<Text>)
   | disk(io.Error)
   | in_doubt(io.Error)
 
@@ -60,12 +61,26 @@ fn pass_gate(folder: Path) {
 
 pub fn open_to_change(folder: Path) -> Store {
   if not io.exists("{folder}/{catalog_name}") { fail Problem.not_a_store }
-  io.make_folders("{folder}/{gate_name}", durable: false)
+  if not io.exists("{folder}/{gate_name}") {
+    refuse_older_catalog(folder)  // Such a folder is left just as it is.
+    io.make_folders("{folder}/{gate_name}", durable: false)
+  }
+
   open(folder, gate: io.lock("{folder}/{gate_name}/"))
 }
 
+// Fails if the folder is a store whose catalog is older than its reports, and for nothing else.
+pub fn refuse_older_catalog(folder: Path) {
+  _opened = open_to_read(folder) catch failure {
+    if failure is Problem(problem) and problem is :older_catalog(_) { fail problem }
+    return
+  }
+}
+
 fn open(folder: Path, take gate: io.Lock?) -> Store {
-  {
+  claim if succeeds { last Store.later_reports returned later and later.is_empty() }
+
+  opened = {
     lock = io.lock("{folder}/", shared: gate is none)
     saved = io.read("{folder}/{catalog_name}")
     Store {
@@ -77,6 +92,33 @@ fn open(folder: Path, take gate: io.Lock?) -> Store {
   } catch io.Error { reason: :missing, .. } {
     fail Problem.not_a_store
   }
+
+  later = opened.later_reports()
+  if not later.is_empty() { fail Problem.older_catalog(later) }
+  opened
+}
+
+// Names the files of reports from changes that were saved, but that the catalog doesn't know of. A
+// folder or an empty file holds no reports.
+fn Store.later_reports(self) -> List<Text> {
+  listed = @catalog.file_names()
+  io.list_names(@folder).filter(name => {
+    not listed.has(name)
+      and catalog.parse_report_name(name) is some(parts)
+      and io.stat("{@folder}/{name}") is some(stat)
+      and stat.kind is :file
+      and stat.size > 0
+      and not @was_merged(name, parts)
+  })
+}
+
+// A merge that was cut off leaves such files, and a backup brings them back. The name alone doesn't
+// tell, since names are given out again after an older state has been accepted.
+fn Store.was_merged(self, name: Str, parts: catalog.NameParts) -> Bool {
+  stored = @catalog.months.get(parts.month) else return false
+  file = stored.merged.first_where(each => each.name == name)
+    else return stored.history_begins_after(parts.revision)
+  file.matches(io.read("{@folder}/{name}"))
 }
 
 // Returns a file's contents, which are those that the catalog recorded.
@@ -130,7 +172,7 @@ pub fn Store.write_summary(self, summary: Summary, contents: [u8]) {
 pub fn Store.commit(edit self, take next: Catalog) {
   @remove_unlisted(
     next,
-    name => catalog.kind_of(name) is some(:summary(_)) or file_trees.is_unfinished(name),
+    name => catalog.parse_name(name)?.kind is some(:summary(_)) or file_trees.is_unfinished(name),
   )
 
   // A save can fail after the new file has taken the old one's place.
@@ -157,18 +199,21 @@ pub fn Store.confirm_reports(self) {
 // Call this only after a commit, when the catalog that has dropped them is safely on the disk, and
 // once the files that it lists have their final names.
 pub fn Store.remove_old_reports(self) {
-  @remove_unlisted(
-    @catalog,
-    name => catalog.kind_of(name.trim_suffix(pending_suffix)) is some(:batch | :patch),
-  ) catch e {
-    fail Problem.disk(e)
-  }
+  @remove_unlisted(@catalog, name => @is_spare_report(name)) catch e { fail Problem.disk(e) }
 }
 
-fn Store.remove_unlisted(self, listing: Catalog, may_remove: fn(Str) -> Bool) {
+// In a store that has opened, unlisted reports are pending or merged. The merged ones stay while
+// their month's batch is missing, as they may be all that's left of it.
+fn Store.is_spare_report(self, unlisted: Str) -> Bool {
+  parts = catalog.parse_report_name(unlisted.trim_suffix(pending_suffix)) else return false
+  stored = @catalog.months.get(parts.month) else return true
+  io.exists("{@folder}/{stored.batch.name}")
+}
+
+fn Store.remove_unlisted(self, listing: Catalog, may_remove: fn(Str) -> Bool fails io.Error) {
   listed = listing.file_names()
   for name in io.list_names(@folder) {
-    if may_remove(name) and not listed.has(name) { io.remove("{@folder}/{name}") }
+    if not listed.has(name) and may_remove(name) { io.remove("{@folder}/{name}") }
   }
 }
 

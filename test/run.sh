@@ -45,3 +45,16 @@ expect_text out 2026-01,North,29,20,0
 expect_text err .region.summary
 expect_exit 0 status
 expect_text out 'asked by region: 21 times'
+
+# An older backup is copied over the folder. Not even the gate is made while it's refused.
+cp -R db backup
+expect_exit 0 seal 2026-02 --facilities facilities.csv january.csv
+cp backup/* db
+rmdir db/.gate
+cp -R db before
+expect_exit 3 summarize
+expect_text err 'the catalog is older than the reports in 2026-02.1.batch.'
+expect_exit 3 total 2026-01
+diff -r before db
+mv db/2026-02.1.batch .
+expect_exit 0 total 2026-01
