@@ -1199,3 +1199,13 @@ test "a store from an earlier version opens after a cut-off merge, and is protec
     expect_every_command_refused(["2026-01.4.patch"])
   })
 }
+
+test "a report for another month or district doesn't replace the right one" with scenarios {
+  (column, cell, expected) = each(("month", "2025-12", "2026-01"), ("district", "Lake", "Hill"))
+  with_january(() => {
+    write_file("again.csv", "{column},facility,item,count\n{cell},Ash,gloves,99")
+    expect run_command("db resubmit 2026-01 again.csv")
+      == failure(1, "again.csv, line 2: the {column} is {cell}, but {expected} was expected")
+    expect totals("2026-01") == ["2026-01,27,3,2"]
+  })
+}
