@@ -1209,3 +1209,80 @@ test "a report for another month or district doesn't replace the right one" with
     expect totals("2026-01") == ["2026-01,27,3,2"]
   })
 }
+
+type Label = month | region | district
+type Wording = exact | spaced | blank | spaces
+type Slip = another | loose | longer
+
+// Ash was in North and Hill before February, and Cedar is still in North.
+table Label.wrong_for_ash(self, slip: Slip) -> Str {
+  :month    | :another => "2026-01"
+  :month    | :loose   => "2026-2"
+  :month    | :longer  => "2026-02-01"
+  :region   | :another => "North"
+  :region   | :loose   => "south"
+  :region   | :longer  => "South Bay"
+  :district | :another => "Hill"
+  :district | :loose   => "BAY"
+  :district | :longer  => "Bay."
+}
+
+fn Label.right_for(self, clinic: model.Clinic, wording: Wording) -> Text {
+  value = ["2026-02", clinic.path[0], clinic.path[1]][Int(self)]
+  match wording {
+    :exact => "{value}"
+    :spaced => " {value}\u{a0}"
+    :blank => ""
+    :spaces => "  "
+  }
+}
+
+test "a file counts just if no row names another month, region or district" (
+  labels: Set<Label>,
+  rows: [(model.Amount, [Wording; 3]); 3],
+  slip: (Label, Slip)?,
+  ash_at: u8,
+  is_resubmitted: Bool,
+) with scenarios {
+  var columns = labels.keys(), clinics: List<model.Clinic> = [:cedar, :elm]
+  if slip is some((label, _)) { columns.push_unique(label) }
+  clinics.insert(ash_at % 3, :ash_moved)
+
+  var text = "facility,{columns.map(label => "{label.name},").join("")}item,count\n"
+  var sent: Rows = Map()
+  for at, clinic in clinics {
+    (amount, wordings) = rows[at]
+    cells = columns.map(label => {
+      if clinic is :ash_moved and slip is some((wrong, how)) and wrong == label {
+        "{label.wrong_for_ash(how)},"
+      } else {
+        "{label.right_for(clinic, wordings[Int(label)])},"
+      }
+    })
+
+    text.add("{clinic.path[2]},{cells.join("")}gloves,{amount.text}\n")
+    sent[(clinic, :gloves)] = amount
+  }
+
+  with_store(() => {
+    var ministry = Ministry {}
+    send(edit ministry, :january, Map())
+    if is_resubmitted {
+      send(edit ministry, :february, Map.of_pairs([((:ash_moved, :soap), :few)]))
+    }
+
+    before = store_files()
+    command = sending(ministry, :february, text)
+    if slip is some((label, how)) {
+      (said, expected) = (label.wrong_for_ash(how), label.right_for(:ash_moved, :exact))
+      problem = "the {label.name} is {said}, but {expected} was expected"
+      expect run_command(command) == failure(1, "sent.csv, line {2 + ash_at % 3}: {problem}")
+      expect store_files() == before
+    } else {
+      _ = output(command)
+      ministry.receive(:february, sent)
+      query = Query { by: Set.of([Column.facility]), picks: Map(), items: :separately }
+      ask(edit ministry, [:february], query)
+    }
+  })
+}
