@@ -1,8 +1,6 @@
 # Notes
 
 ## Open questions about the spec
-- **Should a report's own `month`, `region` or `district` column be checked?** We say no. They're
-  ignored like any other, so December's file is accepted for January. We could refuse a mismatch.
 - **May two ignored columns share a name?** We say no, unless both are unnamed. So a file with two
   columns called `note` is refused, though it could be read.
 
@@ -17,6 +15,7 @@
 6. A damaged file never gives a wrong total.
 7. An older catalog never gives a total that leaves out later reports in the folder, and never costs
    those reports, within the limits that README.md gives.
+8. A row that names another month, region or district never changes a total.
 
 ## Other rules
 - The latest report is the one that was resubmitted last. Files carry no dates.

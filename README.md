@@ -45,6 +45,11 @@ printf 'facility,item,count\nCedar,gloves,5\n' > lake.csv
 
 `reported` and `missing` count facilities. Where nobody has reported, `used` is blank, and not 0.
 
+A report may also have a `month`, `region` or `district` column. Each cell there has to be blank, or
+else, apart from spaces around it, exactly the command's month or the facility's place on that month's
+list. Otherwise the whole command is refused. A month has to be written like `2026-01`, so `Jan-26`,
+which a spreadsheet may make of it, is refused. A `month` column in a list of facilities is ignored.
+
 | Command | What it does |
 |-|-|
 | `init --allowance SIZE` | Makes a store. SIZE is the space for all its summaries, such as `4096` or `20M` (K is 1,024) |
@@ -114,6 +119,7 @@ and that a summary has its recorded size and checksum before it's written.
   commands succeed and others are refused. Generated runs of commands are compared with a plain
   model, over ranges of four months with different facilities. A large month is compared with awk's
   sums.
+- That a row for another month, region or district refuses its command.
 - That a question needs no more breakdowns than it names, and that the counts of questions are saved
   and reach the planner.
 - That the plan is the greedy one, with ties to the newer month, against a slow search.

@@ -54,7 +54,7 @@ pub fn seal(folder: Path, month: YearMonth, facilities: Upload, uploads: [Upload
     fail Refusal.bad_upload(facilities.name, mistake)
   }
 
-  received = read_reports(roster, uploads, edit names)
+  received = read_reports(month, roster, uploads, edit names)
   sealed = Sealed {
     facilities: roster.facilities.size,
     reported: received.count(report => not report.counts.is_empty()),
@@ -103,7 +103,7 @@ pub fn resubmit(folder: Path, month: YearMonth, uploads: [Upload]) -> Resubmitte
   stored = sealed_month(opened.catalog, month)
   current = read_latest(opened, stored, edit names)
   roster = reports.roster_of(current)
-  received = read_reports(roster, uploads, edit names)
+  received = read_reports(month, roster, uploads, edit names)
   patch = reports.differences(current, received)
   prove every latest: List<Report> {
     if reports.adds_up_to(current, latest) {
@@ -370,12 +370,17 @@ fn write_batch(
   }
 }
 
-fn read_reports(roster: Roster, uploads: [Upload], edit names: Names) -> List<Report> {
+fn read_reports(
+  month: YearMonth,
+  roster: Roster,
+  uploads: [Upload],
+  edit names: Names,
+) -> List<Report> {
   claim if succeeds { roster.accepts(result) }
 
   var inbox = Inbox.new(roster)
   for upload in uploads {
-    inbox.add_file(upload.text, edit names) catch mistake {
+    inbox.add_file(upload.text, month, edit names) catch mistake {
       fail Refusal.bad_upload(upload.name, mistake)
     }
   }

@@ -1,5 +1,6 @@
 // Reads the CSV files that people send: lists of facilities, and reports.
 import csv
+import time { YearMonth }
 import unicode
 import ./names { Name, Names }
 import ./reports { Count, Report, Roster }
@@ -7,13 +8,24 @@ import ./shapes { Place }
 
 pub data Mistake { line: Int, message: Text }
 
+type Column = month | region | district | facility | item | count
+
+// `positions` says where each Column is among the cells, if the file has it and it's read.
+type Row { line: Int, cells: [Text], positions: [Int?] }
+
+// A cell without the spaces around it. A column that isn't there is blank.
+fn Row.cell(self, column: Column) -> Str {
+  if @positions[Int(column)] is some(at) { unicode.trim(@cells[at]) } else { "" }
+}
+
 // Reads a file with the columns region, district and facility.
 pub fn read_roster(text: Str, edit names: Names) -> Roster {
   var roster = Roster.new()
-  each_row(text, ["region", "district", "facility"], (line, region, district, facility) => {
+  each_row(text, required: [:region, :district, :facility], optional: [], row => {
+    (line, facility) = (row.line, row.cell(:facility))
     name = read_name(facility, "facility", line, edit names)
-    region_name = read_name(region, "region", line, edit names)
-    district_name = read_name(district, "district", line, edit names)
+    region_name = read_name(row.cell(:region), "region", line, edit names)
+    district_name = read_name(row.cell(:district), "district", line, edit names)
     if roster.facilities.has(name) {
       fail Mistake { line, message: "facility {facility} is listed twice" }
     }
@@ -38,27 +50,39 @@ pub fn Inbox.into_reports(take self) -> List<Report> {
 }
 
 // Reads a file with the columns facility, item and count. A blank count is one that isn't known.
-pub fn Inbox.add_file(edit self, text: Str, edit names: Names) {
+// If a row gives a month, a region or a district, that has to be this month or its facility's.
+pub fn Inbox.add_file(edit self, text: Str, month: YearMonth, edit names: Names) {
   claim identical(@roster, old @roster)
 
   var rows = Map<Place, Map<Name, Count?>>()
-  each_row(text, ["facility", "item", "count"], (line, facility, item, count) => {
-    invariant every place, _ in rows { @roster.lists(place) }
+  month_text = "{month}"
+  each_row(
+    text,
+    required: [:facility, :item, :count],
+    optional: [:month, :region, :district],
+    row => {
+      invariant every place, _ in rows { @roster.lists(place) }
 
-    place = @roster.facilities.get(read_name(facility, "facility", line, edit names))
-      else fail Mistake { line, message: "facility {facility} isn't on this month's list" }
-    if @received.has(place) {
-      fail Mistake { line, message: "facility {facility} is in an earlier file too" }
-    }
+      (line, facility, item) = (row.line, row.cell(:facility), row.cell(:item))
+      row.check(:month, month_text)
+      place = @roster.facilities.get(read_name(facility, "facility", line, edit names))
+        else fail Mistake { line, message: "facility {facility} isn't on this month's list" }
+      :facility(region, district, _) = place else panic("a list only has facilities")
+      row.check(:region, names.text(region))
+      row.check(:district, names.text(district))
+      if @received.has(place) {
+        fail Mistake { line, message: "facility {facility} is in an earlier file too" }
+      }
 
-    item_name = read_name(item, "item", line, edit names)
-    edit counts = rows.get_or_insert_by(place, () => Map())
-    if counts.has(item_name) {
-      fail Mistake { line, message: "facility {facility} has a second row for {item}" }
-    }
+      item_name = read_name(item, "item", line, edit names)
+      edit counts = rows.get_or_insert_by(place, () => Map())
+      if counts.has(item_name) {
+        fail Mistake { line, message: "facility {facility} has a second row for {item}" }
+      }
 
-    counts[item_name] = read_count(count, line)
-  })
+      counts[item_name] = read_count(row.cell(:count), line)
+    },
+  )
 
   for facility, given in rows {
     var counts = Map<Name, Count>()
@@ -68,6 +92,13 @@ pub fn Inbox.add_file(edit self, text: Str, edit names: Names) {
 
     @received[facility] = Report { facility, counts }
   }
+}
+
+// A blank cell says nothing.
+fn Row.check(self, column: Column, expected: Str) {
+  said = @cell(column)
+  if said.is_empty() or said == expected { return }
+  fail Mistake { line: @line, message: "the {column.name} is {said}, but {expected} was expected" }
 }
 
 fn read_name(text: Str, column: Str, line: Int, edit names: Names) -> Name {
@@ -87,30 +118,29 @@ fn read_count(text: Str, line: Int) -> Count? {
   fail Mistake { line, message: "the count has to be a whole number from 0 to {Int.max_value()}" }
 }
 
-// Passes on each row's line number and its cells in three named columns, without spaces around
-// them.
-fn each_row(text: Str, columns: [Str; 3], handle: fn(Int, Str, Str, Str) fails Mistake) {
+// Passes on each row below the header. Columns are found by name, and any others are ignored.
+fn each_row(text: Str, required: [Column], optional: [Column], handle: fn(Row) fails Mistake) {
   {
     var reader = csv.named_reader(text, ',')
     reader.rename_columns(name => name.trim().lower_ascii())
-    positions = columns.map(column => {
-      reader.names.find_where(name => name == column)
-        else fail Mistake { line: 1, message: "there's no column called {column}" }
-    })
+    var positions = List<Int?>.filled(Column.all.size, none)
+    for column in required + optional {
+      position = reader.names.find_where(name => name == column.name)
+      if position is none and required.has(column) {
+        fail Mistake { line: 1, message: "there's no column called {column.name}" }
+      }
+
+      positions[Int(column)] = position
+    }
 
     while reader.next() {
       // A spreadsheet saves an empty row as commas.
       if reader.row.all(cell => cell.is_blank()) { continue }
-      if is_header(reader.row, columns) {
+      if is_header(reader.row, required) {
         fail Mistake { line: reader.line, message: "this row is a second header" }
       }
 
-      handle(
-        reader.line,
-        unicode.trim(reader.row[positions[0]]),
-        unicode.trim(reader.row[positions[1]]),
-        unicode.trim(reader.row[positions[2]]),
-      )
+      handle(Row { line: reader.line, cells: reader.row, positions })
     }
   } catch csv.ParseError(e) {
     fail Mistake { line: e.line, message: "{e.kind.message()}" }
@@ -118,8 +148,8 @@ fn each_row(text: Str, columns: [Str; 3], handle: fn(Int, Str, Str, Str) fails M
 }
 
 // Files that are joined end to end keep their headers, each perhaps with a byte-order mark.
-fn is_header(row: [Text], columns: [Str]) -> Bool {
+fn is_header(row: [Text], columns: [Column]) -> Bool {
   columns.all(column => {
-    row.any(cell => cell.trim_prefix("\u{feff}").trim().equals_no_case_ascii(column))
+    row.any(cell => cell.trim_prefix("\u{feff}").trim().equals_no_case_ascii(column.name))
   })
 }

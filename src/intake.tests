@@ -4,7 +4,10 @@ const two_clinics = "region,district,facility\nNorth,Hill,A\nNorth,Lake,B\n"
 fn reports_in(files: [Str]) -> List<Text> {
   var names = Names.new()
   var inbox = Inbox.new(read_roster(two_clinics, edit names))
-  for file in files { inbox.add_file(file, edit names) }
+  for file in files {
+    inbox.add_file(file, YearMonth { year: 2026, month: 1 }, edit names)
+  }
+
   inbox.into_reports().map(report => {
     :facility(_, _, name) = report.facility else panic("a report is a facility's")
     counts = report.counts.map((item, count) => " {names.text(item)}={count}")
@@ -59,6 +62,22 @@ test "a facility can't report in two files" {
   expect reports_in([
     "facility,item,count\nA,gloves,1", "facility,item,count\nA,masks,1",
   ]) fails Mistake { line: 2, message: "facility A is in an earlier file too" }
+}
+
+test "a report's month and place are found however their headings are typed" {
+  header = " Month,facility,REGION,item,count,District "
+  expect reports_in(["{header}\n2026-01,B,North,gloves,1,Lake"]) == ["B: gloves=1"]
+  (row, problem) = each(
+    ("Jan-26,B,North,gloves,1,Lake", "the month is Jan-26, but 2026-01 was expected"),
+    ("2026-01,B,South,gloves,1,Lake", "the region is South, but North was expected"),
+    ("2026-01,B,North,gloves,,Hill", "the district is Hill, but Lake was expected"),
+  )
+
+  expect reports_in(["{header}\n{row}"]) fails Mistake { line: 2, message } and message == problem
+}
+
+test "a list's month is ignored" {
+  expect mistake_in_roster("month,region,district,facility\nJun-25,North,Hill,A") == "none"
 }
 
 test "a list of facilities is checked" {
