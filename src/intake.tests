@@ -122,3 +122,7 @@ test "lists that are each read alone are refused where they're joined" (
   expect mistake_in_roster(north) == "none" and mistake_in_roster(south) == "none"
   expect mistake_in_roster(north + south).starts_with("3: ")
 }
+
+test "two ignored columns can share a name" {
+  expect reports_in(["note,facility,item,count,note\nlate,A,gloves,1,checked"]) == ["A: gloves=1"]
+}
