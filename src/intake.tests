@@ -126,3 +126,43 @@ test "lists that are each read alone are refused where they're joined" (
 test "two ignored columns can share a name" {
   expect reports_in(["note,facility,item,count,note\nlate,A,gloves,1,checked"]) == ["A: gloves=1"]
 }
+
+// A heading that a file may add, a cell to go below it, and which kinds of file read it.
+table Extra | heading: Str | cell: Str | in_reports: Bool | in_lists: Bool {
+  unnamed   | ""           | "x"       | false            | false
+  note      | "note"       | "late"    | false            | false
+  loud_note | " NOTE"      | "7"       | false            | false
+  month     | "Month"      | "2026-01" | true             | false
+  region    | "region "    | "North"   | true             | true
+  district  | "district"   | "Hill"    | true             | true
+  facility  | "FACILITY"   | "A"       | true             | true
+  item      | "item"       | "gloves"  | true             | false
+  count     | "count"      | "1"       | true             | false
+}
+
+type Extras = List<(Extra, u8)> where it.size <= 4
+
+test "a repeated name refuses a file just if that column is read" (extras: Extras, is_list: Bool) {
+  var columns: List<Extra> = if is_list {
+    [:region, :district, :facility]
+  } else {
+    [:facility, :item, :count]
+  }
+
+  for (extra, at) in extras { columns.insert(Int(at) % (columns.size + 1), extra) }
+  header = columns.map(column => column.heading).join(",")
+  text = "{header}\n{columns.map(column => column.cell).join(",")}"
+  is_unclear = columns.any(column => {
+    columns.count(other => other == column) > 1
+      and if is_list { column.in_lists } else { column.in_reports }
+  })
+
+  if is_list {
+    expect mistake_in_roster(text)
+      == if is_unclear { "1: two columns have the same name" } else { "none" }
+  } else if is_unclear {
+    expect reports_in([text]) fails Mistake { line: 1, message: "two columns have the same name" }
+  } else {
+    expect reports_in([text]) == ["A: gloves=1"]
+  }
+}
