@@ -1,8 +1,7 @@
 # Notes
 
 ## Open questions about the spec
-- **May two ignored columns share a name?** We say no, unless both are unnamed. So a file with two
-  columns called `note` is refused, though it could be read.
+None.
 
 ## Rules that must always hold
 1. Every total equals the sum of the latest reports, whichever summary supplied it.
@@ -27,8 +26,9 @@
 - A count is a whole number from 0 to 2^63 - 1. Totals are exact, however large.
 - One mistake in any file refuses the whole command. So does a facility that's in two of its files,
   or has two rows for an item.
-- Files are UTF-8. Their columns can be in any order, and other columns are ignored. A file is
-  refused if two of its columns have the same name, or if it has a second header, as joined files do.
+- Files are UTF-8. Their columns can be in any order, and other columns are ignored, even if they
+  share a name. A file is refused if it has two of a column that's read, which includes a report's
+  `month`, `region` and `district`, or if it has a second header, as joined files do.
 - Names are compared exactly, apart from spaces around them, so `ORS` and `ors` are two items. A name
   can't hold control characters or marks that change the direction of text.
 - A facility's name is unique in the country. Two regions can each have a district of the same name,

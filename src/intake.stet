@@ -121,19 +121,23 @@ fn read_count(text: Str, line: Int) -> Count? {
 // Passes on each row below the header. Columns are found by name, and any others are ignored.
 fn each_row(text: Str, required: [Column], optional: [Column], handle: fn(Row) fails Mistake) {
   {
-    var reader = csv.named_reader(text, ',')
-    reader.rename_columns(name => name.trim().lower_ascii())
-    var positions = List<Int?>.filled(Column.all.size, none)
-    for column in required + optional {
-      position = reader.names.find_where(name => name == column.name)
-      if position is none and required.has(column) {
-        fail Mistake { line: 1, message: "there's no column called {column.name}" }
-      }
-
-      positions[Int(column)] = position
+    // A named reader would refuse any repeated name, even one that's ignored.
+    var reader = csv.reader(text, ',')
+    header: List<Text> = if reader.next() {
+      reader.row.map(name => name.trim().lower_ascii())
+    } else {
+      []
     }
 
+    positions = find_columns(header, reader.line, required + optional)
+    if required.first_where(column => positions[Int(column)] is none) is some(absent) {
+      fail Mistake { line: 1, message: "there's no column called {absent.name}" }
+    }
+
+    reader.max_cells = header.size
     while reader.next() {
+      if reader.row.size < header.size { fail csv_mistake(reader.line, :wrong_cell_count) }
+
       // A spreadsheet saves an empty row as commas.
       if reader.row.all(cell => cell.is_blank()) { continue }
       if is_header(reader.row, required) {
@@ -143,8 +147,24 @@ fn each_row(text: Str, required: [Column], optional: [Column], handle: fn(Row) f
       handle(Row { line: reader.line, cells: reader.row, positions })
     }
   } catch csv.ParseError(e) {
-    fail Mistake { line: e.line, message: "{e.kind.message()}" }
+    fail csv_mistake(e.line, if e.kind is :too_many_cells { :wrong_cell_count } else { e.kind })
   }
+}
+
+fn find_columns(header: [Text], line: Int, wanted: [Column]) -> List<Int?> {
+  var positions = List<Int?>.filled(Column.all.size, none)
+  for at, name in header {
+    if Column.from_name(name) is some(column) and wanted.has(column) {
+      if positions[Int(column)] is not none { fail csv_mistake(line, :duplicate_column) }
+      positions[Int(column)] = at
+    }
+  }
+
+  positions
+}
+
+fn csv_mistake(line: Int, kind: csv.ErrorKind) -> Mistake {
+  Mistake { line, message: "{kind.message()}" }
 }
 
 // Files that are joined end to end keep their headers, each perhaps with a byte-order mark.

@@ -58,6 +58,11 @@ test "a row that's unclear is refused" {
   expect mistake_in_rows("A,\"gloves,1") == "2: a quote isn't closed"
 }
 
+test "a row has a cell for each column" {
+  expect mistake_in_rows(each("A,gloves", "A,gloves,1,000", "A,gloves,1,", ","))
+    == "2: a row has a different number of cells than the header"
+}
+
 test "a facility can't report in two files" {
   expect reports_in([
     "facility,item,count\nA,gloves,1", "facility,item,count\nA,masks,1",
