@@ -1286,3 +1286,83 @@ test "a file counts just if no row names another month, region or district" (
     }
   })
 }
+
+test "a month is sealed and resubmitted from files with months, places and notes" with scenarios {
+  with_store(() => {
+    write_file(
+      "list.csv",
+      """
+        region,district,facility
+        North,Hill,Ash
+        North,Hill,Birch
+        North,Lake,Cedar
+        """,
+    )
+    write_file(
+      "mixed.csv",
+      """
+        facility,item,count,region
+        Ash,gloves,70,North
+        Birch,gloves,80,South
+        """,
+    )
+    expect run_command("db seal 2026-01 --facilities list.csv mixed.csv")
+      == failure(1, "mixed.csv, line 3: the region is South, but North was expected")
+
+    write_file(
+      "noted.csv",
+      """
+        region,district,facility,note,month,note
+        North,Hill,Ash,a,2025-06,b
+        North,Hill,Birch,,2025-06,
+        North,Lake,Cedar,,2025-06,
+        """,
+    )
+    write_file(
+      "hill.csv",
+      """
+        note,Month, District ,facility,item,count,REGION,note
+        x, 2026-01 ,Hill,Ash,gloves,10,North,y
+        ,,,Ash,masks,4,,
+        x,2026-01, Hill,Birch,gloves,0,,y
+        """,
+    )
+    expect output("db seal 2026-01 --facilities noted.csv hill.csv")
+      == "sealed 2026-01: 2 of 3 facilities reported\n"
+
+    write_file("birch.csv", "month,facility,item,count\n2026-01,Birch,gloves,30\n")
+    write_file(
+      "december.csv",
+      """
+        month,facility,item,count
+        2026-01,Ash,masks,6
+        2025-12,Ash,gloves,99
+        """,
+    )
+    expect run_command("db resubmit 2026-01 birch.csv december.csv")
+      == failure(1, "december.csv, line 3: the month is 2025-12, but 2026-01 was expected")
+
+    write_file("other.csv", "district,facility,item,count\nLake,Ash,gloves,\n")
+    expect run_command("db resubmit 2026-01 other.csv")
+      == failure(1, "other.csv, line 2: the district is Lake, but Hill was expected")
+
+    write_file("excel.csv", "month,facility,item,count\nJan-26,Birch,gloves,7\n")
+    expect run_command("db resubmit 2026-01 excel.csv")
+      == failure(1, "excel.csv, line 2: the month is Jan-26, but 2026-01 was expected")
+
+    write_file(
+      "lake.csv",
+      """
+        note,month,region,district,facility,item,count,note
+        late,2026-01,North,Lake,Cedar,gloves,5,checked
+        """,
+    )
+    expect output("db resubmit 2026-01 lake.csv") == "2026-01: 1 report received, 1 changed\n"
+
+    expect output("db total 2026-01 --by district --by item").lines() == [
+      "month,region,district,item,used,reported,missing", "2026-01,North,Hill,gloves,10,2,0",
+      "2026-01,North,Hill,masks,4,1,1", "2026-01,North,Lake,gloves,5,1,0",
+      "2026-01,North,Lake,masks,,0,1",
+    ]
+  })
+}
