@@ -61,9 +61,10 @@ None.
 - A change waits for the questions that are being answered, and new ones wait for it. The store's
   empty folder `.gate` is for that, and needn't be backed up.
 - Other people's files in the store's folder are left alone. But a file that's named exactly as the
-  store names its own is taken for the store's. An unlisted `2026-01.3.batch` counts as later reports,
-  unless it's empty or has been merged. A change removes those, and unlisted summaries and pending
-  files, but keeps all of a month's files of reports while its batch is missing.
+  store names its own is taken for the store's. An unlisted `2026-01.3.batch` counts as later
+  reports, unless it's empty or an exact copy of a file that was merged. A change removes those, and
+  unlisted summaries and pending files, but keeps all of a month's files of reports while its batch
+  is missing.
 - An older catalog is reported in place of any other fault, apart from a wrong command line. One
   that has only missed changes to the summaries or the allowance is accepted.
 - A question that can't be counted, as in a read-only store, is answered with a warning. If the file

@@ -86,6 +86,9 @@ its catalog has been saved. The limits are:
   that you gave up can overwrite those files, and its catalog alone calls them damaged. If an earlier
   version had merged a file of that name, the new one is taken for it, and is ignored and removed.
 
+A store from an earlier version opens as it is. Once this one has changed it, the earlier version
+may call its catalog damaged.
+
 ## How sure it is
 
 **Proved** (start at the claims in src/engine.stet):
