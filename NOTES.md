@@ -10,11 +10,17 @@ None.
 4. A summary is used only if it retains every breakdown that the question needs, and the smallest
    such summary is the one that's used.
 5. A report that was accepted is never lost, half applied or applied twice, even if the power fails
-   or two commands run at once.
+   or two commands run at once. Only `unseal --discard-reports` discards a month's reports.
 6. A damaged file never gives a wrong total.
 7. An older catalog never gives a total that leaves out later reports in the folder, and never costs
    those reports, within the limits that README.md gives.
 8. A row that names another month, region or district never changes a total.
+9. After `relist`, every total is what it would be had the month been sealed with the corrected list
+   and the latest reports.
+10. `relist` never loses or doubles a report: the nation's `used` and `reported` stay the same, for
+    every item.
+11. Neither `relist` nor `unseal` changes another month's totals, and a removed month's reports never
+    count in it once it's resealed.
 
 ## Other rules
 - The latest report is the one that was resubmitted last. Files carry no dates.
@@ -28,7 +34,8 @@ None.
   or has two rows for an item.
 - Files are UTF-8. Their columns can be in any order, and other columns are ignored, even if they
   share a name. A file is refused if it has two of a column that's read, which includes a report's
-  `month`, `region` and `district`, or if it has a second header, as joined files do.
+  `month`, `region` and `district` and a corrected list's `formerly`, or if it has a second header,
+  as joined files do.
 - Names are compared exactly, apart from spaces around them, so `ORS` and `ors` are two items. A name
   can't hold control characters or marks that change the direction of text.
 - A facility's name is unique in the country. Two regions can each have a district of the same name,
@@ -41,10 +48,22 @@ None.
 - A question is refused if one of its months isn't sealed, or if its place is in none of them.
 - A name that a spreadsheet would run as a formula is printed with a `'` before it.
 - Sealing a month again is refused, unless it already holds just those reports and no differences.
-- Each month keeps the list that it was sealed with, and a report from a facility that isn't on it is
-  refused.
-- Any month from 0000-01 to 9999-12 can be sealed, and none can be removed. So a slip such as 2062-01
-  stays the newest month, and the months that follow get no summaries until they're asked about.
+- Each month keeps the list that it was sealed with until `relist` corrects it, and a report from a
+  facility that isn't on its current list is refused.
+- `relist` matches facilities by name. One that's moved or renamed keeps its latest report, and one
+  that's added is missing. Leaving out one whose latest report has any count, even 0, is refused.
+- An old name in `formerly` has to be in just one row's `formerly` and in no row's `facility`, so two
+  facilities can't swap names in one command. Exactly one of the old and new names has to be on the
+  month's list. If it's the new one, the renaming is already done. `seal` ignores that column.
+- A facility that's renamed and moved counts in both, and not as added or removed. `relist` does all
+  that `merge` does, even if the list is the same.
+- Any month from 0000-01 to 9999-12 can be sealed. So a slip such as 2062-01 is the newest month until
+  `unseal` removes it.
+- `unseal` is refused if any facility has a count, and fails if it can't read the month to find out.
+  With `--discard-reports` it does neither. It succeeds on a month that's already removed, and is
+  refused on one that was never sealed.
+- Questions about a removed month still count for the newest month, and are its own again if it's
+  resealed. `status` doesn't list them in between.
 - The allowance is for the summary files of all months together. Files of differences don't count
   against it.
 - A month's summaries are chosen for the questions asked about it, and the newest month's for those
@@ -65,10 +84,13 @@ None.
   reports, unless it's empty or an exact copy of a file that was merged. A change removes those, and
   unlisted summaries and pending files, but keeps all of a month's files of reports while its batch
   is missing.
+- A removed month's files neither revive it nor block the store, and a change removes them. A
+  resealed month's file names go on from the last number that it had.
 - An older catalog is reported in place of any other fault, apart from a wrong command line. One
   that has only missed changes to the summaries or the allowance is accepted.
 - A question that can't be counted, as in a read-only store, is answered with a warning. If the file
-  `questions` is damaged, `seal`, `merge`, `summarize` and `status` fail until it's removed.
+  `questions` is damaged, `seal`, `merge`, `relist`, `unseal`, `summarize` and `status` fail until
+  it's removed.
 - If a change is saved but its summaries can't be built, the command says so and exits with 3. If the
   disk fails just as it's being saved, the command says that it's in doubt. Any other exit with 1, 2
   or 3 leaves the reports and the allowance as they were.
