@@ -4,6 +4,7 @@ import ./answers { Question, Source, Total }
 import ./catalog { Catalog, Month, StoredFile }
 import ./cells { Cell }
 import ./contents { Contents, reads_agree, records, writes_agree }
+import ./corrections { Changes }
 import ./guarantees
 import ./intake { Inbox }
 import ./names { Names }
@@ -21,6 +22,7 @@ pub type Refusal =
   | already_sealed(YearMonth)
   | not_sealed(YearMonth)
   | no_such_place
+  | would_lose_reports(facilities: List<Text>)
 
 // The change was saved, and the next one will try to build the summaries again.
 pub data SummariesNotBuilt { problem: store.Problem }
@@ -175,6 +177,33 @@ pub fn merge(folder: Path, month: YearMonth) -> Int {
   next.choose_summaries(opened.questions(), next.allowance)
   finish(edit opened, next)
   stored.patches.size
+}
+
+// Gives a month a corrected list of facilities, and merges it.
+pub fn relist(folder: Path, month: YearMonth, facilities: Upload) -> Changes {
+  var names = Names.new()
+  correction = intake.read_correction(facilities.text, edit names) catch mistake {
+    fail Refusal.bad_upload(facilities.name, mistake)
+  }
+
+  var opened = store.open_to_change(folder)
+  stored = sealed_month(opened.catalog, month)
+  current = cells.summarize(read_latest(opened, stored, edit names), shapes.finest)
+  listed = reports.roster_of(current)
+  batch = correction.carry_over(current) catch stranded {
+    own_names = stranded.facilities.filter_map(place => place.path().last())
+    fail Refusal.would_lose_reports(own_names.map(name => copy names.text(name)).sorted())
+  }
+
+  var next = copy opened.catalog
+  if correction.roster.facilities != listed.facilities or not stored.patches.is_empty() {
+    written = write_batch(opened, month, stored.revision + 1, batch, names)
+    next.put_batch(month, Month { ..written, merged: stored.history() })
+  }
+
+  next.choose_summaries(opened.questions(), next.allowance)
+  finish(edit opened, next)
+  correction.changes_from(listed)
 }
 
 // Chooses the summaries again, within a new allowance if there is one. Returns the new catalog.

@@ -2,6 +2,7 @@
 import csv
 import time { YearMonth }
 import unicode
+import ./corrections { Correction }
 import ./names { Name, Names }
 import ./reports { Count, Report, Roster }
 import ./shapes { Place }
@@ -20,21 +21,28 @@ fn Row.cell(self, column: Column) -> Str {
 
 // Reads a file with the columns region, district and facility.
 pub fn read_roster(text: Str, edit names: Names) -> Roster {
-  var roster = Roster.new()
+  read_correction(text, edit names).roster
+}
+
+pub fn read_correction(text: Str, edit names: Names) -> Correction {
+  var list = Correction.new()
   each_row(text, required: [:region, :district, :facility], optional: [], row => {
     (line, facility) = (row.line, row.cell(:facility))
     name = read_name(facility, "facility", line, edit names)
     region_name = read_name(row.cell(:region), "region", line, edit names)
     district_name = read_name(row.cell(:district), "district", line, edit names)
-    if roster.facilities.has(name) {
+    if list.roster.facilities.has(name) {
       fail Mistake { line, message: "facility {facility} is listed twice" }
     }
 
-    roster.add(region_name, district_name, name)
+    list.add(region_name, district_name, name)
   })
 
-  if roster.facilities.is_empty() { fail Mistake { line: 1, message: "it lists no facilities" } }
-  roster
+  if list.roster.facilities.is_empty() {
+    fail Mistake { line: 1, message: "it lists no facilities" }
+  }
+
+  list
 }
 
 // The reports that one command has read so far. Each facility has at most one.

@@ -20,6 +20,7 @@ type Command =
   | seal(month: YearMonth, reports: List<cli.File>, Seal)  // store a month's reports
   | resubmit(month: YearMonth, reports: Files)  // replace reports in a sealed month
   | merge(month: YearMonth)  // fold a month's resubmissions into its batch
+  | relist(month: YearMonth, Relist)  // correct a sealed month's list of facilities
   | total(month: YearMonth, last_month: YearMonth?, Ask)  // print totals as CSV
   | summarize(Summarize)  // choose and build summaries for the questions asked so far
   | status  // list the store's files
@@ -38,6 +39,10 @@ data Seal {
   facilities: cli.File,  // who should report: a CSV of region, district and facility
 }
 
+data Relist {
+  facilities: cli.File,  // the whole corrected list
+}
+
 data Ask {
   by: List<Breakdown>,  // give a total for each of these
   region: Text?,        // only this region
@@ -51,6 +56,7 @@ Options is cli.Cli { store as "STORE", command as "COMMAND" }
 Init is cli.Cli { allowance as "--allowance SIZE" }
 Summarize is cli.Cli { allowance as "--allowance SIZE" }
 Seal is cli.Cli { facilities as "--facilities FILE" }
+Relist is cli.Cli { facilities as "--facilities FILE" }
 Ask is cli.Cli { by as "--by" }
 
 // Each of these has a claim about what it commits. A new command that changes a store needs one
@@ -59,6 +65,7 @@ claim never uses store.Store.commit except [
   engine.seal,
   engine.resubmit,
   engine.merge,
+  engine.relist,
   engine.summarize,
 ]
 
@@ -111,6 +118,10 @@ fn carry_out(folder: Path, command: Command) -> Text {
     }
     :merge(month) => {
       "{month}: merged {engine.merge(folder, month).with_noun("file", "files")} of differences"
+    }
+    :relist(month, relist) => {
+      done = engine.relist(folder, month, read_upload(relist.facilities))
+      "{month}: {done.added} added, {done.removed} removed, {done.moved} moved, {done.renamed} renamed"
     }
     :total(first, last, ask) => total(folder, first, last else first, ask)
     :summarize(options) => {
@@ -172,6 +183,9 @@ fn refusal_text(refusal: engine.Refusal) -> Text {
     :already_sealed(month) => "{month} is already sealed. Use resubmit to change its reports"
     :not_sealed(month) => "{month} hasn't been sealed"
     :no_such_place => "no facility was listed in that place at that time"
+    :would_lose_reports(facilities) =>
+      "the list leaves out facilities that have reported: {facilities.join(", ")}. "
+        + "Withdraw their reports first"
   }
 }
 

@@ -529,6 +529,7 @@ test "a file that's lost or emptied is never read as having no cells" with scena
         "total 2026-01 --by facility",
         "merge 2026-01",
         "resubmit 2026-01 again.csv",
+        "relist 2026-01 --facilities facilities.csv",
       ] {
         expect run_command("db {command}") == failure(3, problem)
       }
@@ -1019,6 +1020,8 @@ fn expect_every_command_refused(later: [Text]) {
     "resubmit 2026-01 january.csv",
     "resubmit 2026-01 lost.csv",
     "merge 2026-01",
+    "relist 2026-01 --facilities facilities.csv",
+    "relist 2026-01 --facilities january.csv",
     "total 2026-01",
     "total 2026-01 2025-12",
     "summarize",
@@ -1364,5 +1367,102 @@ test "a month is sealed and resubmitted from files with months, places and notes
       "2026-01,North,Hill,masks,4,1,1", "2026-01,North,Lake,gloves,5,1,0",
       "2026-01,North,Lake,masks,,0,1",
     ]
+  })
+}
+
+fn relisting(list: Str) -> Text {
+  write_file("right.csv", list)
+  "db relist 2026-01 --facilities right.csv"
+}
+
+fn would_lose(facility_names: Str) -> CommandResult {
+  problem = "the list leaves out facilities that have reported: {facility_names}"
+  failure(1, "{problem}. Withdraw their reports first")
+}
+
+// Ash moves to another region, Cedar closes and Fir opens.
+const corrected = """
+  region,district,facility
+  South,Hill,Ash
+  North,Hill,Birch
+  South,Bay,Date
+  South,Bay,Elm
+  South,Bay,Fir
+  """
+
+test "a corrected list adds, removes and moves facilities, and later reports follow it"
+    with scenarios {
+  with_summaries(() => {
+    _ = resubmit("Ash,gloves,12")
+    expect output(relisting(corrected)) == "2026-01: 1 added, 1 removed, 1 moved, 0 renamed\n"
+    expect totals("2026-01 --by district")
+      == ["2026-01,North,Hill,6,1,0", "2026-01,South,Bay,7,1,2", "2026-01,South,Hill,12,1,0"]
+    expect files_read("2026-01 --by district") == ["2026-01.3.district.summary"]
+    expect run_command("db total 2026-01 --district Lake") == no_such_place()
+
+    _ = resubmit("Fir,gloves,1")
+    expect totals("2026-01") == ["2026-01,26,4,1"]
+    (row, problem) = each(
+      ("North,Cedar", "facility Cedar isn't on this month's list"),
+      ("North,Ash", "the region is North, but South was expected"),
+    )
+
+    write_file("again.csv", "region,facility,item,count\n{row},gloves,1")
+    expect run_command("db resubmit 2026-01 again.csv")
+      == failure(1, "again.csv, line 2: {problem}")
+  })
+}
+
+test "a facility with any count can't be removed until its report is withdrawn" with scenarios {
+  with_january(() => {
+    _ = resubmit("Cedar,gloves,0")
+    before = store_files()
+    command = relisting("region,district,facility\nNorth,Hill,Birch")
+    expect run_command(command) == would_lose("Ash, Cedar, Date")
+    expect store_files() == before
+    _ = resubmit("Ash,gloves,\nCedar,gloves,\nDate,soap,")
+    expect output(command) == "2026-01: 0 added, 4 removed, 0 moved, 0 renamed\n"
+    expect totals("2026-01") == ["2026-01,6,1,0"]
+  })
+}
+
+test "a list that changes nothing does just what a merge does" with scenarios {
+  is_patched = each(true, false)
+  with_january(() => {
+    if is_patched { _ = resubmit("Cedar,gloves,5") }
+    _ = totals("2026-01 --by region")
+    before = store_files()
+    _ = output("db merge 2026-01")
+    merged = store_files()
+
+    move_out(merged.keys())
+    restore(before, :whole_backup)
+    expect output(relisting(facilities)) == "2026-01: 0 added, 0 removed, 0 moved, 0 renamed\n"
+    expect store_files() == merged
+  })
+}
+
+test "a corrected list is checked as for seal, and needs a sealed month" with scenarios {
+  with_january(() => {
+    before = store_files()
+    expect run_command(relisting("{facilities}\nWest,Dune,Ash"))
+      == failure(1, "right.csv, line 7: facility Ash is listed twice")
+    expect run_command(relisting("region,district,facility"))
+      == failure(1, "right.csv, line 1: it lists no facilities")
+    expect run_command("db relist 2026-02 --facilities facilities.csv")
+      == failure(1, "2026-02 hasn't been sealed")
+    expect store_files() == before
+  })
+}
+
+test "a catalog from before a list was corrected is noticed as older" with scenarios {
+  with_january(() => {
+    backup = store_files()
+    _ = output(relisting(corrected))
+    present = store_files()
+    restore(backup, each(Restored.all))
+    expect_every_command_refused(["2026-01.2.batch"])
+    restore(present, :catalog_alone)
+    expect totals("2026-01 --by region") == ["2026-01,North,6,1,0", "2026-01,South,21,2,2"]
   })
 }
