@@ -4,8 +4,14 @@ import ./names { Name }
 import ./reports { Roster }
 import ./shapes { Key, Place }
 
-// A month's whole corrected list.
-pub type Correction { pub readonly roster: Roster }
+// A month's whole corrected list. Its renamings are found by the old name.
+pub type Correction {
+  pub readonly roster: Roster,
+  pub readonly renamings: Map<Name, Renaming> = Map(),
+}
+
+// A facility's new name, and the line of the list that gives it.
+pub data Renaming { name: Name, line: Int }
 
 pub fn Correction.new() -> Correction { Correction { roster: Roster.new() } }
 
@@ -13,10 +19,21 @@ pub fn Correction.add(edit self, region: Name, district: Name, name: Name) {
   @roster.add(region, district, name)
 }
 
+pub fn Correction.add_renamed(
+  edit self,
+  region: Name,
+  district: Name,
+  former: Name,
+  renaming: Renaming,
+) {
+  @add(region, district, renaming.name)
+  @renamings[former] = renaming
+}
+
 // Where a facility from the current list is on the corrected one, unless it's removed.
 pub fn Correction.destination(self, place: Place) -> Place? {
   :facility(_, _, name) = place else return none
-  @roster.facilities.get(name)
+  @roster.facilities.get(@renamings.get(name)?.name else name)
 }
 
 pub data Changes { added: Int, removed: Int, moved: Int, renamed: Int }
@@ -27,7 +44,7 @@ pub fn Correction.changes_from(self, current: Roster) -> Changes {
     added: @roster.facilities.size - kept.size,
     removed: current.facilities.size - kept.size,
     moved: kept.count(((from, to)) => from.widened_to(:district) != to.widened_to(:district)),
-    renamed: 0,
+    renamed: @renamings.count((former, _) => current.facilities.has(former)),
   }
 }
 

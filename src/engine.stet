@@ -190,6 +190,10 @@ pub fn relist(folder: Path, month: YearMonth, facilities: Upload) -> Changes {
   stored = sealed_month(opened.catalog, month)
   current = cells.summarize(read_latest(opened, stored, edit names), shapes.finest)
   listed = reports.roster_of(current)
+  intake.check_renamings(correction, listed, names) catch mistake {
+    fail Refusal.bad_upload(facilities.name, mistake)
+  }
+
   batch = correction.carry_over(current) catch stranded {
     own_names = stranded.facilities.filter_map(place => place.path().last())
     fail Refusal.would_lose_reports(own_names.map(name => copy names.text(name)).sorted())

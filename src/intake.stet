@@ -2,14 +2,14 @@
 import csv
 import time { YearMonth }
 import unicode
-import ./corrections { Correction }
+import ./corrections { Correction, Renaming }
 import ./names { Name, Names }
 import ./reports { Count, Report, Roster }
 import ./shapes { Place }
 
 pub data Mistake { line: Int, message: Text }
 
-type Column = month | region | district | facility | item | count
+type Column = month | region | district | facility | formerly | item | count
 
 // `positions` says where each Column is among the cells, if the file has it and it's read.
 type Row { line: Int, cells: [Text], positions: [Int?] }
@@ -21,12 +21,42 @@ fn Row.cell(self, column: Column) -> Str {
 
 // Reads a file with the columns region, district and facility.
 pub fn read_roster(text: Str, edit names: Names) -> Roster {
-  read_correction(text, edit names).roster
+  read_list(text, optional: [], edit names).roster
 }
 
+// Reads the same, and the column formerly if it's there.
 pub fn read_correction(text: Str, edit names: Names) -> Correction {
+  list = read_list(text, optional: [:formerly], edit names)
+  for former, renaming in list.renamings {
+    if list.roster.facilities.has(former) {
+      fail bad_renaming(former, renaming, "the old name is also listed as a facility", names)
+    }
+  }
+
+  list
+}
+
+// A renaming is still to be done if just its old name is on the month's list, and is already done
+// if just its new one is.
+pub fn check_renamings(list: Correction, current: Roster, names: Names) {
+  for former, renaming in list.renamings {
+    match (current.facilities.has(former), current.facilities.has(renaming.name)) {
+      (true, true) => fail bad_renaming(former, renaming, "both are on this month's list", names)
+      (false, false) =>
+        fail bad_renaming(former, renaming, "neither is on this month's list", names)
+      else => {}
+    }
+  }
+}
+
+fn bad_renaming(former: Name, renaming: Renaming, reason: Str, names: Names) -> Mistake {
+  message = "{names.text(former)} can't be renamed {names.text(renaming.name)}: {reason}"
+  Mistake { line: renaming.line, message }
+}
+
+fn read_list(text: Str, optional: [Column], edit names: Names) -> Correction {
   var list = Correction.new()
-  each_row(text, required: [:region, :district, :facility], optional: [], row => {
+  each_row(text, required: [:region, :district, :facility], optional: optional, row => {
     (line, facility) = (row.line, row.cell(:facility))
     name = read_name(facility, "facility", line, edit names)
     region_name = read_name(row.cell(:region), "region", line, edit names)
@@ -35,7 +65,20 @@ pub fn read_correction(text: Str, edit names: Names) -> Correction {
       fail Mistake { line, message: "facility {facility} is listed twice" }
     }
 
-    list.add(region_name, district_name, name)
+    formerly = row.cell(:formerly)
+    if formerly.is_empty() or formerly == facility {
+      list.add(region_name, district_name, name)
+      return
+    }
+
+    former = read_name(formerly, "old name", line, edit names)
+    renaming = Renaming { name, line }
+    if list.renamings.get(former) is some(earlier) {
+      reason = "line {earlier.line} renames it {names.text(earlier.name)}"
+      fail bad_renaming(former, renaming, reason, names)
+    }
+
+    list.add_renamed(region_name, district_name, former, renaming)
   })
 
   if list.roster.facilities.is_empty() {

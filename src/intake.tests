@@ -171,3 +171,47 @@ test "a repeated name refuses a file just if that column is read" (extras: Extra
     expect reports_in([text]) == ["A: gloves=1"]
   }
 }
+
+// Returns the renamings that these rows ask for, in a month that lists A and B, or else the
+// mistake.
+fn renamings_in(rows: Str) -> Text {
+  var names = Names.new()
+  {
+    list = read_correction("region,district,facility, Formerly\n{rows}", edit names)
+    check_renamings(list, read_roster(two_clinics, edit names), names)
+    list.renamings.map((former, to) => "{names.text(former)} to {names.text(to.name)}").join(", ")
+  } catch e {
+    "{e.line}: {e.message}"
+  }
+}
+
+test "a blank old name, or the row's own, says nothing" {
+  expect renamings_in("N,H,A, A \nN,H,B, \nN,H,C,C") == ""
+  expect renamings_in("N,H,C, A \nN,H,B,Z") == "A to C, Z to B"
+}
+
+test "an old name is in just one row's formerly, and in no row's facility" {
+  expect renamings_in("N,H,C,A\nN,H,D,A") == "3: A can't be renamed D: line 2 renames it C"
+  reason = "the old name is also listed as a facility"
+  expect renamings_in(each("N,H,C,A\nN,H,A,", "N,H,C,A\nN,H,A,A", "N,H,C,A\nN,H,A,B"))
+    == "2: A can't be renamed C: {reason}"
+  expect renamings_in("N,H,A,\nN,H,C,A") == "3: A can't be renamed C: {reason}"
+  expect renamings_in("N,H,A,B\nN,H,B,A") == "2: B can't be renamed A: {reason}"
+  expect renamings_in("N,H,A,\u{1b}") == "2: the old name has a control character in it"
+}
+
+test "exactly one of the old and new names is on the month's list" {
+  expect renamings_in("N,H,B,A") == "2: A can't be renamed B: both are on this month's list"
+  expect renamings_in("N,H,A,\nN,H,D,C")
+    == "3: C can't be renamed D: neither is on this month's list"
+}
+
+test "formerly is read only in a corrected list" {
+  text = "region,district,facility,formerly,formerly\nN,H,A,B,\nN,H,B,B,\nN,H,C,B,"
+  expect mistake_in_roster(text) == "none"
+  var names = Names.new()
+  expect read_correction(text, edit names) fails Mistake {
+    line: 1,
+    message: "two columns have the same name",
+  }
+}

@@ -40,7 +40,7 @@ data Seal {
 }
 
 data Relist {
-  facilities: cli.File,  // the whole corrected list
+  facilities: cli.File,  // the whole corrected list, with any old names in a column called formerly
 }
 
 data Ask {

@@ -1466,3 +1466,37 @@ test "a catalog from before a list was corrected is noticed as older" with scena
     expect totals("2026-01 --by region") == ["2026-01,North,6,1,0", "2026-01,South,21,2,2"]
   })
 }
+
+test "a renamed facility keeps its latest report, and the same list again changes nothing"
+    with scenarios {
+  with_january(() => {
+    _ = resubmit("Ash,gloves,12")
+    command = relisting("""
+      formerly,region,district,facility
+      Ash,North,Lake,Alder
+      Birch,North,Hill,Beech
+      ,South,Bay,Date
+      Elm,South,Bay,Elder
+      """)
+
+    expect output(command) == "2026-01: 0 added, 1 removed, 1 moved, 3 renamed\n"
+    expect totals("2026-01 --by facility") == [
+      "2026-01,North,Hill,Beech,6,1,0", "2026-01,North,Lake,Alder,12,1,0",
+      "2026-01,South,Bay,Date,7,1,0", "2026-01,South,Bay,Elder,,0,1",
+    ]
+
+    _ = output("db summarize")
+    before = store_files()
+    expect output(command) == "2026-01: 0 added, 0 removed, 0 moved, 0 renamed\n"
+    expect store_files() == before
+  })
+}
+
+test "one facility can't be renamed as another that's on the list" with scenarios {
+  with_january(() => {
+    before = store_files()
+    expect run_command(relisting("region,district,facility,formerly\nNorth,Lake,Cedar,Ash"))
+      == failure(1, "right.csv, line 2: Ash can't be renamed Cedar: both are on this month's list")
+    expect store_files() == before
+  })
+}
