@@ -7,7 +7,7 @@ import server/scenarios {
   CommandResult, check_all_or_nothing, check_concurrent, main_host, read_file_bytes, run_command,
   start_command, write_file,
 }
-import ./model { Column, Items, Ministry, Query, Rows, SampleMonth }
+import ./model { Amendment, Column, Items, Ministry, Query, Rows, SampleMonth }
 
 const facilities = """
   region,district,facility
@@ -619,10 +619,12 @@ type Step =
   | send(SampleMonth, Rows)                  // This seals the month, or resubmits if it's sealed.
   | send_with_a_stranger(SampleMonth, Rows)  // One facility is only on other months' lists.
   | merge(SampleMonth)
+  | relist(SampleMonth, Amendments)
   | ask(SampleMonth, Query)
   | ask_range(SampleMonth, SampleMonth, Query)
   | summarize(allowance: u8)
 
+type Amendments = List<Amendment> where it.size <= 3
 type Steps = List<Step> where it.size <= 12
 
 fn summary_bytes_on_disk() -> Int {
@@ -637,13 +639,39 @@ fn summary_bytes_on_disk() -> Int {
 fn sending(ministry: Ministry, month: SampleMonth, reports: Str) -> Text {
   write_file("sent.csv", reports)
   if ministry.latest.has(month) { return "db resubmit {month.text} sent.csv" }
-  write_file("facilities.csv", month.facilities_csv())
+  write_file("facilities.csv", model.facilities_csv(month.clinics))
   "db seal {month.text} --facilities facilities.csv sent.csv"
 }
 
 fn send(edit ministry: Ministry, month: SampleMonth, rows: Rows) {
-  _ = output(sending(ministry, month, month.reports_csv(rows)))
+  _ = output(sending(ministry, month, model.reports_csv(ministry.list(month), rows)))
   ministry.receive(month, rows)
+}
+
+// Corrects a month's list, and expects the model's outcome.
+fn relist(edit ministry: Ministry, month: SampleMonth, amendments: [Amendment]) {
+  entries = model.amended(ministry.list(month), amendments)
+  write_file("right.csv", model.entries_csv(entries))
+  before = store_files()
+  outcome = run_command("db relist {month.text} --facilities right.csv")
+  if outcome.exit_code != 0 { expect store_files() == before }
+  if not ministry.latest.has(month) {
+    expect outcome == failure(1, "{month.text} hasn't been sealed")
+    return
+  }
+
+  match ministry.relist(month, entries) {
+    :changed(counts) => expect outcome
+      == CommandResult { exit_code: 0, stdout: "{month.text}: {counts}\n" }
+    :empty => expect outcome == failure(1, "right.csv, line 1: it lists no facilities")
+    :would_lose(titles) => expect outcome == would_lose(titles.join(", "))
+    :bad_rows(positions) => expect outcome.exit_code == 1 and positions.any(at => {
+      (former, title) = (entries[at].formerly?.title() else "", entries[at].clinic.title())
+      outcome.stderr.starts_with(
+        "presum: right.csv, line {at + 2}: {former} can't be renamed {title}"
+      )
+    })
+  }
 }
 
 // Asks the program about some months in a row, and expects the model's answer.
@@ -679,12 +707,14 @@ test "totals and counts of questions match a plain model, and summaries keep to 
       match step {
         :send(month, rows) => send(edit ministry, month, rows)
         :send_with_a_stranger(month, rows) => {
-          reports = "{month.reports_csv(rows)}{month.unlisted},gloves,1"
-          problem = "facility {month.unlisted} isn't on this month's list"
+          stranger = ministry.unlisted(month)
+          reports = "{model.reports_csv(ministry.list(month), rows)}{stranger},gloves,1"
+          problem = "facility {stranger} isn't on this month's list"
           expect run_command(sending(ministry, month, reports))
             == failure(1, "sent.csv, line {reports.lines().size}: {problem}")
         }
         :merge(month) => if ministry.latest.has(month) { _ = output("db merge {month.text}") }
+        :relist(month, amendments) => relist(edit ministry, month, amendments)
         :ask(month, query) => ask(edit ministry, [month], query)
         :ask_range(one, other, query) => {
           months = if Int(one) <= Int(other) { one.through(other) } else { other.through(one) }
@@ -703,6 +733,37 @@ test "totals and counts of questions match a plain model, and summaries keep to 
       }
 
       expect question_counts() == ministry.question_counts()
+    }
+  })
+}
+
+// Each line of the nation's totals by item, without the number of facilities that are missing.
+fn national_use() -> List<Text> {
+  (totals("2026-01") + totals("2026-01 --by item")).map(line => copy line.cut_last(',').0)
+}
+
+type Rounds = List<(Rows, Amendments)> where it.size <= 6
+
+test "a relisted month is as if it had been sealed so, and the nation's use is the same" (
+  first: Rows,
+  rounds: Rounds,
+) with scenarios {
+  set_time_limit(120s)
+  with_store(() => {
+    var ministry = Ministry {}
+    send(edit ministry, :january, first)
+    for (rows, amendments) in rounds {
+      send(edit ministry, :january, rows)
+      used = national_use()
+      relist(edit ministry, :january, amendments)
+      expect national_use() == used
+      relist(edit ministry, :january, [])
+
+      // A month can only be sealed again with just the list and the reports that it holds.
+      list = ministry.list(:january)
+      write_file("facilities.csv", model.facilities_csv(list))
+      write_file("january.csv", model.reports_csv(list, ministry.latest[:january]))
+      _ = output(seal_january)
     }
   })
 }
@@ -741,6 +802,7 @@ table Action     | arguments: Str {
   resubmit       | "db resubmit 2026-01 late.csv"
   resubmit_other | "db resubmit 2026-01 later.csv"
   merge          | "db merge 2026-01"
+  relist         | "db relist 2026-01 --facilities right.csv"
   shrink         | "db summarize --allowance 100"
   total          | "db total 2026-01 --by district"
 }
@@ -751,6 +813,7 @@ fn with_busy_store(scene: fn()) {
     _ = resubmit("Ash,gloves,1")
     write_file("late.csv", "facility,item,count\nElm,masks,5\nBirch,gloves,2")
     write_file("later.csv", "facility,item,count\nElm,gloves,8")
+    write_file("right.csv", corrected)
     scene()
   })
 }
@@ -831,7 +894,7 @@ test "two commands at once act as if one ran after the other" (first: Action, se
 
 test "whatever fails, a change is made completely or not at all" with scenarios {
   set_time_limit(120s)
-  action = each(Action.seal, :resubmit, :merge, :shrink)
+  action = each(Action.seal, :resubmit, :merge, :relist, :shrink)
   reads: List<Text> = [every_report, "db total 2026-02 --by facility --by item"]
   with_busy_store(() => check_all_or_nothing(action.arguments, reads: reads, ignored_files: [
     "db/questions",
@@ -840,7 +903,7 @@ test "whatever fails, a change is made completely or not at all" with scenarios 
 
 test "wherever the disk fails, a command says truly whether its change was saved" with scenarios {
   set_time_limit(120s)
-  action = each(Action.seal, :resubmit, :merge, :shrink)
+  action = each(Action.seal, :resubmit, :merge, :relist, :shrink)
   most_steps = 50
   failing_step = each(0..=most_steps)
   with_busy_store(() => {
@@ -935,7 +998,7 @@ test "a new question doesn't get ahead of a resubmission that's waiting" with sc
 
 test "readers share the store, but every change goes before those that come after it"
     with scenarios {
-  change = each(Action.seal, :resubmit, :merge, :shrink)
+  change = each(Action.seal, :resubmit, :merge, :relist, :shrink)
   reader = each("db status", every_report)
   with_busy_store(() => {
     _ = output("db seal 2025-12 --facilities facilities.csv")
@@ -1074,7 +1137,7 @@ fn check_backups(events: [Event]) {
     var pasts: List<Past> = [Past { backup: store_files(), answers: every_total(), history }]
     for event in events {
       match event {
-        :send(month, rows) => seal_or_resubmit(month, month.reports_csv(rows))
+        :send(month, rows) => seal_or_resubmit(month, model.reports_csv(month.clinics, rows))
         :correct(count) => seal_or_resubmit(:january, "facility,item,count\nAsh,gloves,{count}")
         :merge => {
           if not is_sealed(:january) { continue }
@@ -1123,6 +1186,7 @@ test "a backup made after any failure doesn't hide the change once it has succee
     (Action.seal, "2026-02.1.batch"),
     (Action.resubmit, "2026-01.3.patch"),
     (Action.merge, "2026-01.3.batch"),
+    (Action.relist, "2026-01.3.batch"),
   )
 
   with_busy_store(() => {

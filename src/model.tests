@@ -13,12 +13,14 @@ pub table Clinic | path: [Str; 3] {
   fir            | ["West", "Dune", "Fir"]
 }
 
-// Four months in a row, each with its own list of facilities, and a name that isn't on it.
-pub table SampleMonth | text: Str | clinics: List<Clinic>                   | unlisted: Str {
-  november            | "2025-11" | [:ash, :birch, :date, :elm]             | "Cedar"
-  december            | "2025-12" | [:ash, :birch, :cedar, :date, :fir]     | "Elm"
-  january             | "2026-01" | [:ash, :birch, :cedar, :date, :elm]     | "Fir"
-  february            | "2026-02" | [:cedar, :ash_moved, :date, :elm, :fir] | "Birch"
+pub fn Clinic.title(self) -> Str { @path[2] }
+
+// Four months in a row, each with the list of facilities that it's sealed with.
+pub table SampleMonth | text: Str | clinics: List<Clinic> {
+  november            | "2025-11" | [:ash, :birch, :date, :elm]
+  december            | "2025-12" | [:ash, :birch, :cedar, :date, :fir]
+  january             | "2026-01" | [:ash, :birch, :cedar, :date, :elm]
+  february            | "2026-02" | [:cedar, :ash_moved, :date, :elm, :fir]
 }
 
 pub fn SampleMonth.through(self, last: SampleMonth) -> List<SampleMonth> {
@@ -38,15 +40,15 @@ pub table Amount | text: Str             | number: i128? {
 pub type Rows = Map<(Clinic, Supply), Amount>
 
 // The file is out of order, as the program mustn't rely on that.
-pub fn SampleMonth.facilities_csv(self) -> Text {
-  "region,district,facility\n" + @clinics.reversed().map(clinic => clinic.path.join(",")).join("\n")
+pub fn facilities_csv(clinics: [Clinic]) -> Text {
+  "region,district,facility\n" + clinics.reversed().map(clinic => clinic.path.join(",")).join("\n")
 }
 
-// Leaves out the rows of clinics that aren't on the month's list.
-pub fn SampleMonth.reports_csv(self, rows: Rows) -> Text {
+// Leaves out the rows of clinics that aren't on the list.
+pub fn reports_csv(clinics: [Clinic], rows: Rows) -> Text {
   var text = "facility,item,count\n"
   for (clinic, supply), amount in rows {
-    if @clinics.has(clinic) { text.add("{clinic.path[2]},{supply.name},{amount.text}\n") }
+    if clinics.has(clinic) { text.add("{clinic.path[2]},{supply.name},{amount.text}\n") }
   }
 
   text
@@ -56,14 +58,113 @@ pub fn SampleMonth.reports_csv(self, rows: Rows) -> Text {
 pub data Ministry {
   latest: Map<SampleMonth, Rows> = Map(),
   asked: Map<(SampleMonth, Text), Int> = Map(),
+  corrected: Map<SampleMonth, List<Clinic>> = Map(),
+}
+
+pub fn Ministry.list(self, month: SampleMonth) -> List<Clinic> {
+  @corrected.get(month) else month.clinics
+}
+
+// A name that isn't on the month's list, and is on another's if there's such a name.
+pub fn Ministry.unlisted(self, month: SampleMonth) -> Text {
+  stranger = Clinic.all.first_where(clinic => named(@list(month), clinic.title()) is none)
+  if stranger is some(clinic) { "{clinic.title()}" } else { "Gum" }
+}
+
+fn named(clinics: [Clinic], title: Str) -> Clinic? {
+  clinics.first_where(clinic => clinic.title() == title)
 }
 
 pub fn Ministry.receive(edit self, month: SampleMonth, rows: Rows) {
+  clinics = @list(month)
   edit latest = @latest.get_or_insert(month, Map())
   latest.retain(((clinic, _), _) => not rows.any(((sender, _), _) => sender == clinic))
   for (clinic, supply), amount in rows {
-    if month.clinics.has(clinic) { latest[(clinic, supply)] = amount }
+    if clinics.has(clinic) { latest[(clinic, supply)] = amount }
   }
+}
+
+// A row of a corrected list.
+pub data Entry { clinic: Clinic, formerly: Clinic? = none }
+
+// The old name, if the row gives one that isn't its own.
+fn Entry.old_title(self) -> Str? {
+  title = (try @formerly).title()
+  if title == @clinic.title() { none } else { title }
+}
+
+// `rename` takes the old name off the list, and `annotate` only fills in the column.
+pub type Amendment = add(Clinic) | drop(Clinic) | rename(from: Clinic, to: Clinic) | annotate(Entry)
+
+pub fn amended(clinics: [Clinic], amendments: [Amendment]) -> List<Entry> {
+  var entries = clinics.map(clinic => Entry { clinic })
+  for amendment in amendments {
+    (dropped, added): (Clinic?, Entry?) = match amendment {
+      :add(clinic) => (none, Entry { clinic })
+      :drop(clinic) => (clinic, none)
+      :rename(from, to) => (from, Entry { clinic: to, formerly: from })
+      :annotate(entry) => (none, entry)
+    }
+
+    for clinic in [dropped, added?.clinic].filter_map(clinic => clinic) {
+      entries.retain(entry => entry.clinic.title() != clinic.title())
+    }
+
+    if added is some(entry) { entries.push(entry) }
+  }
+
+  entries
+}
+
+pub fn entries_csv(entries: [Entry]) -> Text {
+  rows = entries.map(entry => "{entry.clinic.path.join(",")},{entry.formerly?.title() else ""}")
+  "region,district,facility,formerly\n" + rows.join("\n")
+}
+
+// `bad_rows` has the position of each row that breaks a rule about old names.
+pub type Relisting = changed(Text) | empty | bad_rows(List<Int>) | would_lose(List<Text>)
+
+pub fn Ministry.relist(edit self, month: SampleMonth, entries: [Entry]) -> Relisting {
+  if entries.is_empty() { return :empty }
+  (before, after) = (@list(month), entries.map(entry => entry.clinic))
+  var bad_rows = List<Int>(), latest: Rows = Map(), kept = List<Clinic>(), moved = 0, renamed = 0
+  for at, entry in entries {
+    var was = named(before, entry.clinic.title())
+    if entry.old_title() is some(title) {
+      is_unclear = entries.count(other => other.old_title() == title) > 1
+        or named(after, title) is not none
+        or (named(before, title) is none) == (was is none)
+      if is_unclear { bad_rows.push(at) }
+      if was is none {
+        was = named(before, title)
+        renamed += 1
+      }
+    }
+
+    earlier = was else continue
+    kept.push(earlier)
+    if earlier.path[..2] != entry.clinic.path[..2] { moved += 1 }
+    for (clinic, supply), amount in @latest[month] {
+      if clinic == earlier { latest[(entry.clinic, supply)] = amount }
+    }
+  }
+
+  if not bad_rows.is_empty() { return :bad_rows(bad_rows) }
+  removed = before.filter(clinic => not kept.has(clinic))
+  lost = removed.filter(clinic => @has_a_count(month, clinic))
+  if not lost.is_empty() {
+    return :would_lose(lost.map(clinic => copy clinic.title()).sorted())
+  }
+
+  @latest[month] = latest
+  @corrected[month] = Clinic.all.filter(clinic => after.has(clinic))
+  :changed(
+    "{after.size - kept.size} added, {removed.size} removed, {moved} moved, {renamed} renamed"
+  )
+}
+
+fn Ministry.has_a_count(self, month: SampleMonth, clinic: Clinic) -> Bool {
+  @latest[month].any(((sender, _), amount) => sender == clinic and amount != :blank)
 }
 
 // An answer's lines don't include the header.
@@ -73,7 +174,7 @@ pub fn Ministry.ask(edit self, months: [SampleMonth], query: Query) -> Answer {
   var lines = List<Text>()
   for month in months {
     latest = @latest.get(month) else return :not_sealed(month)
-    lines.append(query.lines(month, latest))
+    lines.append(query.lines(month, @list(month), latest))
   }
 
   if lines.is_empty() { return :no_such_place }
@@ -137,8 +238,8 @@ fn Query.kind(self) -> Text {
   if @items is :together { "{level}" } else { "{level}-item" }
 }
 
-fn Query.lines(self, month: SampleMonth, latest: Rows) -> List<Text> {
-  asked = month.clinics.filter(clinic => {
+fn Query.lines(self, month: SampleMonth, list: [Clinic], latest: Rows) -> List<Text> {
+  asked = list.filter(clinic => {
     @picks.all((column, picked) => clinic.path[Int(column)] == picked.path[Int(column)])
   })
 
