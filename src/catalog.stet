@@ -9,7 +9,8 @@ import ./shapes { Shape }
 pub type Catalog {
   pub readonly allowance: Size,
   pub readonly months: Map<YearMonth, Month> = Map(),
-  pub readonly summaries: List<Summary> = [],  // The candidates that were chosen.
+  pub readonly summaries: List<Summary> = [],             // The candidates that were chosen.
+  pub readonly removed: Map<YearMonth, Removed> = Map(),  // A month stays here if it's resealed.
 }
   claim @summaries.sum(summary => summary.file.size) <= @allowance
   // No summary is of another month, or of a batch that has been replaced.
@@ -28,7 +29,8 @@ pub data Month {
   merged: List<StoredFile> = [],   // The earlier files of reports that went into the batch.
 }
 
-// There's one for each revision, unless the month was merged before `merged` was kept.
+// There's one for each revision since the month was sealed, unless it was merged before `merged`
+// was kept.
 pub fn Month.history(self) -> List<StoredFile> { @merged + [@batch] + @patches }
 
 pub fn Month.history_begins_after(self, revision: Int) -> Bool {
@@ -38,6 +40,9 @@ pub fn Month.history_begins_after(self, revision: Int) -> Bool {
 pub fn Month.is_all_of(self, month: YearMonth) -> Bool {
   @candidates.all(summary => summary.month == month)
 }
+
+// A removed month's last revision, and its files of reports from each time that it was sealed.
+pub data Removed { revision: Int = 0, files: List<StoredFile> = [] }
 
 // A month's batch, rolled up to a shape.
 pub data Summary { month: YearMonth, shape: Shape, file: StoredFile }
@@ -96,6 +101,21 @@ pub fn Catalog.put_batch(edit self, month: YearMonth, take stored: Month) {
 
   @summaries.retain(summary => summary.month != month)
   @months[month] = stored
+}
+
+pub fn Catalog.remove_month(edit self, month: YearMonth) {
+  require @months.has(month)
+
+  edit gone = @removed.get_or_insert(month, Removed {})
+  gone.revision = @months[month].revision
+  gone.files.append(@months[month].history())
+  @summaries.retain(summary => summary.month != month)
+  _ = @months.swap_remove(month)
+}
+
+// A resealed month's files get new names, so that they can't be taken for those that were removed.
+pub fn Catalog.first_revision(self, month: YearMonth) -> Int {
+  if @removed.get(month) is some(gone) { gone.revision + 1 } else { 1 }
 }
 
 pub fn Catalog.add_patch(edit self, month: YearMonth, take patch: StoredFile) {

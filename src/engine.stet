@@ -2,14 +2,14 @@
 import time { YearMonth }
 import ./answers { Question, Source, Total }
 import ./catalog { Catalog, Month, StoredFile }
-import ./cells { Cell }
+import ./cells { Cell, Tally }
 import ./contents { Contents, reads_agree, records, writes_agree }
 import ./corrections { Changes }
 import ./guarantees
 import ./intake { Inbox }
 import ./names { Names }
 import ./reports { Report, Roster }
-import ./shapes { Shape }
+import ./shapes { Key, Shape }
 import ./sheets
 import ./store { Store }
 import ./summaries
@@ -23,6 +23,7 @@ pub type Refusal =
   | not_sealed(YearMonth)
   | no_such_place
   | would_lose_reports(facilities: List<Text>)
+  | has_reports(YearMonth, Sealed)
 
 // The change was saved, and the next one will try to build the summaries again.
 pub data SummariesNotBuilt { problem: store.Problem }
@@ -70,7 +71,7 @@ pub fn seal(folder: Path, month: YearMonth, facilities: Upload, uploads: [Upload
       fail Refusal.already_sealed(month)
     }
   } else {
-    next.put_batch(month, write_batch(opened, month, 1, batch, names))
+    next.put_batch(month, write_batch(opened, month, next.first_revision(month), batch, names))
   }
 
   next.choose_summaries(opened.questions(), next.allowance)
@@ -208,6 +209,37 @@ pub fn relist(folder: Path, month: YearMonth, facilities: Upload) -> Changes {
   next.choose_summaries(opened.questions(), next.allowance)
   finish(edit opened, next)
   correction.changes_from(listed)
+}
+
+// Removes a month. Returns false if it was already removed.
+pub fn unseal(folder: Path, month: YearMonth, discard_reports: Bool) -> Bool {
+  var opened = store.open_to_change(folder)
+  var next = copy opened.catalog
+  is_sealed = next.months.has(month)
+  if is_sealed {
+    if not discard_reports {
+      held = count_reports(opened, next.months[month])
+      if held.reported > 0 { fail Refusal.has_reports(month, held) }
+    }
+
+    next.remove_month(month)
+  } else if not next.removed.has(month) {
+    fail Refusal.not_sealed(month)
+  }
+
+  next.choose_summaries(opened.questions(), next.allowance)
+  finish(edit opened, next)
+  is_sealed
+}
+
+fn count_reports(opened: Store, stored: Month) -> Sealed {
+  var names = Names.new()
+  nation = Shape { level: :nation, by_item: false }
+  tallies = cells.roll_up(read_latest(opened, stored, edit names), nation)
+  Sealed {
+    facilities: (tallies.get(Key { place: :nation, subject: :roster }) else Tally {}).facilities,
+    reported: (tallies.get(Key { place: :nation, subject: :all_items }) else Tally {}).facilities,
+  }
 }
 
 // Chooses the summaries again, within a new allowance if there is one. Returns the new catalog.

@@ -21,6 +21,7 @@ type Command =
   | resubmit(month: YearMonth, reports: Files)  // replace reports in a sealed month
   | merge(month: YearMonth)  // fold a month's resubmissions into its batch
   | relist(month: YearMonth, Relist)  // correct a sealed month's list of facilities
+  | unseal(month: YearMonth, Unseal)  // remove a month
   | total(month: YearMonth, last_month: YearMonth?, Ask)  // print totals as CSV
   | summarize(Summarize)  // choose and build summaries for the questions asked so far
   | status  // list the store's files
@@ -43,6 +44,10 @@ data Relist {
   facilities: cli.File,  // the whole corrected list, with any old names in a column called formerly
 }
 
+data Unseal {
+  discard_reports: Bool,  // remove it even if it has reports, or its files are damaged
+}
+
 data Ask {
   by: List<Breakdown>,  // give a total for each of these
   region: Text?,        // only this region
@@ -57,6 +62,7 @@ Init is cli.Cli { allowance as "--allowance SIZE" }
 Summarize is cli.Cli { allowance as "--allowance SIZE" }
 Seal is cli.Cli { facilities as "--facilities FILE" }
 Relist is cli.Cli { facilities as "--facilities FILE" }
+Unseal is cli.Cli
 Ask is cli.Cli { by as "--by" }
 
 // Each of these has a claim about what it commits. A new command that changes a store needs one
@@ -66,6 +72,7 @@ claim never uses store.Store.commit except [
   engine.resubmit,
   engine.merge,
   engine.relist,
+  engine.unseal,
   engine.summarize,
 ]
 
@@ -122,6 +129,10 @@ fn carry_out(folder: Path, command: Command) -> Text {
     :relist(month, relist) => {
       done = engine.relist(folder, month, read_upload(relist.facilities))
       "{month}: {done.added} added, {done.removed} removed, {done.moved} moved, {done.renamed} renamed"
+    }
+    :unseal(month, unseal) => {
+      was_sealed = engine.unseal(folder, month, unseal.discard_reports)
+      if was_sealed { "removed {month}" } else { "{month} was already removed" }
     }
     :total(first, last, ask) => total(folder, first, last else first, ask)
     :summarize(options) => {
@@ -186,6 +197,8 @@ fn refusal_text(refusal: engine.Refusal) -> Text {
     :would_lose_reports(facilities) =>
       "the list leaves out facilities that have reported: {facilities.join(", ")}. "
         + "Withdraw their reports first"
+    :has_reports(month, held) =>
+      "{month} has reports from {held.reported} of {held.facilities} facilities"
   }
 }
 

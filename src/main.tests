@@ -29,6 +29,7 @@ const january = """
   """
 
 const seal_january = "db seal 2026-01 --facilities facilities.csv january.csv"
+const discard_january = "db unseal 2026-01 --discard-reports"
 
 fn with_store(scene: fn()) {
   scenarios.run(
@@ -376,7 +377,14 @@ test "nothing is planned from a damaged file of questions" (position: u16) with 
   with_january(() => {
     _ = totals("2026-01")
     flip_a_bit("db/questions", position)
-    for command in [seal_january, "db merge 2026-01", "db summarize", "db status"] {
+    for command in [
+      seal_january,
+      "db merge 2026-01",
+      relisting(facilities),
+      discard_january,
+      "db summarize",
+      "db status",
+    ] {
       expect run_command(command)
         == failure(3, "the store's file of questions is damaged. Remove it to count afresh")
     }
@@ -530,6 +538,7 @@ test "a file that's lost or emptied is never read as having no cells" with scena
         "merge 2026-01",
         "resubmit 2026-01 again.csv",
         "relist 2026-01 --facilities facilities.csv",
+        "unseal 2026-01",
       ] {
         expect run_command("db {command}") == failure(3, problem)
       }
@@ -1085,6 +1094,8 @@ fn expect_every_command_refused(later: [Text]) {
     "merge 2026-01",
     "relist 2026-01 --facilities facilities.csv",
     "relist 2026-01 --facilities january.csv",
+    "unseal 2026-01",
+    "unseal 2026-01 --discard-reports",
     "total 2026-01",
     "total 2026-01 2025-12",
     "summarize",
@@ -1562,5 +1573,121 @@ test "one facility can't be renamed as another that's on the list" with scenario
     expect run_command(relisting("region,district,facility,formerly\nNorth,Lake,Cedar,Ash"))
       == failure(1, "right.csv, line 2: Ash can't be renamed Cedar: both are on this month's list")
     expect store_files() == before
+  })
+}
+
+test "a month with any count is only removed if its reports are to be discarded" with scenarios {
+  with_summaries(() => {
+    _ = resubmit("Ash,gloves,\nBirch,gloves,0\nDate,gloves,")
+    before = store_files()
+    expect run_command("db unseal 2026-01")
+      == failure(1, "2026-01 has reports from 1 of 5 facilities")
+    expect store_files() == before
+    if each(true, false) {
+      expect output(discard_january) == "removed 2026-01\n"
+    } else {
+      _ = resubmit("Birch,gloves,")
+      expect output("db unseal 2026-01") == "removed 2026-01\n"
+    }
+
+    expect store_files().keys().sorted() == ["catalog", "questions"]
+    expect output("db status") == "0 summaries in 0 of 1024 bytes\n"
+    for command in [
+      "db total 2026-01",
+      "db merge 2026-01",
+      "db resubmit 2026-01 january.csv",
+      relisting(facilities),
+    ] {
+      expect run_command(command) == failure(1, "2026-01 hasn't been sealed")
+    }
+  })
+}
+
+test "a month can be removed again, but not if it was never sealed" with scenarios {
+  option = each("", " --discard-reports")
+  with_january(() => {
+    _ = output(discard_january)
+    before = store_files()
+    expect output("db unseal 2026-01{option}") == "2026-01 was already removed\n"
+    expect run_command("db unseal 2026-02{option}") == failure(1, "2026-02 hasn't been sealed")
+    expect store_files() == before
+  })
+}
+
+test "a removed month's questions count for the newest, and are its own if it's resealed"
+    with scenarios {
+  with_january(() => {
+    seal_slip = "db seal 2062-01 --facilities facilities.csv"
+    _ = output(seal_slip)
+    _ = totals("2062-01 --by region")
+    _ = output("db summarize")
+    expect summaries() == ["2062-01 summary by region"]
+    expect output("db unseal 2062-01") == "removed 2062-01\n"
+    expect summaries() == ["2026-01 summary by region"] and question_counts().is_empty()
+    expect files_read("2026-01 --by region") == ["2026-01.1.region.summary"]
+    _ = output(seal_slip)
+    expect question_counts()
+      == ["2026-01 asked by region: 1 time", "2062-01 asked by region: 1 time"]
+  })
+}
+
+// Seals January afresh, with another list and other reports.
+fn reseal_january() {
+  write_file("west.csv", "region,district,facility\nWest,Dune,Ash\nWest,Dune,Fir")
+  write_file("sent.csv", "facility,item,count\nFir,soap,1")
+  _ = output("db seal 2026-01 --facilities west.csv sent.csv")
+}
+
+test "a removed month's files neither revive it nor count once it's resealed" with scenarios {
+  is_resealed = each(false, true)
+  with_summaries(() => {
+    var backups = List<Backup>()
+    for _ in 0..2 {
+      _ = resubmit("Cedar,gloves,5")
+      backups.push(store_files())
+      _ = output("db merge 2026-01")
+      backups.push(store_files())
+      _ = output(discard_january)
+      _ = output(seal_january)
+    }
+
+    _ = output(discard_january)
+    if is_resealed { reseal_january() }
+    present = store_files()
+    for backup in backups { restore(backup, :whole_backup) }
+    restore(present, :catalog_alone)
+    if is_resealed {
+      expect totals("2026-01 --by region --by item") == ["2026-01,West,soap,1,1,1"]
+    } else {
+      expect run_command("db total 2026-01") == failure(1, "2026-01 hasn't been sealed")
+    }
+
+    _ = output("db summarize")
+    expect reports_in(store_files()) == reports_in(present)
+  })
+}
+
+test "a catalog from before a month was resealed is noticed as older" with scenarios {
+  with_store(() => {
+    unsealed = store_files()
+    _ = output(seal_january)
+    sealed = store_files()
+    _ = output(discard_january)
+    removed = store_files()
+    reseal_january()
+    present = store_files()
+    restore(each(unsealed, sealed, removed), each(Restored.all))
+    expect_every_command_refused(["2026-01.2.batch"])
+    restore(present, :catalog_alone)
+    expect totals("2026-01") == ["2026-01,1,1,1"]
+  })
+}
+
+test "a whole backup brings a removed month back" with scenarios {
+  with_january(() => {
+    backup = store_files()
+    _ = output(discard_january)
+    restore(backup, :whole_backup)
+    expect totals("2026-01") == ["2026-01,27,3,2"]
   })
 }

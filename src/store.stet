@@ -108,12 +108,28 @@ fn Store.later_reports(self) -> List<Text> {
       and io.stat("{@folder}/{name}") is some(stat)
       and stat.kind is :file
       and stat.size > 0
-      and not @was_merged(name, parts)
+      and not @was_dropped(name, parts)
   })
 }
 
-// A merge that was cut off leaves such files, and a backup brings them back. The name alone doesn't
-// tell, since names are given out again after an older state has been accepted.
+// A merge or a removal that was cut off leaves such files, and a backup brings them back. The name
+// alone doesn't tell, since names are given out again after an older state has been accepted.
+fn Store.was_dropped(self, name: Str, parts: catalog.NameParts) -> Bool {
+  if @catalog.removed.get(parts.month) is some(gone) and parts.revision <= gone.revision {
+    @was_removed(name, parts.revision, gone)
+  } else {
+    @was_merged(name, parts)
+  }
+}
+
+fn Store.was_removed(self, name: Str, revision: Int, gone: catalog.Removed) -> Bool {
+  recorded = gone.files.filter(file => catalog.parse_name(file.name)?.revision == revision)
+
+  // An earlier version kept no record of the files that it merged.
+  if recorded.is_empty() { return true }
+  recorded.has(StoredFile.of(name, io.read("{@folder}/{name}")))
+}
+
 fn Store.was_merged(self, name: Str, parts: catalog.NameParts) -> Bool {
   stored = @catalog.months.get(parts.month) else return false
   file = stored.merged.first_where(each => each.name == name)
@@ -202,8 +218,8 @@ pub fn Store.remove_old_reports(self) {
   @remove_unlisted(@catalog, name => @is_spare_report(name)) catch e { fail Problem.disk(e) }
 }
 
-// In a store that has opened, unlisted reports are pending or merged. The merged ones stay while
-// their month's batch is missing, as they may be all that's left of it.
+// In a store that has opened, unlisted reports are pending, merged or removed. They stay while a
+// sealed month's batch is missing, as they may be all that's left of it.
 fn Store.is_spare_report(self, unlisted: Str) -> Bool {
   parts = catalog.parse_report_name(unlisted.trim_suffix(pending_suffix)) else return false
   stored = @catalog.months.get(parts.month) else return true
