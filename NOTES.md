@@ -86,6 +86,8 @@ None.
   is missing.
 - A removed month's files neither revive it nor block the store, and a change removes them. A
   resealed month's file names go on from the last number that it had.
+- By rule 7, a file with a removed file's name counts as later reports if it reads as reports, but is
+  neither what was written nor what `unseal` found. It may be from after a backup revived the month.
 - An older catalog is reported in place of any other fault, apart from a wrong command line. One
   that has only missed changes to the summaries or the allowance is accepted.
 - A question that can't be counted, as in a read-only store, is answered with a warning. If the file

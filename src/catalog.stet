@@ -41,7 +41,8 @@ pub fn Month.is_all_of(self, month: YearMonth) -> Bool {
   @candidates.all(summary => summary.month == month)
 }
 
-// A removed month's last revision, and its files of reports from each time that it was sealed.
+// A removed month's last revision, and its files of reports from each time that it was sealed. A
+// file that was damaged is there both as it was written and as it was found.
 pub data Removed { revision: Int = 0, files: List<StoredFile> = [] }
 
 // A month's batch, rolled up to a shape.
@@ -103,12 +104,13 @@ pub fn Catalog.put_batch(edit self, month: YearMonth, take stored: Month) {
   @months[month] = stored
 }
 
-pub fn Catalog.remove_month(edit self, month: YearMonth) {
+// `damaged` describes what the month's damaged files have become.
+pub fn Catalog.remove_month(edit self, month: YearMonth, damaged: [StoredFile]) {
   require @months.has(month)
 
   edit gone = @removed.get_or_insert(month, Removed {})
   gone.revision = @months[month].revision
-  gone.files.append(@months[month].history())
+  gone.files.append(@months[month].history() + damaged)
   @summaries.retain(summary => summary.month != month)
   _ = @months.swap_remove(month)
 }

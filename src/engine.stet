@@ -216,13 +216,13 @@ pub fn unseal(folder: Path, month: YearMonth, discard_reports: Bool) -> Bool {
   var opened = store.open_to_change(folder)
   var next = copy opened.catalog
   is_sealed = next.months.has(month)
-  if is_sealed {
+  if opened.catalog.months.get(month) is some(stored) {
     if not discard_reports {
-      held = count_reports(opened, next.months[month])
+      held = count_reports(opened, stored)
       if held.reported > 0 { fail Refusal.has_reports(month, held) }
     }
 
-    next.remove_month(month)
+    next.remove_month(month, opened.damaged_copies(stored))
   } else if not next.removed.has(month) {
     fail Refusal.not_sealed(month)
   }

@@ -1258,8 +1258,7 @@ const early_catalog = """
 const early_patch = "g/YJLC+vmWFGZ2xvdmVzY0NBc2hESGlsbEVOb3J0aKEEyARpBdAsscliAQFCAABCAQJDAgEA"
 const early_batch = "g/YJLC+vmWFGZ2xvdmVzY0NBc2hESGlsbEVOb3J0aKEEyARpBdAsscljAAICQwEBAUMAAQJDAgEA"
 
-test "a store from an earlier version opens after a cut-off merge, and is protected"
-    with scenarios {
+fn with_early_store(scene: fn()) {
   with_store(() => {
     for (name, encoded) in [
       ("catalog", early_catalog),
@@ -1269,6 +1268,13 @@ test "a store from an earlier version opens after a cut-off merge, and is protec
       write_file("db/{name}", codec.from_base64(encoded) else panic("it's base64"))
     }
 
+    scene()
+  })
+}
+
+test "a store from an earlier version opens after a cut-off merge, and is protected"
+    with scenarios {
+  with_early_store(() => {
     backup = store_files()
     expect totals("2026-01") == ["2026-01,2,1,0"]
     _ = resubmit("Ash,gloves,3")
@@ -1689,5 +1695,71 @@ test "a whole backup brings a removed month back" with scenarios {
     _ = output(discard_january)
     restore(backup, :whole_backup)
     expect totals("2026-01") == ["2026-01,27,3,2"]
+  })
+}
+
+test "a month can be discarded and resealed whatever is wrong with its files" with scenarios {
+  name = each("2026-01.1.batch", "2026-01.2.patch", "2026-01.1.district.summary")
+  harm = each(Harm.all)
+  with_busy_store(() => {
+    harm.do_to(name)
+    expect output(discard_january) == "removed 2026-01\n"
+    expect store_files().keys().sorted() == ["catalog", "questions"]
+    _ = output(seal_january)
+    expect totals("2026-01") == ["2026-01,27,3,2"]
+  })
+}
+
+test "a removed month's damaged file doesn't block the store if it comes back" (
+  is_batch: Bool,
+  position: u16,
+  is_resealed: Bool,
+) with scenarios {
+  name = if is_batch { "2026-01.1.batch" } else { "2026-01.2.patch" }
+  with_january(() => {
+    _ = resubmit("Cedar,gloves,5")
+    sound = store_files()[name]
+    flip_a_bit("db/{name}", position)
+    damaged = store_files()[name]
+    _ = output(discard_january)
+    if is_resealed { reseal_january() }
+    status = output("db status")
+    for contents in [damaged, sound, copy sound[..position % sound.size]] {
+      write_file("db/{name}", contents)
+      expect output("db status") == status
+    }
+
+    Harm.unreadable.do_to(name)
+    _ = output("db summarize")
+    expect read_file_bytes("db/{name}") is none
+  })
+}
+
+test "a later report isn't taken for a removed one that had the same name" with scenarios {
+  with_january(() => {
+    backup = store_files()
+    _ = resubmit("Cedar,gloves,5")
+    _ = output(discard_january)
+    removed = store_files()
+    restore(backup, :whole_backup)
+    _ = resubmit("Cedar,gloves,6")
+    restore(removed, :catalog_alone)
+    expect_every_command_refused(["2026-01.2.patch"])
+  })
+}
+
+test "a month from an earlier version can be relisted and removed, and its files are known"
+    with scenarios {
+  with_early_store(() => {
+    backup = store_files()
+    expect output(relisting("region,district,facility,formerly\nNorth,Hill,Alder,Ash"))
+      == "2026-01: 0 added, 0 removed, 0 moved, 1 renamed\n"
+    expect totals("2026-01 --by facility") == ["2026-01,North,Hill,Alder,2,1,0"]
+    _ = output(discard_january)
+    removed = store_files()
+    restore(backup, :whole_backup)
+    restore(removed, :catalog_alone)
+    expect output(discard_january) == "2026-01 was already removed\n"
+    expect store_files() == removed
   })
 }

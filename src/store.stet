@@ -127,7 +127,11 @@ fn Store.was_removed(self, name: Str, revision: Int, gone: catalog.Removed) -> B
 
   // An earlier version kept no record of the files that it merged.
   if recorded.is_empty() { return true }
-  recorded.has(StoredFile.of(name, io.read("{@folder}/{name}")))
+
+  // A month may be removed because its files are damaged, and no report can be had from these.
+  contents = io.read("{@folder}/{name}") catch _ { return true }
+  var names = Names.new()
+  recorded.has(StoredFile.of(name, contents)) or sheets.decode(contents, edit names) is none
 }
 
 fn Store.was_merged(self, name: Str, parts: catalog.NameParts) -> Bool {
@@ -161,6 +165,14 @@ pub fn Store.read_cells(self, file: StoredFile, edit names: Names) -> List<Cell>
 pub fn Store.has_intact(self, file: StoredFile) -> Bool {
   _ = @read(file) catch _ { return false }
   true
+}
+
+// Describes each of a month's files of reports that can be read, but isn't as it was written.
+pub fn Store.damaged_copies(self, stored: catalog.Month) -> List<StoredFile> {
+  ([stored.batch] + stored.patches).filter_map(file => {
+    contents = io.read("{@folder}/{file.name}") catch _ { return none }
+    if file.matches(contents) { none } else { StoredFile.of(file.name, contents) }
+  })
 }
 
 // Writes a file of reports, which only counts once a catalog that lists it has been committed.
