@@ -629,6 +629,7 @@ type Step =
   | send_with_a_stranger(SampleMonth, Rows)  // One facility is only on other months' lists.
   | merge(SampleMonth)
   | relist(SampleMonth, Amendments)
+  | unseal(SampleMonth, discard: Bool)
   | ask(SampleMonth, Query)
   | ask_range(SampleMonth, SampleMonth, Query)
   | summarize(allowance: u8)
@@ -683,6 +684,19 @@ fn relist(edit ministry: Ministry, month: SampleMonth, amendments: [Amendment]) 
   }
 }
 
+fn unseal(edit ministry: Ministry, month: SampleMonth, discard: Bool) {
+  outcome = run_command("db unseal {month.text}{if discard { " --discard-reports" } else { "" }}")
+  expected = match ministry.unseal(month, discard) {
+    :removed => CommandResult { exit_code: 0, stdout: "removed {month.text}\n" }
+    :already_removed => CommandResult { exit_code: 0, stdout: "{month.text} was already removed\n" }
+    :never_sealed => failure(1, "{month.text} hasn't been sealed")
+    :has_reports(reported, listed) =>
+      failure(1, "{month.text} has reports from {reported} of {listed} facilities")
+  }
+
+  expect outcome == expected
+}
+
 // Asks the program about some months in a row, and expects the model's answer.
 fn ask(edit ministry: Ministry, months: [SampleMonth], query: Query) {
   last = if months.size > 1 { " {months[months.size - 1].text}" } else { "" }
@@ -724,6 +738,7 @@ test "totals and counts of questions match a plain model, and summaries keep to 
         }
         :merge(month) => if ministry.latest.has(month) { _ = output("db merge {month.text}") }
         :relist(month, amendments) => relist(edit ministry, month, amendments)
+        :unseal(month, discard) => unseal(edit ministry, month, discard)
         :ask(month, query) => ask(edit ministry, [month], query)
         :ask_range(one, other, query) => {
           months = if Int(one) <= Int(other) { one.through(other) } else { other.through(one) }
@@ -812,6 +827,7 @@ table Action     | arguments: Str {
   resubmit_other | "db resubmit 2026-01 later.csv"
   merge          | "db merge 2026-01"
   relist         | "db relist 2026-01 --facilities right.csv"
+  unseal         | discard_january
   shrink         | "db summarize --allowance 100"
   total          | "db total 2026-01 --by district"
 }
@@ -903,7 +919,7 @@ test "two commands at once act as if one ran after the other" (first: Action, se
 
 test "whatever fails, a change is made completely or not at all" with scenarios {
   set_time_limit(120s)
-  action = each(Action.seal, :resubmit, :merge, :relist, :shrink)
+  action = each(Action.seal, :resubmit, :merge, :relist, :unseal, :shrink)
   reads: List<Text> = [every_report, "db total 2026-02 --by facility --by item"]
   with_busy_store(() => check_all_or_nothing(action.arguments, reads: reads, ignored_files: [
     "db/questions",
@@ -912,7 +928,7 @@ test "whatever fails, a change is made completely or not at all" with scenarios 
 
 test "wherever the disk fails, a command says truly whether its change was saved" with scenarios {
   set_time_limit(120s)
-  action = each(Action.seal, :resubmit, :merge, :relist, :shrink)
+  action = each(Action.seal, :resubmit, :merge, :relist, :unseal, :shrink)
   most_steps = 50
   failing_step = each(0..=most_steps)
   with_busy_store(() => {
@@ -947,6 +963,10 @@ test "whatever fails, summaries agree with the batch and keep to the allowance" 
 
     allowance = if output("db status").contains("of 100 bytes") { 100 } else { 150 }
     expect summary_bytes_on_disk() <= allowance
+    if action is :unseal and not is_sealed(:january) {
+      expect summary_bytes_on_disk() == 0
+      return
+    }
 
     questions = ["--by district", "--by region --by item"]
     summed = questions.map(question => run_command("db total 2026-01 {question}").stdout)
@@ -1120,7 +1140,15 @@ fn every_total() -> List<CommandResult> {
 // A backup, with what the store answered then and every file of reports that led up to it.
 data Past { backup: Backup, answers: List<CommandResult>, history: Set<(Text, List<u8>)> }
 
-type Event = send(SampleMonth, Rows) | correct(count: u8) | merge | summarize | go_back(u8)
+type Event =
+  | send(SampleMonth, Rows)
+  | correct(count: u8)
+  | merge
+  | move_cedar(is_back: Bool)
+  | unseal
+  | summarize
+  | go_back(u8)
+
 type Events = List<Event> where it.size <= 12
 
 // Restores a backup, first its catalog and then all of it, and accepts its state.
@@ -1153,6 +1181,14 @@ fn check_backups(events: [Event]) {
         :merge => {
           if not is_sealed(:january) { continue }
           _ = output("db merge 2026-01")
+        }
+        :move_cedar(is_back) => {
+          if not is_sealed(:january) { continue }
+          _ = output(relisting(facilities.replace("Lake", if is_back { "Lake" } else { "Pond" })))
+        }
+        :unseal => {
+          if not is_sealed(:january) { continue }
+          _ = output(discard_january)
         }
         :summarize => _ = output("db summarize")
         :go_back(choice) => {
@@ -1761,5 +1797,102 @@ test "a month from an earlier version can be relisted and removed, and its files
     restore(removed, :catalog_alone)
     expect output(discard_january) == "2026-01 was already removed\n"
     expect store_files() == removed
+  })
+}
+
+test "whatever fails, a damaged month is removed completely or not at all" with scenarios {
+  set_time_limit(120s)
+  with_january(() => {
+    _ = resubmit("Cedar,gloves,5")
+    Harm.flipped.do_to("2026-01.1.batch")
+    check_all_or_nothing(discard_january, reads: ["db status"])
+  })
+}
+
+test "whatever fails, a month that was being removed is resealed without its old reports"
+    with scenarios {
+  set_time_limit(120s)
+  with_january(() => {
+    _ = resubmit("Cedar,gloves,5")
+    simulate(() => {
+      if run_command(discard_january).exit_code == 0 { _ = run_command(seal_january) }
+    })
+
+    if run_command(seal_january).exit_code == 1 {
+      expect totals("2026-01") == ["2026-01,32,4,1"]
+    } else {
+      expect totals("2026-01") == ["2026-01,27,3,2"]
+      expect reports_in(store_files()).map(((name, _)) => name) == ["2026-01.3.batch"]
+    }
+  })
+}
+
+test "a report that arrives as an empty month is removed is either kept or refused" with scenarios {
+  with_store(() => {
+    _ = output("db seal 2026-01 --facilities facilities.csv")
+    (removal, report) = ("db unseal 2026-01", "db resubmit 2026-01 january.csv")
+    if each(true, false) {
+      check_concurrent(removal, report)
+    } else {
+      check_concurrent(report, removal)
+    }
+  })
+}
+
+test "a month's list is corrected, and then the month is removed" with scenarios {
+  with_store(() => {
+    write_file(
+      "list.csv",
+      """
+        region,district,facility
+        North,Hill,Ash
+        North,Hill,Brich
+        North,Marsh,Cedar
+        North,Lake,Dale
+        """,
+    )
+    write_file(
+      "january.csv",
+      """
+        facility,item,count
+        Ash,gloves,10
+        Ash,masks,4
+        Brich,gloves,7
+        Cedar,gloves,0
+        Dale,gloves,
+        """,
+    )
+    expect output("db seal 2026-01 --facilities list.csv january.csv")
+      == "sealed 2026-01: 3 of 4 facilities reported\n"
+
+    short = """
+      region,district,facility
+      North,Hill,Ash
+      North,Hill,Brich
+      North,Lake,Dale
+      South,Bay,Elm
+      """
+    expect run_command(relisting(short)) == would_lose("Cedar")
+
+    right = """
+      region,district,facility,Formerly
+      North,Hill,Ash,Ash
+      North,Lake,Birch, Brich\u{20}
+      South,Marsh,Cedar,
+      South,Bay,Elm,
+      South,Bay,Fir,
+      """
+    expect output(relisting(right)) == "2026-01: 2 added, 1 removed, 2 moved, 1 renamed\n"
+
+    write_file("bay.csv", "district,facility,item,count\nBay,Elm,gloves,5\nLake,Birch,gloves,7\n")
+    expect output("db resubmit 2026-01 bay.csv") == "2026-01: 2 reports received, 1 changed\n"
+    expect totals("2026-01 --by district") == [
+      "2026-01,North,Hill,14,1,0", "2026-01,North,Lake,7,1,0", "2026-01,South,Bay,5,1,1",
+      "2026-01,South,Marsh,0,1,0",
+    ]
+
+    expect run_command("db unseal 2026-01")
+      == failure(1, "2026-01 has reports from 4 of 5 facilities")
+    expect output(discard_january) == "removed 2026-01\n"
   })
 }

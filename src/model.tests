@@ -59,6 +59,7 @@ pub data Ministry {
   latest: Map<SampleMonth, Rows> = Map(),
   asked: Map<(SampleMonth, Text), Int> = Map(),
   corrected: Map<SampleMonth, List<Clinic>> = Map(),
+  ever_removed: Set<SampleMonth> = Set(),
 }
 
 pub fn Ministry.list(self, month: SampleMonth) -> List<Clinic> {
@@ -163,6 +164,21 @@ pub fn Ministry.relist(edit self, month: SampleMonth, entries: [Entry]) -> Relis
   )
 }
 
+pub type Unsealing = removed | already_removed | never_sealed | has_reports(Int, of: Int)
+
+pub fn Ministry.unseal(edit self, month: SampleMonth, discard: Bool) -> Unsealing {
+  if not @latest.has(month) {
+    return if @ever_removed.has(month) { :already_removed } else { :never_sealed }
+  }
+
+  reported = @list(month).count(clinic => @has_a_count(month, clinic))
+  if reported > 0 and not discard { return :has_reports(reported, @list(month).size) }
+  _ = @latest.swap_remove(month)
+  _ = @corrected.swap_remove(month)
+  _ = @ever_removed.add(month)
+  :removed
+}
+
 fn Ministry.has_a_count(self, month: SampleMonth, clinic: Clinic) -> Bool {
   @latest[month].any(((sender, _), amount) => sender == clinic and amount != :blank)
 }
@@ -184,7 +200,8 @@ pub fn Ministry.ask(edit self, months: [SampleMonth], query: Query) -> Answer {
 
 // The lines of `status` that count questions, sorted.
 pub fn Ministry.question_counts(self) -> List<Text> {
-  lines = @asked.map(((month, kind), times) => {
+  lines = @asked.filter_map(((month, kind), times) => {
+    if not @latest.has(month) { return none }
     "{month.text} asked by {kind}: {times.with_noun("time", "times")}"
   })
 
