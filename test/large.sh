@@ -52,3 +52,27 @@ check_totals .3.district-item.summary
 test "$(cat db/*.summary | wc -c)" -le 1048576
 "$PROGRAM" db total 2026-01 --by facility --by item > out
 test "$(wc -l < out)" -eq $((20000 * 201 + 1))
+
+# A list of one facility is refused, and each of the others that reported is named.
+head -n 2 facilities.csv > short.csv
+code=0
+"$PROGRAM" db relist 2026-01 --facilities short.csv 2> err || code=$?
+test "$code" -eq 1
+awk -F, 'FNR > 1 && $1 != "F0" && !seen[$1]++ { print $1 }' first.csv again.csv | sort > reporters
+grep -o 'F[0-9][0-9]*' err | cmp - reporters
+
+# Every facility is renamed, and moves with its district to a region with a new name.
+awk -F, 'NR == 1 { print $0 ",formerly" } NR > 1 { printf "S%s,%s,G%s,%s\n", $1, $2, $3, $3 }' \
+  facilities.csv > right.csv
+test "$("$PROGRAM" db relist 2026-01 --facilities right.csv)" \
+  = "2026-01: 0 added, 0 removed, 20000 moved, 20000 renamed"
+sed 's/,R/,SR/' expected > moved
+mv moved expected
+check_totals .4.district-item.summary
+
+code=0
+"$PROGRAM" db unseal 2026-01 2> err || code=$?
+test "$code" -eq 1
+grep -qF "2026-01 has reports from $(($(wc -l < reporters) + 1)) of 20000 facilities" err
+"$PROGRAM" db unseal 2026-01 --discard-reports
+test "$(echo db/*)" = "db/catalog db/questions"
