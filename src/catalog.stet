@@ -107,6 +107,7 @@ pub fn Catalog.put_batch(edit self, month: YearMonth, take stored: Month) {
 // `damaged` describes what the month's damaged files have become.
 pub fn Catalog.remove_month(edit self, month: YearMonth, damaged: [StoredFile]) {
   require @months.has(month)
+  claim not @months.has(month) and @removed.has(month) and @keeps_all_but(old self, month)
 
   edit gone = @removed.get_or_insert(month, Removed {})
   gone.revision = @months[month].revision

@@ -96,3 +96,10 @@ pub spec fn is_patched(disk: Contents, earlier: Month, stored: Month, patch: [Ce
     }
   }
 }
+
+// Whether a month has no differences, and its batch and summaries are of these cells.
+pub spec fn is_just(disk: Contents, stored: Month, batch: [Cell]) -> Bool {
+  stored.patches.is_empty()
+    and holds(disk, stored.batch, batch)
+    and every summary in stored.candidates { summarizes(disk, summary, stored.batch) }
+}

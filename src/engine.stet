@@ -4,7 +4,7 @@ import ./answers { Question, Source, Total }
 import ./catalog { Catalog, Month, StoredFile }
 import ./cells { Cell, Tally }
 import ./contents { Contents, reads_agree, records, writes_agree }
-import ./corrections { Changes }
+import ./corrections { Changes, Correction }
 import ./guarantees
 import ./intake { Inbox }
 import ./names { Names }
@@ -182,6 +182,30 @@ pub fn merge(folder: Path, month: YearMonth) -> Int {
 
 // Gives a month a corrected list of facilities, and merges it.
 pub fn relist(folder: Path, month: YearMonth, facilities: Upload) -> Changes {
+  // The month is then as if it had been sealed with the corrected list and the latest reports, and
+  // no report is lost or doubled.
+  claim before Store.commit(opened, next) {
+    next.keeps_all_but(opened.catalog, month)
+      and opened.catalog.months.get(month) is some(earlier)
+      and next.months.get(month) is some(corrected)
+      and corrected.patches.is_empty()
+      and last intake.read_correction returned list
+      and every disk: Contents {
+        every latest: List<Report> {
+          if reads_agree(disk)
+              and writes_agree(disk)
+              and records(disk, earlier, latest)
+              and guarantees.is_one_each(latest) {
+            records(disk, corrected, guarantees.relisted(latest, list))
+              and list.roster.is_filled_by(guarantees.relisted(latest, list))
+              and guarantees.have_same_use(latest, guarantees.relisted(latest, list))
+          }
+        }
+      }
+  }
+
+  claim if succeeds { Store.commit returned _ }
+
   var names = Names.new()
   correction = intake.read_correction(facilities.text, edit names) catch mistake {
     fail Refusal.bad_upload(facilities.name, mistake)
@@ -189,30 +213,91 @@ pub fn relist(folder: Path, month: YearMonth, facilities: Upload) -> Changes {
 
   var opened = store.open_to_change(folder)
   stored = sealed_month(opened.catalog, month)
-  current = cells.summarize(read_latest(opened, stored, edit names), shapes.finest)
-  listed = reports.roster_of(current)
-  intake.check_renamings(correction, listed, names) catch mistake {
+  current = read_latest(opened, stored, edit names)
+  relisted = apply_correction(current, correction, names) catch intake.Mistake(mistake) {
     fail Refusal.bad_upload(facilities.name, mistake)
   }
 
-  batch = correction.carry_over(current) catch stranded {
-    own_names = stranded.facilities.filter_map(place => place.path().last())
-    fail Refusal.would_lose_reports(own_names.map(name => copy names.text(name)).sorted())
-  }
-
   var next = copy opened.catalog
-  if correction.roster.facilities != listed.facilities or not stored.patches.is_empty() {
-    written = write_batch(opened, month, stored.revision + 1, batch, names)
+  if relisted.is_changed or not stored.patches.is_empty() {
+    written = write_batch(opened, month, stored.revision + 1, relisted.batch, names)
     next.put_batch(month, Month { ..written, merged: stored.history() })
+    prove every disk: Contents {
+      if writes_agree(disk) { contents.is_just(disk, next.months[month], relisted.batch) }
+    }
+  } else {
+    prove every disk: Contents {
+      every latest: List<Report> {
+        if reads_agree(disk) and records(disk, stored, latest) {
+          contents.is_just(disk, next.months[month], current)
+        }
+      }
+    }
   }
 
   next.choose_summaries(opened.questions(), next.allowance)
   finish(edit opened, next)
-  correction.changes_from(listed)
+  relisted.changes
+}
+
+data Relisted { batch: List<Cell>, changes: Changes, is_changed: Bool }
+
+fn apply_correction(current: [Cell], list: Correction, names: Names) -> Relisted {
+  claim every latest: List<Report> {
+    if succeeds and reports.adds_up_to(current, latest) and guarantees.is_one_each(latest) {
+      reports.adds_up_to(result.batch, guarantees.relisted(latest, list))
+        and list.roster.is_filled_by(guarantees.relisted(latest, list))
+        and guarantees.have_same_use(latest, guarantees.relisted(latest, list))
+        and (result.is_changed or reports.adds_up_to(current, guarantees.relisted(latest, list)))
+    }
+  }
+
+  merged = cells.summarize(current, shapes.finest)
+  listed = reports.roster_of(merged)
+  intake.check_renamings(list, listed, names)
+  batch = list.carry_over(merged) catch stranded {
+    own_names = stranded.facilities.filter_map(place => place.path().last())
+    fail Refusal.would_lose_reports(own_names.map(name => copy names.text(name)).sorted())
+  }
+
+  is_changed = list.roster.facilities != listed.facilities
+  prove every latest: List<Report> {
+    if reports.adds_up_to(current, latest) and guarantees.is_one_each(latest) {
+      reports.adds_up_to(batch, guarantees.relisted(latest, list))
+        and list.roster.is_filled_by(guarantees.relisted(latest, list))
+        and guarantees.have_same_use(latest, guarantees.relisted(latest, list))
+        and (is_changed or reports.adds_up_to(current, guarantees.relisted(latest, list)))
+    }
+  } by {
+    guarantees.the_list_is_read(latest, merged, listed)
+    guarantees.reports_are_carried_over(merged, latest, listed, list, batch)
+    if not is_changed { guarantees.same_list_changes_nothing(latest, listed, list) }
+  }
+
+  Relisted { batch, changes: list.changes_from(listed), is_changed }
 }
 
 // Removes a month. Returns false if it was already removed.
 pub fn unseal(folder: Path, month: YearMonth, discard_reports: Bool) -> Bool {
+  claim before Store.commit(opened, next) {
+    next.keeps_all_but(opened.catalog, month) and not next.months.has(month)
+  }
+
+  // No count is discarded, even a zero, unless that was asked for.
+  claim before Store.commit(opened, _) {
+    if not discard_reports and opened.catalog.months.get(month) is some(earlier) {
+      every disk: Contents {
+        every latest: List<Report> {
+          if reads_agree(disk) and records(disk, earlier, latest) {
+            latest.all(report => report.counts.size == 0)
+          }
+        }
+      }
+    }
+  }
+
+  claim if succeeds { Store.commit returned _ }
+
   var opened = store.open_to_change(folder)
   var next = copy opened.catalog
   is_sealed = next.months.has(month)
@@ -233,13 +318,38 @@ pub fn unseal(folder: Path, month: YearMonth, discard_reports: Bool) -> Bool {
 }
 
 fn count_reports(opened: Store, stored: Month) -> Sealed {
+  claim every disk: Contents {
+    every latest: List<Report> {
+      if succeeds and reads_agree(disk) and records(disk, stored, latest) {
+        result.facilities == latest.size
+          and result.reported == latest.count(report => report.counts.size > 0)
+      }
+    }
+  }
+
   var names = Names.new()
   nation = Shape { level: :nation, by_item: false }
-  tallies = cells.roll_up(read_latest(opened, stored, edit names), nation)
-  Sealed {
+  current = read_latest(opened, stored, edit names)
+  tallies = cells.roll_up(current, nation)
+  held = Sealed {
     facilities: (tallies.get(Key { place: :nation, subject: :roster }) else Tally {}).facilities,
     reported: (tallies.get(Key { place: :nation, subject: :all_items }) else Tally {}).facilities,
   }
+
+  prove held.facilities
+    == cells.sum_for(current, Key { place: :nation, subject: :roster }, :facilities)
+  prove held.reported
+    == cells.sum_for(current, Key { place: :nation, subject: :all_items }, :facilities)
+  prove every latest: List<Report> {
+    if reports.adds_up_to(current, latest) {
+      held.facilities == latest.size
+        and held.reported == latest.count(report => report.counts.size > 0)
+    }
+  } by {
+    guarantees.national_counts(latest)
+  }
+
+  held
 }
 
 // Chooses the summaries again, within a new allowance if there is one. Returns the new catalog.
@@ -418,7 +528,10 @@ fn write_batch(
   batch: [Cell],
   names: Names,
 ) -> Month {
-  claim if succeeds { result.is_all_of(month) }
+  claim if succeeds { result.is_all_of(month) and result.patches.is_empty() }
+  claim every disk: Contents {
+    if succeeds and writes_agree(disk) { contents.is_just(disk, result, batch) }
+  }
 
   claim every disk: Contents {
     every latest: List<Report> {

@@ -1,7 +1,8 @@
-// What a right answer and a resubmission mean, in terms of reports alone, with the lemmas that the
-// claims in engine.stet need to get there from cells. Nothing here runs.
+// What a right answer, a resubmission and a corrected list mean, in terms of reports alone, with
+// the lemmas that the claims in engine.stet need to get there from cells. Nothing here runs.
 import ./answers { Question, Source, Total }
 import ./cells { Cell, Measure, sum_for }
+import ./corrections { Correction }
 import ./names { Name }
 import ./reports { Report, Roster, adds_up_to, count_from, sum_at, sum_of_reports }
 import ./shapes { Key, Place }
@@ -97,6 +98,199 @@ proof fn cells_at_facilities(
   }
 }
 
+// The reports of a month that's sealed with a corrected list, and with the latest report of each
+// facility that's still on it, under its new name and place.
+pub spec fn relisted(latest: [Report], list: Correction) -> [Report] {
+  list.roster.with_silent(carried(latest, list))
+}
+
+spec fn carried(latest: [Report], list: Correction) -> [Report] {
+  latest.filter(report => list.destination(report.facility) is not none).map(report => Report {
+    ..report,
+    facility: list.destination(report.facility) else report.facility,
+  })
+}
+
+// Whether the nation's `used` and `reported` are the same, for each item and for all together.
+pub spec fn have_same_use(earlier: [Report], later: [Report]) -> Bool {
+  every key: Key {
+    every measure: Measure {
+      if key.place is :nation and key.subject is not :roster {
+        sum_of_reports(later, key, measure) == sum_of_reports(earlier, key, measure)
+      }
+    }
+  }
+}
+
+pub spec fn is_one_each(latest: [Report]) -> Bool {
+  any sealed: Roster { sealed.is_filled_by(latest) }
+}
+
+pub proof fn the_list_is_read(latest: [Report], current: [Cell], listed: Roster) {
+  require is_one_each(latest) and adds_up_to(current, latest)
+  require listed.is_that_of(current)
+
+  claim listed.is_filled_by(latest)
+
+  prove every place: Place {
+    if place is :facility(_, _, _) {
+      count_from(latest, place)
+        == sum_of_reports(latest, Key { place, subject: :roster }, :facilities)
+    }
+  }
+}
+
+pub proof fn reports_are_carried_over(
+  current: [Cell],
+  latest: [Report],
+  listed: Roster,
+  list: Correction,
+  batch: [Cell],
+) {
+  require adds_up_to(current, latest) and listed.is_filled_by(latest) and list.fits(listed)
+  require list.is_applied(batch, current) and list.strands_none(current)
+
+  claim adds_up_to(batch, relisted(latest, list))
+  claim list.roster.is_filled_by(relisted(latest, list))
+  claim have_same_use(latest, relisted(latest, list))
+
+  none_is_doubled(latest, listed, list)
+  prove every key: Key {
+    every measure: Measure {
+      if key.subject is not :roster {
+        list.sum_landing(current, key, measure)
+          == sum_of_reports(relisted(latest, list), key, measure)
+      }
+    }
+  } by {
+    counts_land(current, latest, list, key, measure)
+  }
+
+  prove every key: Key {
+    every measure: Measure {
+      if key.subject is :roster {
+        sum_of_reports(list.roster.with_silent([]), key, measure)
+          == sum_of_reports(relisted(latest, list), key, measure)
+      }
+    }
+  } by {
+    same_facilities(list.roster.with_silent([]), relisted(latest, list), key, measure)
+  }
+
+  prove every key: Key {
+    every measure: Measure {
+      if key.place is :nation and key.subject is not :roster {
+        list.sum_landing(current, key, measure) == sum_for(current, key, measure)
+      }
+    }
+  }
+}
+
+proof fn none_is_doubled(latest: [Report], listed: Roster, list: Correction) {
+  require listed.accepts(latest) and list.fits(listed)
+
+  claim list.roster.accepts(carried(latest, list))
+
+  prove every place: Place {
+    count_from(carried(latest, list), place) <= if list.roster.lists(place) { 1 } else { 0 }
+  } by {
+    one_lands(latest, listed, list, place)
+  }
+}
+
+proof fn one_lands(latest: [Report], listed: Roster, list: Correction, place: Place) {
+  require listed.accepts(latest) and list.fits(listed)
+
+  claim count_from(carried(latest, list), place) <= if list.roster.lists(place) { 1 } else { 0 }
+
+  prove count_from(carried(latest, list), place)
+    == latest.count(report => list.destination(report.facility) == place)
+  prove every report in latest {
+    count_from(latest, report.facility) > 0 and listed.lists(report.facility)
+  }
+
+  if latest.first_where(report => list.destination(report.facility) == place) is some(first) {
+    prove every report in latest {
+      (list.destination(report.facility) == place) == (report.facility == first.facility)
+    }
+
+    prove count_from(carried(latest, list), place) == count_from(latest, first.facility)
+  }
+}
+
+proof fn counts_land(
+  current: [Cell],
+  latest: [Report],
+  list: Correction,
+  key: Key,
+  measure: Measure,
+) {
+  require adds_up_to(current, latest) and key.subject is not :roster
+
+  claim list.sum_landing(current, key, measure)
+    == sum_of_reports(relisted(latest, list), key, measure)
+
+  spec places = current.map(cell => cell.key.place) + latest.map(report => report.facility)
+  spec landing = places.filter(from => list.lands_in(from, key.place))
+  spec national = Key { place: :nation, subject: key.subject }
+  cells_at_facilities(current, latest, landing, national, measure)
+  prove every cell in current {
+    landing.has(cell.key.place) == list.lands_in(cell.key.place, key.place)
+  }
+
+  prove every report in latest {
+    landing.has(report.facility) == list.lands_in(report.facility, key.place)
+  }
+
+  prove list.sum_landing(current, key, measure) == sum_at(current, landing, national, measure)
+  spec landed = latest.sum(report => if list.lands_in(report.facility, key.place) {
+    report.amount(key.subject, measure)
+  } else {
+    0
+  })
+
+  prove sum_of_reports(carried(latest, list), key, measure) == landed
+  prove landed + sum_of_reports(not_from(latest, landing), national, measure)
+    == sum_of_reports(latest, national, measure)
+  prove sum_of_reports(carried(latest, list), key, measure)
+      + sum_of_reports(not_from(latest, landing), national, measure)
+    == sum_of_reports(latest, national, measure)
+}
+
+proof fn same_facilities(one: [Report], other: [Report], key: Key, measure: Measure) {
+  require key.subject is :roster
+    and every place: Place { count_from(one, place) == count_from(other, place) }
+
+  claim sum_of_reports(one, key, measure) == sum_of_reports(other, key, measure)
+
+  spec first = one.map(report => report.facility)
+  spec second = other.map(report => report.facility)
+  prove is_permutation(first, second)
+  prove first.count(place => key.place.contains(place))
+    == second.count(place => key.place.contains(place))
+}
+
+// A list that's the same as the current one leaves the reports as they are.
+pub proof fn same_list_changes_nothing(latest: [Report], listed: Roster, list: Correction) {
+  require listed.is_filled_by(latest) and list.fits(listed)
+  require list.roster.facilities == listed.facilities
+
+  claim every key: Key {
+    every measure: Measure {
+      sum_of_reports(relisted(latest, list), key, measure) == sum_of_reports(latest, key, measure)
+    }
+  }
+
+  prove every report in latest { list.destination(report.facility) == report.facility }
+  prove identical(carried(latest, list), latest)
+  prove every place in list.roster.facilities.values() {
+    listed.lists(place) and count_from(latest, place) == 1
+  }
+
+  prove relisted(latest, list).size == latest.size
+  prove identical(relisted(latest, list), latest)
+}
+
 // Whether a source has the sums of these reports, for all that its shape can tell.
 pub spec fn gives_totals(source: Source, latest: [Report]) -> Bool {
   every key: Key {
@@ -170,6 +364,12 @@ spec fn is_right(total: Total, latest: [Report]) -> Bool {
     } else {
       total.reported == 0
     }
+}
+
+pub proof fn national_counts(latest: [Report]) {
+  claim sum_of_reports(latest, Key { place: :nation, subject: :roster }, :facilities) == latest.size
+  claim sum_of_reports(latest, Key { place: :nation, subject: :all_items }, :facilities)
+    == latest.count(report => report.counts.size > 0)
 }
 
 proof fn counts_of_facilities(latest: [Report], key: Key) {

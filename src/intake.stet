@@ -39,6 +39,8 @@ pub fn read_correction(text: Str, edit names: Names) -> Correction {
 // A renaming is still to be done if just its old name is on the month's list, and is already done
 // if just its new one is.
 pub fn check_renamings(list: Correction, current: Roster, names: Names) {
+  claim succeeds == list.fits(current)
+
   for former, renaming in list.renamings {
     match (current.facilities.has(former), current.facilities.has(renaming.name)) {
       (true, true) => fail bad_renaming(former, renaming, "both are on this month's list", names)

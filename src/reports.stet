@@ -155,16 +155,30 @@ pub fn batch_of(roster: Roster, take reports: List<Report>) -> List<Cell> {
   cells_of(reports)
 }
 
-pub fn roster_of(batch: [Cell]) -> Roster {
-  claim every place: Place {
-    if result.lists(place) {
-      sum_for(batch, Key { place, subject: :roster }, :facilities) > 0
+// Whether a list has just the facilities that a batch expects to report.
+pub spec fn Roster.is_that_of(self, batch: [Cell]) -> Bool {
+  every place: Place {
+    if sum_for(batch, Key { place, subject: :roster }, :facilities) > 0 {
+      if place is :facility(_, _, name) { @facilities.has(name) }
+    } else {
+      not @lists(place)
     }
   }
+}
+
+pub fn roster_of(batch: [Cell]) -> Roster {
+  claim result.is_that_of(batch)
 
   tallies = cells.roll_up(batch, Shape { level: :facility, by_item: false })
   var roster = Roster.new()
-  for key in cells.keys_with_facilities(tallies) {
+  keys = cells.keys_with_facilities(tallies)
+  for at, key in keys {
+    invariant every done in keys[..at] {
+      if done.subject is :roster and done.place is :facility(_, _, name) {
+        roster.facilities.has(name)
+      }
+    }
+
     invariant every place: Place {
       if roster.lists(place) {
         cells.has_facilities(tallies, Key { place, subject: :roster })
@@ -173,6 +187,13 @@ pub fn roster_of(batch: [Cell]) -> Roster {
 
     if key.subject is :roster and key.place is :facility(region, district, name) {
       roster.add(region, district, name)
+    }
+  }
+
+  prove every place: Place {
+    if place is :facility(_, _, _)
+        and sum_for(batch, Key { place, subject: :roster }, :facilities) > 0 {
+      keys.has(Key { place, subject: :roster })
     }
   }
 
