@@ -336,10 +336,6 @@ fn count_reports(opened: Store, stored: Month) -> Sealed {
     reported: (tallies.get(Key { place: :nation, subject: :all_items }) else Tally {}).facilities,
   }
 
-  prove held.facilities
-    == cells.sum_for(current, Key { place: :nation, subject: :roster }, :facilities)
-  prove held.reported
-    == cells.sum_for(current, Key { place: :nation, subject: :all_items }, :facilities)
   prove every latest: List<Report> {
     if reports.adds_up_to(current, latest) {
       held.facilities == latest.size

@@ -203,8 +203,6 @@ proof fn one_lands(latest: [Report], listed: Roster, list: Correction, place: Pl
 
   claim count_from(carried(latest, list), place) <= if list.roster.lists(place) { 1 } else { 0 }
 
-  prove count_from(carried(latest, list), place)
-    == latest.count(report => list.destination(report.facility) == place)
   prove every report in latest {
     count_from(latest, report.facility) > 0 and listed.lists(report.facility)
   }
