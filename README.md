@@ -56,8 +56,10 @@ which a spreadsheet may make of it, is refused. A `month` column in a list of fa
 | `seal MONTH --facilities FILE REPORTS...` | Stores a month's reports, with the list of who should have reported |
 | `resubmit MONTH REPORTS...` | Replaces the reports of the facilities named, or adds late ones |
 | `merge MONTH` | Folds the month's differences into a new batch and new summaries |
+| `relist MONTH --facilities FILE` | Gives the month a corrected list, and merges it |
+| `unseal MONTH [--discard-reports]` | Removes the month. Without the option, it's refused if any facility has a count |
 | `total MONTH [LAST-MONTH]` | Prints each month's totals as CSV. `--by` takes `region`, `district`, `facility` or `item`, and can be repeated. `--region`, `--district`, `--facility` and `--item` each pick one |
-| `summarize [--allowance SIZE]` | Chooses and builds the summaries again, as `seal` and `merge` also do |
+| `summarize [--allowance SIZE]` | Chooses and builds the summaries again, as `seal`, `merge`, `relist` and `unseal` also do |
 | `status` | Lists the files, their sizes and the questions asked |
 
 It exits with 1 if the input is refused, 2 for a wrong command line, and 3 if the store or the disk
@@ -65,14 +67,48 @@ is at fault. If its output can't be written, it exits with 101, and any change h
 command that was cut off can be run again. [NOTES.md](NOTES.md) has the finer rules.
 
 For a month of 20,000 facilities and 200 items (100 MB of CSV), sealing took 1.6 s and 700 MB of
-memory. A total by region took 0.3 s from the 19 MB batch, and under 0.01 s from its summary.
+memory. A total by region took 0.3 s from the 19 MB batch, and under 0.01 s from its summary. Moving
+and renaming all its facilities took 2.4 s and 600 MB, about as much as a merge.
+
+## Correcting a month
+
+`relist` takes the month's whole corrected list. A facility that's moved keeps its latest report, and
+so does one that's renamed, if the column `formerly` gives its old name. One that's added is missing
+until its report comes by `resubmit`. A facility with any count can't be left out until its report is
+withdrawn, by resubmitting it with only blank counts.
+
+```sh
+cat > corrected.csv <<END
+region,district,facility,formerly
+North,Hill,Ash,
+North,Lake,Beech,Birch
+North,Lake,Cedar,
+South,Bay,Date,
+END
+
+./presum db relist 2026-01 --facilities corrected.csv
+# 2026-01: 1 added, 0 removed, 1 moved, 1 renamed
+./presum db unseal 2026-01
+# presum: 2026-01 has reports from 3 of 4 facilities
+./presum db unseal 2026-01 --discard-reports
+# removed 2026-01
+```
+
+`--discard-reports` works even if the month's files are damaged or lost. A removed month can be sealed
+afresh, with any list and reports.
 
 ## Restoring a backup
 
 Back up a store's folder as a whole. If you put back an older `catalog`, or copy an older backup over
 the folder, and later reports are still there, every command exits with 3, changes nothing and names
 their files. Put the right catalog back, or move those files out of the folder to accept the older
-state. If the month has been merged since, that state also needs its own files from the backup.
+state. If the month has been merged, relisted or removed since, that state also needs its own files
+from the backup.
+
+Restoring a whole backup from before `unseal` may bring the removed month back, with no warning,
+unless it has been resealed since. Run `unseal` again to remove it. That backup's catalog alone calls
+the month's files missing. The month's files alone don't revive it or block the store, and the next
+change removes them.
 
 A command that was cut off isn't mistaken for this, since a file of reports ends in `.pending` until
 its catalog has been saved. The limits are:
@@ -84,7 +120,10 @@ its catalog has been saved. The limits are:
 - Later files that are gone or empty aren't noticed.
 - Once you've accepted an older state, changes use the same file names again. A backup from the state
   that you gave up can overwrite those files, and its catalog alone calls them damaged. If an earlier
-  version had merged a file of that name, the new one is taken for it, and is ignored and removed.
+  version had merged a file of that name, the new one is taken for it, and is ignored and removed. So
+  is one that has a removed file's name, and can't be read as reports.
+- A copy of a removed month's file is taken for later reports if it's damaged in a way that `unseal`
+  didn't see, and still reads as reports. Move it out.
 
 A store from an earlier version opens as it is. Once this one has changed it, the earlier version
 may call its catalog damaged.
@@ -93,8 +132,13 @@ may call its catalog damaged.
 
 **Proved** (start at the claims in src/engine.stet):
 - A month's files always add up to its latest reports, with one report, which may be empty, for each
-  facility on its list. `seal` starts that off, and `resubmit`, `merge` and `summarize` each keep it.
-  None of them changes another month's reports, and no other code calls `Store.commit`.
+  facility on its list. `seal` starts that off, and `resubmit`, `merge`, `relist` and `summarize`
+  each keep it. Neither they nor `unseal` change another month's reports, and no other code calls
+  `Store.commit`. A resealed month holds just the reports that it's resealed with.
+- After `relist`, a month holds what sealing it with the corrected list and the latest reports would
+  have given. The nation's `used` and `reported` stay the same, for each item and for all together.
+- After `unseal`, the month isn't in the catalog's sealed months. Without `--discard-reports`, it only
+  removes a month in which no facility has a count.
 - For such a month, each total equals the sum of the latest reports, whether it comes from the batch
   or from a summary. It has the exact numbers of facilities that did and didn't give a count, and is
   blank just when none did.
@@ -123,6 +167,9 @@ and that a summary has its recorded size and checksum before it's written.
   model, over ranges of four months with different facilities. A large month is compared with awk's
   sums.
 - That a row for another month, region or district refuses its command.
+- Reading `formerly`, the four numbers that `relist` prints, and the facilities that its refusal names.
+  These and `unseal`'s outcomes are in the plain model too.
+- That a removed month's files are cleared away, and don't block the store if they come back.
 - That a question needs no more breakdowns than it names, and that the counts of questions are saved
   and reach the planner.
 - That the plan is the greedy one, with ties to the newer month, against a slow search.
