@@ -206,13 +206,12 @@ pub fn relist(folder: Path, month: YearMonth, facilities: Upload) -> Changes {
 
   claim if succeeds { Store.commit returned _ }
 
-  var names = Names.new()
+  var opened = store.open_to_change(folder), names = Names.new()
+  stored = sealed_month(opened.catalog, month)
   correction = intake.read_correction(facilities.text, edit names) catch mistake {
     fail Refusal.bad_upload(facilities.name, mistake)
   }
 
-  var opened = store.open_to_change(folder)
-  stored = sealed_month(opened.catalog, month)
   current = read_latest(opened, stored, edit names)
   relisted = apply_correction(current, correction, names) catch intake.Mistake(mistake) {
     fail Refusal.bad_upload(facilities.name, mistake)

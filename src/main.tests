@@ -1566,7 +1566,11 @@ test "a corrected list is checked as for seal, and needs a sealed month" with sc
       == failure(1, "right.csv, line 7: facility Ash is listed twice")
     expect run_command(relisting("region,district,facility"))
       == failure(1, "right.csv, line 1: it lists no facilities")
-    expect run_command("db relist 2026-02 --facilities facilities.csv")
+    write_file(
+      "unclear.csv",
+      "region,district,facility,formerly\nNorth,Hill,Ash,\nSouth,Hill,Elm,Ash",
+    )
+    expect run_command("db relist 2026-02 --facilities {each("facilities.csv", "unclear.csv")}")
       == failure(1, "2026-02 hasn't been sealed")
     expect store_files() == before
   })
