@@ -127,7 +127,7 @@ pub fn answer(question: Question, source: Source, names: Names) -> List<Total> {
   totals_of(tallies, places, subjects)
 }
 
-fn totals_of(tallies: cells.Tallies, places: [Place], subjects: [Subject]) -> List<Total> {
+pub fn totals_of(tallies: cells.Tallies, places: [Place], subjects: [Subject]) -> List<Total> {
   claim every total in result {
     places.has(total.key.place) and subjects.has(total.key.subject) and total.is_from(tallies)
   }
@@ -156,7 +156,7 @@ fn totals_of(tallies: cells.Tallies, places: [Place], subjects: [Subject]) -> Li
   totals
 }
 
-fn cells_asked_about(question: Question, all: [Cell]) -> List<Cell> {
+pub fn cells_asked_about(question: Question, all: [Cell]) -> List<Cell> {
   claim every cell in result {
     all.has(cell) and question.asks_about(cell.key.place.widened_to(question.shape().level))
   }
@@ -193,7 +193,7 @@ fn total_of(tallies: cells.Tallies, key: Key) -> Total {
 }
 
 // Places come from the roster, so that one where nobody reported still has its line.
-fn places_of(tallies: cells.Tallies, names: Names) -> List<Place> {
+pub fn places_of(tallies: cells.Tallies, names: Names) -> List<Place> {
   claim every place: Place {
     result.count_of(place)
       == if has_facilities(tallies, Key { place, subject: :roster }) { 1 } else { 0 }
@@ -209,7 +209,7 @@ fn places_of(tallies: cells.Tallies, names: Names) -> List<Place> {
 }
 
 // A breakdown by item lists what anyone reported that month, even outside the places asked about.
-fn subjects_of(question: Question, source: [Cell], names: Names) -> List<Subject> {
+pub fn subjects_of(question: Question, source: [Cell], names: Names) -> List<Subject> {
   claim every subject in result { question.shape().keeps(subject) }
   claim every subject: Subject {
     result.count_of(subject)

@@ -1,6 +1,7 @@
 // What each command does to a store.
 import time { YearMonth }
 import ./answers { Question, Source, Total }
+import ./averages { Average, Span }
 import ./catalog { Catalog, Month, StoredFile }
 import ./cells { Cell, Tally }
 import ./contents { Contents, reads_agree, records, writes_agree }
@@ -400,11 +401,35 @@ pub fn total(
   }
 
   if not has_totals { fail Refusal.no_such_place }
+  count_question(opened, months, question, edit notes)
+  notes
+}
+
+pub data Averaged { averages: List<Average>, notes: List<Note> }
+
+// Reads the same files as `total`, and counts as the same question.
+pub fn average(
+  folder: Path,
+  months: [YearMonth],
+  question: Question,
+  edit names: Names,
+) -> Averaged {
+  opened = store.open_to_read(folder)
+  var span = Span.new(question), notes = List<Note>()
+  for month in months {
+    span.add_month(read_source(opened, month, question.shape(), edit names, edit notes))
+  }
+
+  found = span.averages(names)
+  if found.is_empty() { fail Refusal.no_such_place }
+  count_question(opened, months, question, edit notes)
+  Averaged { averages: found, notes }
+}
+
+fn count_question(opened: Store, months: [YearMonth], question: Question, edit notes: List<Note>) {
   opened.record_question(months, question.shape()) catch problem {
     notes.push(:question_not_counted(problem))
   }
-
-  notes
 }
 
 fn answer_month(

@@ -54,6 +54,7 @@ data Ask {
   district: Text?,      // only this district
   facility: Text?,      // only this facility
   item: Text?,          // only this item
+  average: Bool,        // give the average monthly use over the range, and not each month's total
   explain: Bool,        // say on standard error which files were read
 }
 
@@ -157,18 +158,27 @@ fn total(folder: Path, first: YearMonth, last: YearMonth, ask: Ask) -> Text {
     item: ask.item.map(text => names.intern(unicode.trim(text))),
   }
 
+  if ask.average {
+    found = engine.average(folder, first.through(last), question, edit names)
+    log_notes(found.notes, ask.explain)
+    return output.averages_text(first, last, question.shape(), found.averages, names)
+  }
+
   var totals = TotalsTable.new(question.shape())
   notes = engine.total(folder, first.through(last), question, edit names, (month, found, known) => {
     totals.add(month, found, known)
   })
 
+  log_notes(notes, ask.explain)
+  totals.take_text()
+}
+
+fn log_notes(notes: [engine.Note], explain: Bool) {
   for note in notes {
-    if ask.explain or note is not :used_files(_, _) {
+    if explain or note is not :used_files(_, _) {
       Log.line("presum: {system.unquoted_line(note_text(note))}")
     }
   }
-
-  totals.take_text()
 }
 
 data BadInput { message: Text }

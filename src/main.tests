@@ -1117,6 +1117,7 @@ fn expect_every_command_refused(later: [Text]) {
     "unseal 2026-01",
     "unseal 2026-01 --discard-reports",
     "total 2026-01",
+    "total 2026-01 --average",
     "total 2026-01 2025-12",
     "summarize",
     "summarize --allowance lots",
@@ -1898,5 +1899,123 @@ test "a month's list is corrected, and then the month is removed" with scenarios
     expect run_command("db unseal 2026-01")
       == failure(1, "2026-01 has reports from 4 of 5 facilities")
     expect output(discard_january) == "removed 2026-01\n"
+  })
+}
+
+// Seals a month from the rows of a list and of reports, which come without their headers.
+fn seal_rows(month: Str, list: Str, reports: Str) {
+  write_file("list.csv", "region,district,facility\n{list}")
+  write_file("sent.csv", "facility,item,count\n{reports}")
+  _ = output("db seal {month} --facilities list.csv sent.csv")
+}
+
+const hill = "North,Hill,Ash\nNorth,Hill,Birch"
+
+test "a quarter's average follows the latest reports" with scenarios {
+  with_store(() => {
+    north = "{hill}\nNorth,Lake,Cedar"
+    seal_rows(
+      "2026-01",
+      north,
+      "Ash,gloves,10\nAsh,masks,4\nBirch,gloves,0\nBirch,masks,1\nCedar,gloves,5\nCedar,masks,0",
+    )
+    seal_rows(
+      "2026-02",
+      north,
+      "Ash,gloves,12\nAsh,masks,2\nBirch,gloves,3\nBirch,masks,1\nCedar,gloves,5\nCedar,masks,0",
+    )
+    seal_rows(
+      "2026-03",
+      "{north}\nEast,Bay,Date",
+      "Ash,gloves,9\nAsh,masks,3\nBirch,gloves,1\nBirch,masks,0\nCedar,gloves,6\nCedar,masks,0\n"
+        + "Date,gloves,8\nDate,masks,2",
+    )
+    expect output("db total 2026-01 2026-03 --by item --average").lines() == [
+      "from,to,item,average,reported,missing",
+      "2026-01,2026-03,gloves,19.67,10,0",
+      "2026-01,2026-03,masks,4.33,10,0",
+    ]
+
+    write_file("lake.csv", "facility,item,count\nCedar,gloves,9\nCedar,masks,0\n")
+    expect output("db resubmit 2026-02 lake.csv") == "2026-02: 1 report received, 1 changed\n"
+    expect output("db total 2026-01 2026-03 --average --by district --by item").lines() == [
+      "from,to,region,district,item,average,reported,missing",
+      "2026-01,2026-03,East,Bay,gloves,8.00,1,0",
+      "2026-01,2026-03,East,Bay,masks,2.00,1,0",
+      "2026-01,2026-03,North,Hill,gloves,11.67,6,0",
+      "2026-01,2026-03,North,Hill,masks,3.67,6,0",
+      "2026-01,2026-03,North,Lake,gloves,6.67,3,0",
+      "2026-01,2026-03,North,Lake,masks,0.00,3,0",
+    ]
+
+    expect run_command("db total 2026-02 2026-04 --average")
+      == failure(1, "2026-04 hasn't been sealed")
+  })
+}
+
+test "one month's average is from and to that month" with scenarios {
+  with_january(() => {
+    expect output("db total 2026-01 --average")
+      == "from,to,average,reported,missing\n2026-01,2026-01,27.00,3,2\n"
+  })
+}
+
+test "a month with no report doesn't lower an average, and a reported zero does" with scenarios {
+  with_store(() => {
+    list = "{hill}\nNorth,Lake,Cedar"
+    seal_rows("2026-01", list, "Ash,gloves,9\nBirch,gloves,9")
+    seal_rows("2026-02", list, "Birch,gloves,0")
+    seal_rows("2026-03", list, "Ash,gloves,3")
+    _ = output("db summarize")
+    write_file("blank.csv", "facility,item,count\nAsh,gloves,")
+    _ = output("db resubmit 2026-03 blank.csv")
+    expect totals("2026-01 2026-03 --average --by facility") == [
+      "2026-01,2026-03,North,Hill,Ash,9.00,1,2",
+      "2026-01,2026-03,North,Hill,Birch,4.50,2,1",
+      "2026-01,2026-03,North,Lake,Cedar,,0,3",
+    ]
+
+    expect totals("2026-01 2026-03 --average") == ["2026-01,2026-03,9.00,3,6"]
+  })
+}
+
+test "an item that nobody reported in some month is missing then" with scenarios {
+  with_store(() => {
+    seal_rows("2026-01", hill, "Ash,soap,6")
+    seal_rows("2026-02", hill, "")
+    seal_rows("2026-03", hill, "Ash,gloves,1\nBirch,gloves,2")
+    expect totals("2026-01 2026-03 --average --by item")
+      == ["2026-01,2026-03,gloves,3.00,2,4", "2026-01,2026-03,soap,6.00,1,5"]
+    expect totals("2026-01 2026-03 --average --item soap") == ["2026-01,2026-03,soap,6.00,1,5"]
+    expect totals("2026-02 --average --by item") == ["2026-02,2026-02,,,0,2"]
+  })
+}
+
+test "a facility that changed district has averages under each, for its months there"
+    with scenarios {
+  with_store(() => {
+    seal_rows("2026-01", "North,Lake,Ash", "Ash,gloves,1\nAsh,soap,5")
+    seal_rows("2026-02", "North,Lake,Ash", "Ash,gloves,2")
+    seal_rows("2026-03", "North,Hill,Ash", "Ash,gloves,7")
+    lines = totals("2026-01 2026-03 --average --facility Ash --by item")
+    expect lines == [
+      "2026-01,2026-03,North,Hill,Ash,gloves,7.00,1,0",
+      "2026-01,2026-03,North,Hill,Ash,soap,,0,1",
+      "2026-01,2026-03,North,Lake,Ash,gloves,1.50,2,0",
+      "2026-01,2026-03,North,Lake,Ash,soap,5.00,1,1",
+    ]
+
+    expect totals("2026-01 2026-03 --average --district Hill --by facility --by item") == lines[..2]
+  })
+}
+
+test "an average of the largest counts is right to the last digit" with scenarios {
+  with_store(() => {
+    for month in 1..=8 {
+      ash = if month == 1 { Int.max_value() - 3 } else { Int.max_value() }
+      seal_rows("2026-0{month}", hill, "Ash,gloves,{ash}\nBirch,gloves,{Int.max_value()}")
+    }
+
+    expect totals("2026-01 2026-08 --average") == ["2026-01,2026-08,18446744073709551613.63,16,0"]
   })
 }

@@ -1,42 +1,78 @@
-// How totals and the store's state are printed.
+// How totals, averages and the store's state are printed.
 import csv
 import time { YearMonth }
 import ./answers { Total }
+import ./averages { Average }
 import ./catalog { Catalog }
 import ./names { Names }
 import ./questions { Questions }
-import ./shapes { Shape }
+import ./shapes { Key, Shape }
 
-// A CSV table of totals. Its names come from districts' files, so none may run as a formula.
+// A CSV table of totals or averages. Its names come from districts' files, so none may run as a
+// formula.
 pub type TotalsTable { shape: Shape, writer: csv.Writer }
 
 pub fn TotalsTable.new(shape: Shape) -> TotalsTable {
+  TotalsTable.with_header(["month"], shape, "used")
+}
+
+fn TotalsTable.with_header(period: [Str], shape: Shape, amount: Str) -> TotalsTable {
   var writer = csv.Writer.for_people(',', line_ending: :lf)
-  writer.write_cell("month")
+  for column in period { writer.write_cell(column) }
   for column in ["region", "district", "facility"][..shape.level.depth] {
     writer.write_cell(column)
   }
 
   if shape.by_item { writer.write_cell("item") }
-  for column in ["used", "reported", "missing"] { writer.write_cell(column) }
+  for column in [amount, "reported", "missing"] { writer.write_cell(column) }
   writer.end_row()
   TotalsTable { shape, writer }
 }
 
 pub fn TotalsTable.add(edit self, month: YearMonth, total: Total, names: Names) {
   @writer.write_cell("{month}")
-  for name in total.key.place.path() { @writer.write_cell(names.text(name)) }
-  if @shape.by_item {
-    @writer.write_cell(if total.key.subject is :item(item) { names.text(item) } else { "" })
-  }
-
+  @write_key(total.key, names)
   @writer.write_cell(if total.used is some(used) { "{used}" } else { "" })
-  @writer.write_cell("{total.reported}")
-  @writer.write_cell("{total.missing}")
+  @end_row(total.reported, total.missing)
+}
+
+fn TotalsTable.write_key(edit self, key: Key, names: Names) {
+  for name in key.place.path() { @writer.write_cell(names.text(name)) }
+  if @shape.by_item {
+    @writer.write_cell(if key.subject is :item(item) { names.text(item) } else { "" })
+  }
+}
+
+fn TotalsTable.end_row(edit self, reported: Int, missing: Int) {
+  @writer.write_cell("{reported}")
+  @writer.write_cell("{missing}")
   @writer.end_row()
 }
 
 pub fn TotalsTable.take_text(edit self) -> Text { @writer.take_text() }
+
+pub fn averages_text(
+  first: YearMonth,
+  last: YearMonth,
+  shape: Shape,
+  found: [Average],
+  names: Names,
+) -> Text {
+  period = ["{first}", "{last}"]
+  var lines = TotalsTable.with_header(["from", "to"], shape, "average")
+  for average in found {
+    for month in period { lines.writer.write_cell(month) }
+    lines.write_key(average.key, names)
+    lines.writer.write_cell(average.hundredths.map(decimal_text) else "")
+    lines.end_row(average.reported, average.missing)
+  }
+
+  lines.take_text()
+}
+
+fn decimal_text(hundredths: i128) -> Text {
+  "{hundredths / 100}.{Int(hundredths % 100).zero_pad(2)}"
+}
 
 pub fn space_text(saved: Catalog) -> Text {
   count = saved.summaries.size.with_noun("summary", "summaries")
