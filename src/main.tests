@@ -697,11 +697,16 @@ fn unseal(edit ministry: Ministry, month: SampleMonth, discard: Bool) {
   expect outcome == expected
 }
 
-// Asks the program about some months in a row, and expects the model's answer.
+// Asks the program about some months in a row, and expects the model's totals and averages.
 fn ask(edit ministry: Ministry, months: [SampleMonth], query: Query) {
   last = if months.size > 1 { " {months[months.size - 1].text}" } else { "" }
   question = "{months[0].text}{last}{query.arguments()}"
-  match ministry.ask(months, query) {
+  expect_answer(question, ministry.ask(months, query))
+  expect_answer("{question} --average", ministry.ask_average(months, query))
+}
+
+fn expect_answer(question: Str, expected: model.Answer) {
+  match expected {
     :lines(lines) => expect totals(question) == lines
     :no_such_place => expect run_command("db total {question}") == no_such_place()
     :not_sealed(month) =>
@@ -830,6 +835,7 @@ table Action     | arguments: Str {
   unseal         | discard_january
   shrink         | "db summarize --allowance 100"
   total          | "db total 2026-01 --by district"
+  average        | "db total 2026-01 --by district --average"
 }
 
 // A store with summaries, and with differences that haven't been merged.
@@ -2017,5 +2023,29 @@ test "an average of the largest counts is right to the last digit" with scenario
     }
 
     expect totals("2026-01 2026-08 --average") == ["2026-01,2026-08,18446744073709551613.63,16,0"]
+  })
+}
+
+test "an average reads the same files as the totals, and has the same warnings and failures"
+    with scenarios {
+  damaged = each(
+    none,
+    "2026-01.1.district.summary",
+    "2026-01.1.batch",
+    "2026-01.2.patch",
+    "2026-02.1.district.summary",
+    "questions",
+  )
+
+  options = each("--by district", "--by district --explain", "--facility Ash --explain")
+  with_summaries(() => {
+    _ = output("db seal 2026-02 --facilities facilities.csv january.csv")
+    _ = resubmit("Ash,gloves,1")
+    question = "db total 2026-01 2026-02 {options}"
+    sound = run_command("{question} --average")
+    if damaged is some(name) { flip_a_bit("db/{name}", 20) }
+    plain = run_command(question)
+    expect run_command("{question} --average")
+      == CommandResult { ..plain, stdout: if plain.exit_code == 0 { sound.stdout } else { "" } }
   })
 }

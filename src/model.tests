@@ -198,6 +198,46 @@ pub fn Ministry.ask(edit self, months: [SampleMonth], query: Query) -> Answer {
   :lines(lines)
 }
 
+// This is refused, and counted, just as the same question for totals is.
+pub fn Ministry.ask_average(edit self, months: [SampleMonth], query: Query) -> Answer {
+  totals = @ask(months, query)
+  if totals is not :lines(_) { return totals }
+
+  period = "{months[0].text},{months[months.size - 1].text}"
+  listed = Clinic.all.filter(clinic => months.any(month => @list(month).has(clinic)))
+  var lines = List<Text>()
+  for place, clinics in query.places(listed) {
+    for (item, supplies) in query.item_groups(months.map(month => copy @latest[month])) {
+      lines.push("{period},{place}{item}{@average_figures(months, clinics, supplies)}")
+    }
+  }
+
+  :lines(lines)
+}
+
+fn Ministry.average_figures(
+  self,
+  months: [SampleMonth],
+  clinics: [Clinic],
+  supplies: [Supply],
+) -> Text {
+  var used: i128 = 0, months_known = 0, reported = 0, missing = 0
+  for month in months {
+    reported_earlier = reported
+    for clinic in clinics.filter(clinic => @list(month).has(clinic)) {
+      counts = supplies.filter_map(supply => @latest[month].get((clinic, supply))?.number)
+      for count in counts { used += count }
+      if counts.is_empty() { missing += 1 } else { reported += 1 }
+    }
+
+    if reported > reported_earlier { months_known += 1 }
+  }
+
+  if months_known == 0 { return ",0,{missing}" }
+  digits = "{(used * 1000 / months_known + 5) / 10}".pad_start(3, '0')
+  "{digits[..digits.size - 2]}.{digits[digits.size - 2..]},{reported},{missing}"
+}
+
 // The lines of `status` that count questions, sorted.
 pub fn Ministry.question_counts(self) -> List<Text> {
   lines = @asked.filter_map(((month, kind), times) => {
@@ -255,14 +295,19 @@ fn Query.kind(self) -> Text {
   if @items is :together { "{level}" } else { "{level}-item" }
 }
 
-fn Query.lines(self, month: SampleMonth, list: [Clinic], latest: Rows) -> List<Text> {
+// The clinics in each place that's asked about, by that place's columns.
+fn Query.places(self, list: [Clinic]) -> Map<Text, List<Clinic>> {
   asked = list.filter(clinic => {
     @picks.all((column, picked) => clinic.path[Int(column)] == picked.path[Int(column)])
   })
 
+  asked.group_by(clinic => clinic.label(@depth()))
+}
+
+fn Query.lines(self, month: SampleMonth, list: [Clinic], latest: Rows) -> List<Text> {
   var lines = List<Text>()
-  for place, clinics in asked.group_by(clinic => clinic.label(@depth())) {
-    for (item, supplies) in @item_groups(latest) {
+  for place, clinics in @places(list) {
+    for (item, supplies) in @item_groups([latest]) {
       lines.push("{month.text},{place}{item}{figures(clinics, supplies, latest)}")
     }
   }
@@ -272,9 +317,9 @@ fn Query.lines(self, month: SampleMonth, list: [Clinic], latest: Rows) -> List<T
 
 fn Clinic.label(self, depth: Int) -> Text { @path[..depth].map(name => "{name},").join("") }
 
-fn Query.item_groups(self, latest: Rows) -> List<(Text, List<Supply>)> {
+fn Query.item_groups(self, months: [Rows]) -> List<(Text, List<Supply>)> {
   reported = Supply.all.filter(supply => {
-    latest.any(((_, given), amount) => given == supply and amount != :blank)
+    months.any(latest => latest.any(((_, given), amount) => given == supply and amount != :blank))
   })
 
   match @items {
