@@ -53,6 +53,24 @@ test "$(cat db/*.summary | wc -c)" -le 1048576
 "$PROGRAM" db total 2026-01 --by facility --by item > out
 test "$(wc -l < out)" -eq $((20000 * 201 + 1))
 
+# February lacks the resubmission and its new item. awk averages the two months' totals.
+"$PROGRAM" db seal 2026-02 --facilities facilities.csv first.csv
+"$PROGRAM" db total 2026-01 2026-02 --by district --by item | awk -F, 'NR > 1 {
+  key = $2 "," $3 "," $4
+  if ($5 != "") { used[key] += $5; months[key]++ }
+  reported[key] += $6
+} END {
+  for (key in reported) {
+    average = months[key] ? sprintf("%.2f", used[key] / months[key]) : ""
+    printf "2026-01,2026-02,%s,%s,%d,%d\n", key, average, reported[key], 80 - reported[key]
+  }
+}' | sort > averages
+"$PROGRAM" db total 2026-01 2026-02 --by district --by item --average > out
+tail -n +2 out | cmp - averages
+"$PROGRAM" db total 2026-01 2026-02 --by facility --by item --average > out
+test "$(wc -l < out)" -eq $((20000 * 201 + 1))
+"$PROGRAM" db unseal 2026-02 --discard-reports
+
 # A list of one facility is refused, and each of the others that reported is named.
 head -n 2 facilities.csv > short.csv
 code=0
