@@ -29,7 +29,7 @@ pub fn Question.shape(self) -> Shape {
   Shape { level, by_item: @by.has(:item) or @item is not none }
 }
 
-fn Question.asks_about(self, place: Place) -> Bool {
+pub fn Question.asks_about(self, place: Place) -> Bool {
   match place {
     :nation => true
     :region(region) => allows(@region, region)
@@ -173,7 +173,7 @@ pub fn cells_asked_about(question: Question, all: [Cell]) -> List<Cell> {
   all.filter(cell => question.asks_about(cell.key.place.widened_to(level)))
 }
 
-spec fn Total.is_from(self, tallies: cells.Tallies) -> Bool {
+pub spec fn Total.is_from(self, tallies: cells.Tallies) -> Bool {
   given = tallies.get(@key) else Tally {}
   expected = tallies.get(Key { ..@key, subject: :roster }) else Tally {}
   @reported == given.facilities

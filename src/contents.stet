@@ -4,7 +4,8 @@
 // what the command read and wrote. That the real disk is one rests on the file format and the
 // checksums, which are only tested. Each run numbers the names afresh, so its `Contents` are the
 // last run's under other numbers.
-import ./catalog { Month, StoredFile, Summary }
+import time { YearMonth }
+import ./catalog { Catalog, Month, StoredFile, Summary }
 import ./cells { Cell, Measure, sum_for }
 import ./reports { Report, sum_of_reports }
 import ./shapes { Key }
@@ -85,6 +86,18 @@ pub spec fn records(disk: Contents, stored: Month, latest: [Report]) -> Bool {
           == sum_of_reports(latest, key, measure)
       }
     }
+}
+
+// Whether `latest` has the reports that each of these months records, in the same order.
+pub spec fn records_each(
+  disk: Contents,
+  saved: Catalog,
+  months: [YearMonth],
+  latest: [List<Report>],
+) -> Bool {
+  latest.size == months.size and every at, month in months {
+    saved.months.get(month) is some(stored) and records(disk, stored, latest[at])
+  }
 }
 
 // Whether a month differs from what it was just by these cells among its differences.

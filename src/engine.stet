@@ -414,9 +414,44 @@ pub fn average(
   question: Question,
   edit names: Names,
 ) -> Averaged {
+  // The averages are those of each month's latest reports, whichever summaries supplied them.
+  claim if succeeds {
+    any store.open_to_read(_) returned opened {
+      every disk: Contents {
+        every latest: List<List<Report>> {
+          if reads_agree(disk) and contents.records_each(disk, opened.catalog, months, latest) {
+            guarantees.are_the_averages(result.averages, question, latest)
+          }
+        }
+      }
+    }
+  }
+
+  // Each month is read once and in order, and the question is counted for all of them.
+  claim before read_source(_, month, needed, _, _) {
+    months.get(read_source.calls.size) == month and needed == question.shape()
+  }
+
+  claim if succeeds {
+    read_source.calls.size == months.size and Store.record_question called
+  }
+
+  claim before Store.record_question(_, counted, needed) {
+    counted == months and needed == question.shape()
+  }
+
   opened = store.open_to_read(folder)
   var span = Span.new(question), notes = List<Note>()
-  for month in months {
+  for at, month in months {
+    invariant span.question == question
+    invariant every disk: Contents {
+      every latest: List<List<Report>> {
+        if reads_agree(disk) and contents.records_each(disk, opened.catalog, months, latest) {
+          span.adds_up_to(latest[..at])
+        }
+      }
+    }
+
     span.add_month(read_source(opened, month, question.shape(), edit names, edit notes))
   }
 

@@ -1,6 +1,8 @@
-// What a right answer, a resubmission and a corrected list mean, in terms of reports alone, with
-// the lemmas that the claims in engine.stet need to get there from cells. Nothing here runs.
+// What a right answer, an average, a resubmission and a corrected list mean, in terms of reports
+// alone, with the lemmas that the claims in engine.stet need to get there from cells. Nothing here
+// runs.
 import ./answers { Question, Source, Total }
+import ./averages { Average }
 import ./cells { Cell, Measure, sum_for }
 import ./corrections { Correction }
 import ./names { Name }
@@ -340,11 +342,11 @@ pub spec fn is_the_answer(totals: [Total], question: Question, latest: [Report])
   }
 }
 
-spec fn is_listed(latest: [Report], place: Place) -> Bool {
+pub spec fn is_listed(latest: [Report], place: Place) -> Bool {
   latest.any(report => place.contains(report.facility))
 }
 
-spec fn is_reported(latest: [Report], item: Name) -> Bool {
+pub spec fn is_reported(latest: [Report], item: Name) -> Bool {
   latest.any(report => report.counts.has(item))
 }
 
@@ -389,5 +391,82 @@ spec fn has_reported(report: Report, key: Key) -> Bool {
     :roster => true
     :all_items => report.counts.size > 0
     :item(item) => report.counts.has(item)
+  }
+}
+
+// Whether every average is right, and there's one for each place and item that's asked about and is
+// in any of the months. `months` has each month's latest reports.
+pub spec fn are_the_averages(found: [Average], question: Question, months: [List<Report>]) -> Bool {
+  (every average in found { is_right_average(average, months) }) and every key: Key {
+    found.count(average => average.key == key)
+      == if has_average(question, months, key) { 1 } else { 0 }
+  }
+}
+
+pub spec fn has_average(question: Question, months: [List<Report>], key: Key) -> Bool {
+  question.selects(key.place)
+    and months.any(latest => is_listed(latest, key.place))
+    and question.shows(key.subject, item => months.any(latest => is_reported(latest, item)))
+}
+
+pub spec fn is_right_average(average: Average, months: [List<Report>]) -> Bool {
+  known = months.count(latest => reporting(latest, average.key) > 0)
+  average.reported == months.sum(latest => reporting(latest, average.key))
+    and average.missing == months.sum(latest => silent(latest, average.key))
+    and if average.hundredths is some(hundredths) {
+      known > 0 and is_rounded(Int(hundredths), sum_over(months, average.key, :used), known)
+    } else {
+      known == 0
+    }
+}
+
+// Whether `hundredths` is the nearest to `used / months`, or the higher of two that are as near.
+pub spec fn is_rounded(hundredths: Int, used: Int, months: Int) -> Bool {
+  -months < 2 * (hundredths * months - 100 * used) <= months
+}
+
+pub spec fn sum_over(months: [List<Report>], key: Key, measure: Measure) -> Int {
+  months.sum(latest => sum_of_reports(latest, key, measure))
+}
+
+pub proof fn listed_in_some_month(months: [List<Report>], place: Place) {
+  claim (sum_over(months, Key { place, subject: :roster }, :facilities) > 0)
+    == months.any(latest => is_listed(latest, place))
+
+  prove every latest in months {
+    sum_of_reports(latest, Key { place, subject: :roster }, :facilities) >= 0
+      and (sum_of_reports(latest, Key { place, subject: :roster }, :facilities) > 0)
+        == is_listed(latest, place)
+  } by {
+    someone_counts(latest, Key { place, subject: :roster })
+  }
+}
+
+pub proof fn reported_in_some_month(months: [List<Report>], item: Name) {
+  claim (sum_over(months, Key { place: :nation, subject: :item(item) }, :facilities) > 0)
+    == months.any(latest => is_reported(latest, item))
+
+  spec key = Key { place: :nation, subject: :item(item) }
+  prove every latest in months {
+    sum_of_reports(latest, key, :facilities) >= 0
+      and (sum_of_reports(latest, key, :facilities) > 0) == is_reported(latest, item)
+  } by {
+    someone_counts(latest, key)
+  }
+}
+
+pub proof fn counts_over_months(months: [List<Report>], key: Key) {
+  claim sum_over(months, key, :used) >= 0
+  claim sum_over(months, key, :facilities) == months.sum(latest => reporting(latest, key))
+  claim sum_over(months, Key { ..key, subject: :roster }, :facilities)
+    == sum_over(months, key, :facilities) + months.sum(latest => silent(latest, key))
+  claim months.count(latest => sum_of_reports(latest, key, :facilities) > 0)
+    == months.count(latest => reporting(latest, key) > 0)
+  claim (sum_over(months, key, :facilities) > 0)
+    == (months.count(latest => reporting(latest, key) > 0) > 0)
+
+  if months.last() is some(latest) {
+    counts_over_months(months[..months.size - 1], key)
+    counts_of_facilities(latest, key)
   }
 }
