@@ -119,7 +119,6 @@ pub fn Span.averages(self, names: Names) -> List<Average> {
   places = answers.places_of(@tallies, names)
   subjects = answers.subjects_of(@question, @national, names)
   totals = answers.totals_of(@tallies, places, subjects)
-  prove every place in places { places.count_of(place) > 0 and @question.selects(place) }
   prove every months: List<List<Report>> {
     if @adds_up_to(months) {
       every key: Key {

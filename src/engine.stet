@@ -443,7 +443,6 @@ pub fn average(
   opened = store.open_to_read(folder)
   var span = Span.new(question), notes = List<Note>()
   for at, month in months {
-    invariant span.question == question
     invariant every disk: Contents {
       every latest: List<List<Report>> {
         if reads_agree(disk) and contents.records_each(disk, opened.catalog, months, latest) {

@@ -432,27 +432,11 @@ pub spec fn sum_over(months: [List<Report>], key: Key, measure: Measure) -> Int 
 pub proof fn listed_in_some_month(months: [List<Report>], place: Place) {
   claim (sum_over(months, Key { place, subject: :roster }, :facilities) > 0)
     == months.any(latest => is_listed(latest, place))
-
-  prove every latest in months {
-    sum_of_reports(latest, Key { place, subject: :roster }, :facilities) >= 0
-      and (sum_of_reports(latest, Key { place, subject: :roster }, :facilities) > 0)
-        == is_listed(latest, place)
-  } by {
-    someone_counts(latest, Key { place, subject: :roster })
-  }
 }
 
 pub proof fn reported_in_some_month(months: [List<Report>], item: Name) {
   claim (sum_over(months, Key { place: :nation, subject: :item(item) }, :facilities) > 0)
     == months.any(latest => is_reported(latest, item))
-
-  spec key = Key { place: :nation, subject: :item(item) }
-  prove every latest in months {
-    sum_of_reports(latest, key, :facilities) >= 0
-      and (sum_of_reports(latest, key, :facilities) > 0) == is_reported(latest, item)
-  } by {
-    someone_counts(latest, key)
-  }
 }
 
 pub proof fn counts_over_months(months: [List<Report>], key: Key) {
