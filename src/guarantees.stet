@@ -454,3 +454,35 @@ pub proof fn counts_over_months(months: [List<Report>], key: Key) {
     counts_of_facilities(latest, key)
   }
 }
+
+// Supplies are ordered by the average, so a month with no report mustn't drag it down. It's never
+// below the lowest total that was reported, or above the highest.
+pub proof fn average_is_within_reported_totals(
+  average: Average,
+  months: [List<Report>],
+  low: Int,
+  high: Int,
+) {
+  require is_right_average(average, months)
+  require every latest in months {
+    reporting(latest, average.key) == 0 or low <= sum_of_reports(latest, average.key, :used) <= high
+  }
+
+  claim if average.hundredths is some(hundredths) { 100 * low <= hundredths <= 100 * high }
+
+  sum_is_within(months, average.key, low, high)
+}
+
+proof fn sum_is_within(months: [List<Report>], key: Key, low: Int, high: Int) {
+  require every latest in months {
+    reporting(latest, key) == 0 or low <= sum_of_reports(latest, key, :used) <= high
+  }
+
+  spec known = months.count(latest => reporting(latest, key) > 0)
+  claim low * known <= sum_over(months, key, :used) <= high * known
+
+  if months.last() is some(latest) {
+    sum_is_within(months[..months.size - 1], key, low, high)
+    prove reporting(latest, key) > 0 or sum_of_reports(latest, key, :used) == 0
+  }
+}
