@@ -44,7 +44,7 @@
   can't hold control characters or marks that change the direction of text.
 - A facility's name is unique in the country. Two regions can each have a district of the same name,
   and `--district` then gives a line for each.
-- An option that's given twice is refused, apart from `--by`.
+- An option that takes a value is refused if it's given twice, apart from `--by`.
 - Picking one place or item needs that breakdown, and adds its column to the answer. A place has to
   match every name that's picked.
 - `--by item` lists the items that anyone reported that month. If nobody reported any, each place has

@@ -58,7 +58,7 @@ which a spreadsheet may make of it, is refused. A `month` column in a list of fa
 | `merge MONTH` | Folds the month's differences into a new batch and new summaries |
 | `relist MONTH --facilities FILE` | Gives the month a corrected list, and merges it |
 | `unseal MONTH [--discard-reports]` | Removes the month. Without the option, it's refused if any facility has a count |
-| `total MONTH [LAST-MONTH]` | Prints each month's totals as CSV. `--by` takes `region`, `district`, `facility` or `item`, and can be repeated. `--region`, `--district`, `--facility` and `--item` each pick one |
+| `total MONTH [LAST-MONTH]` | Prints each month's totals as CSV. `--by` takes `region`, `district`, `facility` or `item`, and can be repeated. `--region`, `--district`, `--facility` and `--item` each pick one. `--average` gives the average monthly use over the range instead |
 | `summarize [--allowance SIZE]` | Chooses and builds the summaries again, as `seal`, `merge`, `relist` and `unseal` also do |
 | `status` | Lists the files, their sizes and the questions asked |
 
@@ -69,6 +69,30 @@ command that was cut off can be run again. [NOTES.md](NOTES.md) has the finer ru
 For a month of 20,000 facilities and 200 items (100 MB of CSV), sealing took 1.6 s and 700 MB of
 memory. A total by region took 0.3 s from the 19 MB batch, and under 0.01 s from its summary. Moving
 and renaming all its facilities took 2.4 s and 600 MB, about as much as a merge.
+
+## A quarter's average
+
+With `--average`, `total` gives one line for the whole range, in place of one for each month.
+
+```sh
+printf 'facility,item,count\nAsh,gloves,12\nBirch,gloves,3\n' > february.csv
+printf 'facility,item,count\nAsh,gloves,9\nBirch,gloves,1\nCedar,gloves,6\n' > march.csv
+./presum db seal 2026-02 --facilities facilities.csv february.csv
+./presum db seal 2026-03 --facilities facilities.csv march.csv
+
+./presum db total 2026-01 2026-03 --average --by district --item gloves
+# from,to,region,district,item,average,reported,missing
+# 2026-01,2026-03,North,Hill,gloves,11.67,6,0
+# 2026-01,2026-03,North,Lake,gloves,5.50,2,1
+```
+
+`average` is the mean of the place's monthly `used`, to two decimal places, with a half rounded up.
+A month in which nobody there reported is left out, as Lake's February is, and if that's every month,
+`average` is blank. A month in which only some reported counts with what they gave, so check
+`missing` before you order. Here `reported` and `missing` count monthly reports, in the months when
+the place was on the list.
+
+Averaging twelve of the 100 MB months by facility and item took about 20 s and 1 GB.
 
 ## Correcting a month
 
@@ -144,6 +168,12 @@ may call its catalog damaged.
   blank just when none did.
 - An answer has one total for each listed place and each item that the question asks about, and no
   others. Every month that `total` is given is answered, once and in order.
+- Each average is the sum of the range's latest reports, whichever summaries supplied them, divided
+  by the number of months in which that place reported that item, or anything if it's for all items.
+  It's rounded to the nearest hundredth, with a half going up, and is never below the lowest or above
+  the highest of those months' totals. It has the exact numbers of monthly reports that did and didn't
+  give a count, and is blank just when none did. There's one for each place and item that's asked
+  about and is in any of the months, and no others.
 - The sizes that the catalog records for its summaries never add up to more than the allowance.
 - A question is only answered from a file that retains the breakdowns it needs. That's the smallest
   such summary that the catalog lists for the month, unless it can't be read.
@@ -151,12 +181,12 @@ may call its catalog damaged.
   those of all months.
 
 **Where the proofs stop.** They begin with the reports, the list of facilities, the question and the
-list of months as values, and end with the totals and the catalog as values. They take it that a
-file gives back the cells and names that it was made from (src/contents.stet), that no file of
-reports is removed or overwritten while the catalog lists it, and that each command starts from the
-catalog that the last one committed. They don't say that each total is passed on to be printed, or
-that sealing a month again with other reports is refused. They also allow a command to fail. All of
-that is only tested.
+list of months as values, and end with the totals, the averages and the catalog as values. They take
+it that a file gives back the cells and names that it was made from (src/contents.stet), that no file
+of reports is removed or overwritten while the catalog lists it, and that each command starts from
+the catalog that the last one committed. They don't say that each total is passed on to be printed,
+or that sealing a month again with other reports is refused. They also allow a command to fail. All
+of that is only tested.
 
 **Checked at run time:** every file's checksum as it's read, the catalog's own rules as it's read,
 and that a summary has its recorded size and checksum before it's written.
@@ -166,6 +196,8 @@ and that a summary has its recorded size and checksum before it's written.
   commands succeed and others are refused. Generated runs of commands are compared with a plain
   model, over ranges of four months with different facilities. A large month is compared with awk's
   sums.
+- That an average is printed with its two decimal places, and reads the same files, gives the same
+  warnings and is refused just as the question for totals is. Averages are in the plain model too.
 - That a row for another month, region or district refuses its command.
 - Reading `formerly`, the four numbers that `relist` prints, and the facilities that its refusal names.
   These and `unseal`'s outcomes are in the plain model too.
