@@ -155,38 +155,43 @@ may call its catalog damaged.
 ## How sure it is
 
 **Proved** (start at the claims in src/engine.stet):
-- A month's files always add up to its latest reports, with one report, which may be empty, for each
-  facility on its list. `seal` starts that off, and `resubmit`, `merge`, `relist` and `summarize`
-  each keep it. Neither they nor `unseal` change another month's reports, and no other code calls
-  `Store.commit`. A resealed month holds just the reports that it's resealed with.
+- A month holds the latest report of each facility on its list, once, or else has that facility as
+  missing. That's true after `seal`, and stays true after `resubmit`, `merge`, `relist` and
+  `summarize`. None of these, nor `unseal`, changes another month's reports.
 - After `relist`, a month holds what sealing it with the corrected list and the latest reports would
   have given. The nation's `used` and `reported` stay the same, for each item and for all together.
-- After `unseal`, the month isn't in the catalog's sealed months. Without `--discard-reports`, it only
-  removes a month in which no facility has a count.
-- For such a month, each total equals the sum of the latest reports, whether it comes from the batch
-  or from a summary. It has the exact numbers of facilities that did and didn't give a count, and is
-  blank just when none did.
-- An answer has one total for each listed place and each item that the question asks about, and no
-  others. Every month that `total` is given is answered, once and in order.
-- Each average is the sum of the range's latest reports, whichever summaries supplied them, divided
-  by the number of months in which that place reported that item, or anything if it's for all items.
-  It's rounded to the nearest hundredth, with a half going up, and is never below the lowest or above
-  the highest of those months' totals. It has the exact numbers of monthly reports that did and didn't
-  give a count, and is blank just when none did. There's one for each place and item that's asked
-  about and is in any of the months, and no others.
-- The sizes that the catalog records for its summaries never add up to more than the allowance.
-- A question is only answered from a file that retains the breakdowns it needs. That's the smallest
-  such summary that the catalog lists for the month, unless it can't be read.
-- The planner is given the months newest first, each with its own questions, and the newest with
-  those of all months.
+- After `unseal`, the month is no longer sealed. Without `--discard-reports`, it only removes a month
+  in which no facility has a count. If the month is sealed again, it holds just the new reports.
+- Each total of a sealed month equals the sum of its latest reports, whether it comes from the batch
+  or from a summary. `reported` and `missing` are exact, and `used` is blank just when nobody reported.
+- Each month that's asked about is answered once, in order, with one total for each listed place and
+  each item that the question asks about, and no others.
+- An average is the mean of the place's monthly totals over the range, leaving out those that are
+  blank, whichever summaries supplied them. It's rounded to the nearest hundredth, with a half going
+  up, and lies between the lowest and the highest of those totals. A month in which only some
+  facilities reported still counts, so the average can be below the place's real use.
+- An average's `reported` and `missing` are exact, and it's blank just when nobody there reported in
+  any month. There's one for each place and item that's asked about and is in any of the months, and
+  no others.
+- The summaries that the catalog lists fit within the allowance. That the files on the disk do is
+  only tested.
+- A question is only answered from a file that retains the breakdowns it needs. Picking the smallest
+  such summary of the month is proved too, and it's passed over only if it can't be read. That a
+  question isn't taken to need more breakdowns than it names is only tested.
+- When summaries are chosen, each month is weighed by its own questions, and the newest by those of
+  all months. That the ones which save the most are then chosen and built is only tested.
 
-**Where the proofs stop.** They begin with the reports, the list of facilities, the question and the
-list of months as values, and end with the totals, the averages and the catalog as values. They take
-it that a file gives back the cells and names that it was made from (src/contents.stet), that no file
-of reports is removed or overwritten while the catalog lists it, and that each command starts from
-the catalog that the last one committed. They don't say that each total is passed on to be printed,
-or that sealing a month again with other reports is refused. They also allow a command to fail. All
-of that is only tested.
+**Where the proofs stop.**
+- They begin once the CSV files and the command line have been read, and a range has been turned
+  into its months. They end before the answer's lines are passed on and printed.
+- They don't cover the disk. They assume that a file gives back what was written to it
+  (src/contents.stet), that no file of reports is removed or overwritten while the catalog lists it,
+  and that each command starts from the catalog that the last one saved. That the program keeps to
+  this, as when it clears away old files or `init` meets an existing store, is only tested.
+- They assume that nothing else replaces the folder or its files while a command runs. That isn't
+  tested either, and can lose reports ([REVIEWS.md](REVIEWS.md)).
+- They allow any command to fail, and don't say that sealing a month again with other reports is
+  refused. Which commands succeed is only tested.
 
 **Checked at run time:** every file's checksum as it's read, the catalog's own rules as it's read,
 and that a summary has its recorded size and checksum before it's written.
@@ -202,8 +207,7 @@ and that a summary has its recorded size and checksum before it's written.
 - Reading `formerly`, the four numbers that `relist` prints, and the facilities that its refusal names.
   These and `unseal`'s outcomes are in the plain model too.
 - That a removed month's files are cleared away, and don't block the store if they come back.
-- That a question needs no more breakdowns than it names, and that the counts of questions are saved
-  and reach the planner.
+- That the counts of questions are saved, and are the ones used when summaries are chosen.
 - That the plan is the greedy one, with ties to the newer month, against a slow search.
 - That a file which is damaged, emptied or lost gives no wrong total, and that each summary whose
   batch is sound is built again.
