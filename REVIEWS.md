@@ -87,3 +87,114 @@ I saw each of these. They're documented or could be intended, but could hurt a u
   `unseal` revived the month, without its later resubmission.
 - **A backup that's copied over the folder can exceed the allowance** until the next change. The
   summaries took 104 bytes, while `status` said 56 of 80.
+
+## 2027-01-08, at bd0173a
+
+The code is the same as in the review above, so I looked where that one didn't.
+
+### What I tried
+All of it was with the built program.
+- Several commands waiting for the store at once, and backups made during or after a cut-off change.
+- 2,366 runs of nine commands, with strace failing their file calls one after another, as for a full,
+  failing or read-only disk, or sending SIGINT, SIGTERM or SIGHUP. Each change was whole or unmade, no
+  message misled about that, and running it again gave the right totals and files.
+- 900 plans against a separate greedy model, with ranges, averages and a removed month. All matched,
+  and each question read the smallest suitable file.
+- Stores written by fc392e5 and 086befb, which I then averaged, relisted, removed and resealed.
+- Each kind of stored file as a link, a backup of hard links, other people's hidden files, output that's
+  full or closed, and refusals that name 20,000 facilities or 1,500 files.
+- 20,000 files in one command (0.3 s), and an answer of 30 million lines (14 s and 2.8 GB).
+
+I didn't try a real power cut, a network disk or a second user.
+
+### Bugs, worst first
+Each starts from README.md's first `seal`, where January is `2026-01,14,2,1`.
+
+**1. While the store is busy, a correction can be overwritten by the report that it corrects.**
+
+```sh
+awk 'BEGIN { print "region,district,facility"; for (f = 0; f < 20000; f++) print "R,D,F" f }' > list.csv
+awk 'BEGIN { print "facility,item,count"; for (n = 0; n < 4e6; n++) print "F" n % 20000 ",I" int(n / 20000) ",1" }' > big.csv
+printf 'facility,item,count\nAsh,gloves,1000\n' > typo.csv
+printf 'facility,item,count\nAsh,gloves,100\n' > fixed.csv
+./presum db seal 2025-12 --facilities list.csv
+
+./presum db resubmit 2025-12 big.csv &  # This takes about 2 s.
+sleep 0.3; ./presum db resubmit 2026-01 typo.csv &
+sleep 1; ./presum db resubmit 2026-01 fixed.csv; wait
+./presum db total 2026-01
+```
+
+- Right: `2026-01,100,2,1`, since "the latest report is the one that was resubmitted last" (NOTES.md).
+- Seen, in 12 runs of 20: `2026-01,1000,2,1`. Both resubmissions say `1 report received, 1 changed`,
+  and exit with 0. With 3 s between the two, behind a slow average and a waiting `summarize`, it was 10
+  runs of 12.
+- The two commands overlap, and README.md only promises that such commands take turns. If the owner
+  accepts any order, then this is a limit that NOTES.md's rule should state.
+
+**2. While one change runs or waits, new questions get ahead of the next one.** After the first five
+lines of bug 1:
+
+```sh
+./presum db resubmit 2025-12 big.csv &
+sleep 0.3; ./presum db resubmit 2026-01 fixed.csv &
+sleep 1; ./presum db total 2026-01; wait
+```
+
+- Right: `2026-01,100,2,1`. "A change waits for the questions that are being answered, and new ones
+  wait for it" (NOTES.md). README.md says that "new questions don't keep a change waiting".
+- Seen, in 14 runs of 20: `2026-01,14,2,1`, without the resubmission that was already waiting.
+- The change also waits for that question. Behind a waiting `summarize`, with a slow average asked 2 s
+  after it, a one-row resubmission took 6 to 9 s in 5 runs of 6, and 2 s in the other.
+- A change that waited alone went first in 10 runs of 10.
+
+**3. A sound backup from after a cut-off change doesn't mend that change's file, and the next change
+deletes the restored copy.**
+
+```sh
+printf 'facility,item,count\nCedar,gloves,5\n' > lake.csv
+# This kills it just after its catalog is saved.
+strace -f -o /dev/null -e inject=renameat:signal=KILL:when=3 ./presum db resubmit 2026-01 lake.csv
+cp -R db backup
+./presum db resubmit 2026-01 lake.csv
+truncate -s 20 db/2026-01.2.patch
+cp -R backup/. db
+./presum db total 2026-01
+```
+
+- Right: `2026-01,19,3,0`, which the backup itself answers. NOTES.md says to restore a damaged file
+  from a backup, and this one is whole and has every report. README.md's limits don't include this.
+- Seen: exit 3, `2026-01.2.patch is damaged or missing`. `summarize` then exits with 0, keeps the
+  damaged file, and deletes the sound `2026-01.2.patch.pending`. Removing the damaged file before
+  restoring does work.
+
+**4. An `init` that's cut off after saving its catalog can't be run again.** This is minor, since the
+store works.
+
+```sh
+strace -o /dev/null -e inject=write:signal=KILL ./presum new init --allowance 1M
+./presum new init --allowance 1M
+```
+
+- Right: it succeeds, since "a command that was cut off can be run again" (README.md).
+- Seen: exit 3, `a store needs an empty folder`. The same follows if its last sync fails
+  (`inject=fsync:error=EIO:when=3`). That first run doesn't say that it's in doubt, so both runs fail
+  and neither says that there's now a store.
+
+### For the owner to decide
+I saw each of these. They're documented or could be intended, but could hurt a user.
+- **A backup that's made during a change can be unusable, with no warning.** I ran a small `resubmit`
+  during `cp -R` of a store with six large months. In 30 runs of 30, `cp` succeeded, but the copy lacked
+  a file that its catalog listed, so that month gave no totals. README.md doesn't say to stop changes
+  while backing up.
+- **Running a cut-off `merge` again can delete the month's only sound files.** I killed one after its
+  catalog was saved, and cut its new batch short. The next `merge` exited with 0, and deleted the old
+  batch and differences. NOTES.md keeps those if the batch is missing, but not if it's damaged.
+- **A lost batch can go unnoticed until its backups are gone.** With the batch deleted, `status` still
+  listed it, and `merge`, `summarize` and a total from its summary all succeeded with no warning.
+- **A lost catalog is reported as `that folder isn't a store. Make one with init`,** and `init` then
+  asks for an empty folder. Neither says that the reports are still there.
+- **`Ash,gloves,1,200` counts as 1 glove** under the header `facility,item,count,note`, or even
+  `facility,item,count,`. And a spreadsheet's row `Ash,Total,14` is an item, so Ash's 14 became 28.
+- **New files don't follow the old ones' permissions.** `merge` replaced a batch of mode 640 with one of
+  644. Under `umask 077`, `resubmit` left differences of mode 600, which every total of that month needs.
