@@ -1985,6 +1985,20 @@ test "a month with no report doesn't lower an average, and a reported zero does"
   })
 }
 
+test "one facility's missing report isn't averaged as a zero" with scenarios {
+  with_store(() => {
+    seal_rows("2026-01", hill, "Ash,gloves,10\nBirch,gloves,90")
+    seal_rows("2026-02", hill, "Ash,gloves,10")
+    seal_rows("2026-03", hill, "Ash,gloves,10\nBirch,gloves,90")
+    question = "2026-01 2026-03 --average --by district"
+    expect totals(question) == ["2026-01,2026-03,North,Hill,84.00,5,1"]
+
+    write_file("birch.csv", "facility,item,count\nBirch,gloves,0")
+    _ = output("db resubmit 2026-02 birch.csv")
+    expect totals(question) == ["2026-01,2026-03,North,Hill,70.00,6,0"]
+  })
+}
+
 test "an item that nobody reported in some month is missing then" with scenarios {
   with_store(() => {
     seal_rows("2026-01", hill, "Ash,soap,6")
