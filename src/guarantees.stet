@@ -455,6 +455,78 @@ pub proof fn counts_over_months(months: [List<Report>], key: Key) {
   }
 }
 
+// Whether an average is what it would be if each missing report had a count from `low` to `high`,
+// as all those that came in do. Supplies are ordered by it, so a gap mustn't drag it down.
+pub spec fn fills_gaps_within(
+  average: Average,
+  months: [List<Report>],
+  low: Int,
+  high: Int,
+) -> Bool {
+  due = average.reported + average.missing
+  listed = months.count(latest => is_listed(latest, average.key.place))
+  if average.hundredths is some(hundredths) {
+    200 * low * due - listed < 2 * Int(hundredths) * listed <= 200 * high * due + listed
+  } else {
+    true
+  }
+}
+
+pub proof fn missing_report_is_not_a_zero(
+  average: Average,
+  months: [List<Report>],
+  low: Int,
+  high: Int,
+) {
+  require is_right_average(average, months)
+  require every latest in months { are_within(latest, average.key, low, high) }
+
+  claim fills_gaps_within(average, months, low, high)
+
+  sum_is_within(months, average.key, low, high)
+}
+
+// With nothing missing, an average is the mean of the monthly totals that aren't blank.
+pub proof fn full_average_is_the_mean(average: Average, months: [List<Report>]) {
+  require is_right_average(average, months) and average.missing == 0
+
+  spec known = months.count(latest => reporting(latest, average.key) > 0)
+  claim if average.hundredths is some(hundredths) {
+    is_rounded(Int(hundredths), sum_over(months, average.key, :used), known)
+  }
+}
+
+// Whether each report that came in for a line has a count from `low` to `high`.
+spec fn are_within(latest: [Report], key: Key, low: Int, high: Int) -> Bool {
+  every report in latest {
+    if key.place.contains(report.facility) and has_reported(report, key) {
+      low <= report.amount(key.subject, :used) <= high
+    }
+  }
+}
+
+proof fn sum_is_within(months: [List<Report>], key: Key, low: Int, high: Int) {
+  require every latest in months { are_within(latest, key, low, high) }
+
+  spec reported = months.sum(latest => reporting(latest, key))
+  claim low * reported <= sum_over(months, key, :used) <= high * reported
+
+  if months.last() is some(latest) {
+    sum_is_within(months[..months.size - 1], key, low, high)
+    month_is_within(latest, key, low, high)
+  }
+}
+
+proof fn month_is_within(latest: [Report], key: Key, low: Int, high: Int) {
+  require are_within(latest, key, low, high)
+
+  claim low * reporting(latest, key)
+    <= sum_of_reports(latest, key, :used)
+    <= high * reporting(latest, key)
+
+  if latest.size > 0 { month_is_within(latest[..latest.size - 1], key, low, high) }
+}
+
 // Supplies are ordered by the average, so a month with no report mustn't drag it down. It's never
 // below the lowest total that was reported, or above the highest.
 pub proof fn average_is_within_reported_totals(
@@ -470,10 +542,10 @@ pub proof fn average_is_within_reported_totals(
 
   claim if average.hundredths is some(hundredths) { 100 * low <= hundredths <= 100 * high }
 
-  sum_is_within(months, average.key, low, high)
+  totals_are_within(months, average.key, low, high)
 }
 
-proof fn sum_is_within(months: [List<Report>], key: Key, low: Int, high: Int) {
+proof fn totals_are_within(months: [List<Report>], key: Key, low: Int, high: Int) {
   require every latest in months {
     reporting(latest, key) == 0 or low <= sum_of_reports(latest, key, :used) <= high
   }
@@ -482,7 +554,7 @@ proof fn sum_is_within(months: [List<Report>], key: Key, low: Int, high: Int) {
   claim low * known <= sum_over(months, key, :used) <= high * known
 
   if months.last() is some(latest) {
-    sum_is_within(months[..months.size - 1], key, low, high)
+    totals_are_within(months[..months.size - 1], key, low, high)
     prove reporting(latest, key) > 0 or sum_of_reports(latest, key, :used) == 0
   }
 }
