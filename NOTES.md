@@ -1,10 +1,7 @@
 # Notes
 
 ## Open questions about the spec
-- Should a month in which only some of a place's facilities reported count in its average? It does,
-  with the `used` that `total` gives it. So the average can be too low wherever `missing` isn't 0.
-- Should a place have an average's line for an item that was only reported while the place wasn't on
-  the list? It does, with a blank average, and with just its own months as missing.
+None.
 
 ## Rules that must always hold
 1. Every total equals the sum of the latest reports, whichever summary supplied it.
@@ -24,7 +21,8 @@
     every item.
 11. Neither `relist` nor `unseal` changes another month's totals, and a removed month's reports never
     count in it once it's resealed.
-12. An average follows the latest reports, and is the same whichever summaries supplied it.
+12. An average follows the latest reports, and is the same whichever summaries supplied it. It never
+    counts a missing report as a zero, and with nothing missing it's the mean of the monthly totals.
 
 ## Other rules
 - The latest report is the one that was resubmitted last. Files carry no dates.
@@ -49,11 +47,10 @@
   match every name that's picked.
 - `--by item` lists the items that anyone reported that month. If nobody reported any, each place has
   one line with a blank item. `--item` with an item that nobody reported shows everyone as missing.
-- An average is the mean of the place's monthly `used`. By rule 2, a month whose `used` is blank is
-  left out, and a reported 0 isn't. If every month's is blank, so is the average.
 - With `--average`, `--by item` gives every place a line for each item that anyone reported in the
-  range. In a month when nobody reported that item, the place's facilities count as missing. The line
-  with a blank item is only for a range in which nobody reported any.
+  range, even while the place wasn't on the list. In a month when nobody reported that item, the
+  place's facilities count as missing. The line with a blank item is only for a range in which nobody
+  reported any.
 - A question is refused if one of its months isn't sealed, or if its place is in none of them.
 - A name that a spreadsheet would run as a formula is printed with a `'` before it.
 - Sealing a month again is refused, unless it already holds just those reports and no differences.

@@ -86,11 +86,21 @@ printf 'facility,item,count\nAsh,gloves,9\nBirch,gloves,1\nCedar,gloves,6\n' > m
 # 2026-01,2026-03,North,Lake,gloves,5.50,2,1
 ```
 
-`average` is the mean of the place's monthly `used`, to two decimal places, with a half rounded up.
-A month in which nobody there reported is left out, as Lake's February is, and if that's every month,
-`average` is blank. A month in which only some reported counts with what they gave, so check
-`missing` before you order. Here `reported` and `missing` count monthly reports, in the months when
-the place was on the list.
+Here `reported` and `missing` count monthly reports, in the months when the place was on the list.
+Each missing report counts as the mean of the line's reports that came in. With `used` summed over the
+range, and `months` counting those in which the place was on the list:
+
+    average = used × (reported + missing) ÷ reported ÷ months
+
+It's rounded once, to two decimal places, with a half rounded up, and is blank if `reported` is 0.
+The limits are:
+- With reports missing it's an estimate, so check `missing` before you order.
+- Each line is estimated from its own reports, so districts needn't add up to their region, nor items
+  to the line for all items.
+- A facility that doesn't use an item should report 0 for it. Otherwise it's taken to use as much as
+  the others, and the average will be too high.
+- Without `--by item` or `--item`, a report with any count has come in, as it has for totals. The
+  items that it leaves out aren't estimated.
 
 Averaging twelve of the 100 MB months by facility and item took about 20 s and 1 GB.
 
@@ -166,10 +176,11 @@ may call its catalog damaged.
   or from a summary. `reported` and `missing` are exact, and `used` is blank just when nobody reported.
 - Each month that's asked about is answered once, in order, with one total for each listed place and
   each item that the question asks about, and no others.
-- An average is the mean of the place's monthly totals over the range, leaving out those that are
-  blank, whichever summaries supplied them. It's rounded to the nearest hundredth, with a half going
-  up, and lies between the lowest and the highest of those totals. A month in which only some
-  facilities reported still counts, so the average can be below the place's real use.
+- An average is what the formula above gives for the latest reports, whichever summaries supplied
+  them, rounded to the nearest hundredth with a half going up.
+- Apart from that rounding, a missing report counts in an average for no less than the lowest of the
+  line's reports that came in, and no more than the highest. With nothing missing, an average is the
+  mean of the monthly totals.
 - An average's `reported` and `missing` are exact, and it's blank just when nobody there reported in
   any month. There's one for each place and item that's asked about and is in any of the months, and
   no others.

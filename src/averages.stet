@@ -15,8 +15,8 @@ pub data Average { key: Key, hundredths: i128?, reported: Int, missing: Int }
 pub type Span {
   pub readonly question: Question,
   tallies: Tallies,
-  months_reported: Map<Key, Int>,  // A month with no report isn't a month in which none was used.
-  national: List<Cell>,            // These say which items were reported anywhere.
+  months_listed: Map<Place, Int>,
+  national: List<Cell>,  // These say which items were reported anywhere.
 }
   claim every key, _ in @tallies { @question.selects(key.place) }
 
@@ -26,10 +26,15 @@ pub spec fn Span.adds_up_to(self, months: [List<Report>]) -> Bool {
     if @question.selects(key.place) and @question.shape().keeps(key.subject) {
       amount_in(@tallies, key, :used) == sum_over(months, key, :used)
         and amount_in(@tallies, key, :facilities) == sum_over(months, key, :facilities)
-        and (@months_reported.get(key) else 0)
-          == months.count(latest => sum_of_reports(latest, key, :facilities) > 0)
     }
   })
+    and (every place: Place {
+      key = Key { place, subject: :roster }
+      if @question.selects(place) {
+        (@months_listed.get(place) else 0)
+          == months.count(latest => sum_of_reports(latest, key, :facilities) > 0)
+      }
+    })
     and every item: Name {
       key = Key { place: :nation, subject: :item(item) }
       if @question.shape().by_item {
@@ -41,7 +46,7 @@ pub spec fn Span.adds_up_to(self, months: [List<Report>]) -> Bool {
 pub fn Span.new(take question: Question) -> Span {
   claim result.question == old question and result.adds_up_to([])
 
-  Span { question, tallies: Map(), months_reported: Map(), national: [] }
+  Span { question, tallies: Map(), months_listed: Map(), national: [] }
 }
 
 pub fn Span.add_month(edit self, source: Source) {
@@ -63,7 +68,7 @@ pub fn Span.add_month(edit self, source: Source) {
 
   prove every key, _ in month { @question.selects(key.place) }
   add_tallies(edit @tallies, month)
-  count_reported(edit @months_reported, month)
+  count_listed(edit @months_listed, month)
   @national.append(cells.summarize(source.cells, Shape { ..shape, level: :nation }))
 }
 
@@ -99,14 +104,21 @@ spec fn amount_in(tallies: Tallies, key: Key, measure: Measure) -> Int {
   (tallies.get(key) else Tally {}).amount(measure)
 }
 
-fn count_reported(edit months: Map<Key, Int>, month: Tallies) {
-  claim every key: Key {
-    (months.get(key) else 0)
-      == ((old months).get(key) else 0) + if cells.has_facilities(month, key) { 1 } else { 0 }
+fn count_listed(edit months: Map<Place, Int>, month: Tallies) {
+  claim every place: Place {
+    is_listed = cells.has_facilities(month, Key { place, subject: :roster })
+    (months.get(place) else 0) == ((old months).get(place) else 0) + if is_listed { 1 } else { 0 }
   }
 
   for key, tally in month {
-    if tally.facilities > 0 { months.get_or_insert(key, 0) += 1 }
+    invariant every place: Place {
+      roster = Key { place, subject: :roster }
+      is_counted = cells.has_facilities(month, roster) and not _rest.has(roster)
+      (months.get(place) else 0)
+        == ((old months).get(place) else 0) + if is_counted { 1 } else { 0 }
+    }
+
+    if key.subject is :roster and tally.facilities > 0 { months.get_or_insert(key.place, 0) += 1 }
   }
 }
 
@@ -187,23 +199,38 @@ fn Span.average_of(self, total: Total) -> Average {
 
   Average {
     key: total.key,
-    hundredths: total.used.map(used => hundredths_of(used, @months_reported[total.key])),
+    hundredths: total.used.map(
+      used => hundredths_of(used, total.reported, total.missing, @months_listed[total.key.place])
+    ),
     reported: total.reported,
     missing: total.missing,
   }
 }
 
-fn hundredths_of(used: i128, months: Int) -> i128 {
-  claim if used >= 0 and months > 0 { guarantees.is_rounded(Int(result), Int(used), months) }
+// Each missing report counts as the mean of those that came in.
+fn hundredths_of(used: i128, reported: Int, missing: Int, months: Int) -> i128 {
+  claim if used >= 0 and reported > 0 and missing >= 0 and months > 0 {
+    guarantees.is_rounded(Int(result), Int(used) * (reported + missing), reported * months)
+  }
 
-  used.mul_div(100, months, :half_up) else panic("an i128 has room for any range's average")
+  used.mul_div(100 * (i128(reported) + missing), i128(reported) * months, :half_up)
+    else panic("an i128 has room for any range's average")
 }
 
 test "an average is rounded to the nearest hundredth, and a half is rounded up" {
-  expect hundredths_of(35, 3) == 1167
-  expect hundredths_of(13, 3) == 433
-  expect hundredths_of(1, 8) == 13
-  expect hundredths_of(3, 8) == 38
-  expect hundredths_of(1, 201) == 0
-  expect hundredths_of(199, 200) == 100
+  expect hundredths_of(35, 3, 0, 3) == 1167
+  expect hundredths_of(13, 3, 0, 3) == 433
+  expect hundredths_of(1, 8, 0, 8) == 13
+  expect hundredths_of(3, 8, 0, 8) == 38
+  expect hundredths_of(1, 201, 0, 201) == 0
+  expect hundredths_of(199, 200, 0, 200) == 100
+}
+
+test "an average with reports missing is rounded just once, however large the product" {
+  expect hundredths_of(1, 3, 297, 1) == 10000
+  expect hundredths_of(1, 8, 1, 1) == 113
+
+  // This is 2^40 reports of the largest count, and as many that are missing.
+  most = i128(Int.max_value())
+  expect hundredths_of(most * (1 << 40), 1 << 40, 1 << 40, 1 << 10) == most * 100 * (1 << 31)
 }

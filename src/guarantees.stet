@@ -409,20 +409,29 @@ pub spec fn has_average(question: Question, months: [List<Report>], key: Key) ->
     and question.shows(key.subject, item => months.any(latest => is_reported(latest, item)))
 }
 
+// Each missing report counts as the mean of those that came in.
 pub spec fn is_right_average(average: Average, months: [List<Report>]) -> Bool {
-  known = months.count(latest => reporting(latest, average.key) > 0)
   average.reported == months.sum(latest => reporting(latest, average.key))
     and average.missing == months.sum(latest => silent(latest, average.key))
     and if average.hundredths is some(hundredths) {
-      known > 0 and is_rounded(Int(hundredths), sum_over(months, average.key, :used), known)
+      average.reported > 0
+        and is_rounded(
+          Int(hundredths),
+          sum_over(months, average.key, :used) * (average.reported + average.missing),
+          average.reported * months_listed(months, average.key.place),
+        )
     } else {
-      known == 0
+      average.reported == 0
     }
 }
 
-// Whether `hundredths` is the nearest to `used / months`, or the higher of two that are as near.
-pub spec fn is_rounded(hundredths: Int, used: Int, months: Int) -> Bool {
-  -months < 2 * (hundredths * months - 100 * used) <= months
+pub spec fn months_listed(months: [List<Report>], place: Place) -> Int {
+  months.count(latest => is_listed(latest, place))
+}
+
+// Whether `hundredths` is the nearest to `amount / divisor`, or the higher of two that are as near.
+pub spec fn is_rounded(hundredths: Int, amount: Int, divisor: Int) -> Bool {
+  -divisor < 2 * (hundredths * divisor - 100 * amount) <= divisor
 }
 
 pub spec fn sum_over(months: [List<Report>], key: Key, measure: Measure) -> Int {
@@ -444,14 +453,16 @@ pub proof fn counts_over_months(months: [List<Report>], key: Key) {
   claim sum_over(months, key, :facilities) == months.sum(latest => reporting(latest, key))
   claim sum_over(months, Key { ..key, subject: :roster }, :facilities)
     == sum_over(months, key, :facilities) + months.sum(latest => silent(latest, key))
-  claim months.count(latest => sum_of_reports(latest, key, :facilities) > 0)
-    == months.count(latest => reporting(latest, key) > 0)
-  claim (sum_over(months, key, :facilities) > 0)
-    == (months.count(latest => reporting(latest, key) > 0) > 0)
+  claim months.sum(latest => silent(latest, key)) >= 0
+  claim months.count(
+    latest => sum_of_reports(latest, Key { ..key, subject: :roster }, :facilities) > 0
+  ) == months_listed(months, key.place)
+  claim sum_over(months, key, :facilities) == 0 or months_listed(months, key.place) > 0
 
   if months.last() is some(latest) {
     counts_over_months(months[..months.size - 1], key)
     counts_of_facilities(latest, key)
+    someone_counts(latest, Key { ..key, subject: :roster })
   }
 }
 
@@ -464,7 +475,7 @@ pub spec fn fills_gaps_within(
   high: Int,
 ) -> Bool {
   due = average.reported + average.missing
-  listed = months.count(latest => is_listed(latest, average.key.place))
+  listed = months_listed(months, average.key.place)
   if average.hundredths is some(hundredths) {
     200 * low * due - listed < 2 * Int(hundredths) * listed <= 200 * high * due + listed
   } else {
@@ -484,6 +495,37 @@ pub proof fn missing_report_is_not_a_zero(
   claim fills_gaps_within(average, months, low, high)
 
   sum_is_within(months, average.key, low, high)
+  counts_over_months(months, average.key)
+  if average.hundredths is some(hundredths) {
+    rounding_keeps_bounds(
+      Int(hundredths),
+      sum_over(months, average.key, :used),
+      average.reported,
+      average.reported + average.missing,
+      months_listed(months, average.key.place),
+      low,
+      high,
+    )
+  }
+}
+
+proof fn rounding_keeps_bounds(
+  hundredths: Int,
+  used: Int,
+  reported: Int,
+  due: Int,
+  months: Int,
+  low: Int,
+  high: Int,
+) {
+  require reported > 0 and due > 0 and low * reported <= used <= high * reported
+  require is_rounded(hundredths, used * due, reported * months)
+
+  claim 200 * low * due - months < 2 * hundredths * months <= 200 * high * due + months
+
+  prove low * reported * due <= used * due <= high * reported * due
+  prove (200 * low * due - months) * reported < 2 * hundredths * months * reported
+  prove 2 * hundredths * months * reported <= (200 * high * due + months) * reported
 }
 
 // With nothing missing, an average is the mean of the monthly totals that aren't blank.
@@ -494,6 +536,33 @@ pub proof fn full_average_is_the_mean(average: Average, months: [List<Report>]) 
   claim if average.hundredths is some(hundredths) {
     is_rounded(Int(hundredths), sum_over(months, average.key, :used), known)
   }
+
+  listed_months_are_known(months, average.key)
+  if average.hundredths is some(hundredths) {
+    factor_cancels(Int(hundredths), sum_over(months, average.key, :used), known, average.reported)
+  }
+}
+
+proof fn listed_months_are_known(months: [List<Report>], key: Key) {
+  spec missing = months.sum(latest => silent(latest, key))
+  claim missing >= 0
+  claim missing > 0
+    or months_listed(months, key.place) == months.count(latest => reporting(latest, key) > 0)
+
+  if months.last() is some(latest) {
+    listed_months_are_known(months[..months.size - 1], key)
+    counts_of_facilities(latest, key)
+    someone_counts(latest, Key { ..key, subject: :roster })
+  }
+}
+
+proof fn factor_cancels(hundredths: Int, amount: Int, divisor: Int, factor: Int) {
+  require factor > 0 and is_rounded(hundredths, amount * factor, factor * divisor)
+
+  claim is_rounded(hundredths, amount, divisor)
+
+  spec error = 2 * (hundredths * divisor - 100 * amount)
+  prove -divisor * factor < error * factor <= divisor * factor
 }
 
 // Whether each report that came in for a line has a count from `low` to `high`.
@@ -525,36 +594,4 @@ proof fn month_is_within(latest: [Report], key: Key, low: Int, high: Int) {
     <= high * reporting(latest, key)
 
   if latest.size > 0 { month_is_within(latest[..latest.size - 1], key, low, high) }
-}
-
-// Supplies are ordered by the average, so a month with no report mustn't drag it down. It's never
-// below the lowest total that was reported, or above the highest.
-pub proof fn average_is_within_reported_totals(
-  average: Average,
-  months: [List<Report>],
-  low: Int,
-  high: Int,
-) {
-  require is_right_average(average, months)
-  require every latest in months {
-    reporting(latest, average.key) == 0 or low <= sum_of_reports(latest, average.key, :used) <= high
-  }
-
-  claim if average.hundredths is some(hundredths) { 100 * low <= hundredths <= 100 * high }
-
-  totals_are_within(months, average.key, low, high)
-}
-
-proof fn totals_are_within(months: [List<Report>], key: Key, low: Int, high: Int) {
-  require every latest in months {
-    reporting(latest, key) == 0 or low <= sum_of_reports(latest, key, :used) <= high
-  }
-
-  spec known = months.count(latest => reporting(latest, key) > 0)
-  claim low * known <= sum_over(months, key, :used) <= high * known
-
-  if months.last() is some(latest) {
-    totals_are_within(months[..months.size - 1], key, low, high)
-    prove reporting(latest, key) > 0 or sum_of_reports(latest, key, :used) == 0
-  }
 }

@@ -1962,7 +1962,7 @@ test "a quarter's average follows the latest reports" with scenarios {
 test "one month's average is from and to that month" with scenarios {
   with_january(() => {
     expect output("db total 2026-01 --average")
-      == "from,to,average,reported,missing\n2026-01,2026-01,27.00,3,2\n"
+      == "from,to,average,reported,missing\n2026-01,2026-01,45.00,3,2\n"
   })
 }
 
@@ -1981,7 +1981,7 @@ test "a month with no report doesn't lower an average, and a reported zero does"
       "2026-01,2026-03,North,Lake,Cedar,,0,3",
     ]
 
-    expect totals("2026-01 2026-03 --average") == ["2026-01,2026-03,9.00,3,6"]
+    expect totals("2026-01 2026-03 --average") == ["2026-01,2026-03,18.00,3,6"]
   })
 }
 
@@ -2005,8 +2005,8 @@ test "an item that nobody reported in some month is missing then" with scenarios
     seal_rows("2026-02", hill, "")
     seal_rows("2026-03", hill, "Ash,gloves,1\nBirch,gloves,2")
     expect totals("2026-01 2026-03 --average --by item")
-      == ["2026-01,2026-03,gloves,3.00,2,4", "2026-01,2026-03,soap,6.00,1,5"]
-    expect totals("2026-01 2026-03 --average --item soap") == ["2026-01,2026-03,soap,6.00,1,5"]
+      == ["2026-01,2026-03,gloves,3.00,2,4", "2026-01,2026-03,soap,12.00,1,5"]
+    expect totals("2026-01 2026-03 --average --item soap") == ["2026-01,2026-03,soap,12.00,1,5"]
     expect totals("2026-02 --average --by item") == ["2026-02,2026-02,,,0,2"]
   })
 }
@@ -2037,6 +2037,8 @@ test "an average of the largest counts is right to the last digit" with scenario
     }
 
     expect totals("2026-01 2026-08 --average") == ["2026-01,2026-08,18446744073709551613.63,16,0"]
+    seal_rows("2026-09", "{hill}\nNorth,Lake,Cedar", "")
+    expect totals("2026-01 2026-09 --average") == ["2026-01,2026-09,19471563188915637814.38,16,3"]
   })
 }
 

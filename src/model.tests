@@ -221,20 +221,20 @@ fn Ministry.average_figures(
   clinics: [Clinic],
   supplies: [Supply],
 ) -> Text {
-  var used: i128 = 0, months_known = 0, reported = 0, missing = 0
+  var used: i128 = 0, months_listed = 0, reported = 0, missing = 0
   for month in months {
-    reported_earlier = reported
-    for clinic in clinics.filter(clinic => @list(month).has(clinic)) {
+    listed = clinics.filter(clinic => @list(month).has(clinic))
+    if not listed.is_empty() { months_listed += 1 }
+    for clinic in listed {
       counts = supplies.filter_map(supply => @latest[month].get((clinic, supply))?.number)
       for count in counts { used += count }
       if counts.is_empty() { missing += 1 } else { reported += 1 }
     }
-
-    if reported > reported_earlier { months_known += 1 }
   }
 
-  if months_known == 0 { return ",0,{missing}" }
-  digits = "{(used * 1000 / months_known + 5) / 10}".pad_start(3, '0')
+  if reported == 0 { return ",0,{missing}" }
+  thousandths = used * 1000 * (reported + missing) / reported / months_listed
+  digits = "{(thousandths + 5) / 10}".pad_start(3, '0')
   "{digits[..digits.size - 2]}.{digits[digits.size - 2..]},{reported},{missing}"
 }
 

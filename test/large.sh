@@ -53,16 +53,17 @@ test "$(cat db/*.summary | wc -c)" -le 1048576
 "$PROGRAM" db total 2026-01 --by facility --by item > out
 test "$(wc -l < out)" -eq $((20000 * 201 + 1))
 
-# February lacks the resubmission and its new item. awk averages the two months' totals.
+# February lacks the resubmission and its new item. awk averages the two months' totals, in which
+# 80 reports were due from each district.
 "$PROGRAM" db seal 2026-02 --facilities facilities.csv first.csv
 "$PROGRAM" db total 2026-01 2026-02 --by district --by item | awk -F, 'NR > 1 {
   key = $2 "," $3 "," $4
-  if ($5 != "") { used[key] += $5; months[key]++ }
-  reported[key] += $6
+  used[key] += $5; reported[key] += $6
 } END {
   for (key in reported) {
-    average = months[key] ? sprintf("%.2f", used[key] / months[key]) : ""
-    printf "2026-01,2026-02,%s,%s,%d,%d\n", key, average, reported[key], 80 - reported[key]
+    n = reported[key]
+    average = n ? sprintf("%.2f", int(used[key] * 80 * 100 / (n * 2) + 0.5) / 100) : ""
+    printf "2026-01,2026-02,%s,%s,%d,%d\n", key, average, n, 80 - n
   }
 }' | sort > averages
 "$PROGRAM" db total 2026-01 2026-02 --by district --by item --average > out
