@@ -1053,10 +1053,10 @@ test "readers share the store, but every change goes before those that come afte
 // The contents of the store's files, by name.
 type Backup = Map<Text, List<u8>>
 
-fn store_files() -> Backup {
+fn store_files(folder: Str = "db") -> Backup {
   var files: Backup = Map()
   for path, contents in main_host().edit_disk(disk => copy disk.files) {
-    if path.strip_prefix("db/") is some(name) { files[name] = contents }
+    if path.strip_prefix("{folder}/") is some(name) { files[name] = contents }
   }
 
   files
@@ -2063,5 +2063,57 @@ test "an average reads the same files as the totals, and has the same warnings a
     plain = run_command(question)
     expect run_command("{question} --average")
       == CommandResult { ..plain, stdout: if plain.exit_code == 0 { sound.stdout } else { "" } }
+  })
+}
+
+// The ways to put the folder "new" in the store's place.
+type Replacement = renamed | linked | copied
+
+// Makes "new" a copy of the store, and runs these commands on it.
+fn prepare_replacement(how: Replacement, commands: [Text]) {
+  for name, contents in store_files() { write_file("new/{name}", contents) }
+  for command in commands { _ = output("new {command}") }
+  if how is :linked {
+    main_host().run_function(() => {
+      io.rename("db", "old")
+      file_details.make_symlink("old", "db")
+    })
+  }
+}
+
+// Returns the folder that then has the new store.
+fn Replacement.carry_out(self) -> Text {
+  match self {
+    :renamed => main_host().run_function(() => {
+      io.rename("db", "old")
+      io.rename("new", "db")
+    })
+    :linked => main_host().run_function(() => {
+      io.remove("db")
+      file_details.make_symlink("new", "db")
+    })
+    :copied => restore(store_files("new"), :whole_backup)
+  }
+
+  if self is :linked { "new" } else { "db" }
+}
+
+fn store_replaced() -> CommandResult {
+  failure(3, "the store was replaced while this command ran, so run it again")
+}
+
+const new_february = "seal 2026-02 --facilities facilities.csv january.csv"
+
+test "a store that's put in place during a resubmission keeps its February" with scenarios {
+  how = each(Replacement.all)
+  with_busy_store(() => {
+    prepare_replacement(how, [new_february])
+    slow_down("db/2026-01.1.batch")
+    change = start_and_pause(Action.resubmit.arguments)
+    _ = how.carry_out()
+    slow_down(none)
+    exit_code = change.wait_for_exit(5s)
+    expect totals("2026-02") == ["2026-02,27,3,2"]
+    expect exit_code == 3 and change.stderr() == store_replaced().stderr
   })
 }
