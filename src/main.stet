@@ -77,6 +77,11 @@ claim never uses store.Store.commit except [
   engine.summarize,
 ]
 
+// A path can come to lead to another store, so files are only changed through an open folder.
+claim never uses io.save except [store.Store.record_question]
+claim never uses io.remove
+claim never uses io.rename
+
 const refused = 1
 const storage_failed = 3
 
