@@ -23,6 +23,8 @@ None.
     count in it once it's resealed.
 12. An average follows the latest reports, and is the same whichever summaries supplied it. It never
     counts a missing report as a zero, and with nothing missing it's the mean of the monthly totals.
+13. A change never harms the reports of a folder that replaces the store while it runs, within the
+    limits that README.md gives.
 
 ## Other rules
 - The latest report is the one that was resubmitted last. Files carry no dates.
@@ -100,5 +102,9 @@ None.
   `questions` is damaged, `seal`, `merge`, `relist`, `unseal`, `summarize` and `status` fail until
   it's removed.
 - If a change is saved but its summaries can't be built, the command says so and exits with 3. If the
-  disk fails just as it's being saved, the command says that it's in doubt. Any other exit with 1, 2
-  or 3 leaves the reports and the allowance as they were.
+  disk fails just as it's being saved, the command says that it's in doubt. If the store was
+  replaced, the change may be in the old folder. Any other exit with 1, 2 or 3 leaves the reports and
+  the allowance as they were.
+- A command keeps to the folder that STORE led to when it began, even while it reads its files or
+  waits. If it fails once another has taken that place, it says that the store was replaced. A question
+  that's answered from the old folder is counted in the new one.

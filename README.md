@@ -133,11 +133,13 @@ afresh, with any list and reports.
 
 ## Restoring a backup
 
-Back up a store's folder as a whole. If you put back an older `catalog`, or copy an older backup over
-the folder, and later reports are still there, every command exits with 3, changes nothing and names
-their files. Put the right catalog back, or move those files out of the folder to accept the older
-state. If the month has been merged, relisted or removed since, that state also needs its own files
-from the backup.
+Let commands finish before you make or restore a backup, and back up the store's folder as a whole. A
+backup that's made during a change can lack a file that it needs, with no warning.
+
+If you put back an older `catalog`, or copy an older backup over the folder, and later reports are
+still there, every command exits with 3, changes nothing and names their files. Put the right catalog
+back, or move those files out of the folder to accept the older state. If the month has been merged,
+relisted or removed since, that state also needs its own files from the backup.
 
 Restoring a whole backup from before `unseal` may bring the removed month back, with no warning,
 unless it has been resealed since. Run `unseal` again to remove it. That backup's catalog alone calls
@@ -158,6 +160,16 @@ its catalog has been saved. The limits are:
   is one that has a removed file's name, and can't be read as reports.
 - A copy of a removed month's file is taken for later reports if it's damaged in a way that `unseal`
   didn't see, and still reads as reports. Move it out.
+
+If the store is replaced while a change runs, the change either goes wholly into the folder that it
+began in, or exits with 3 and says that the store was replaced. Run it again then.
+- A folder that's moved into the store's place, or that a link is pointed at, isn't touched. The old
+  folder has all of the change or none of it.
+- A copy over the folder is noticed by its catalog, or by reports that the store doesn't know. A change
+  looks for those just before it writes or removes reports, and just before it saves its catalog. But
+  a copy takes no lock. What lands between a look and that step can be overwritten or removed, and a
+  copy that's still going on when the change ends can undo it. So keep the copy's source, and if the
+  two overlapped, copy it again before you run the change again.
 
 A store from an earlier version opens as it is. Once this one has changed it, the earlier version
 may call its catalog damaged.
@@ -199,8 +211,9 @@ may call its catalog damaged.
   (src/contents.stet), that no file of reports is removed or overwritten while the catalog lists it,
   and that each command starts from the catalog that the last one saved. That the program keeps to
   this, as when it clears away old files or `init` meets an existing store, is only tested.
-- They assume that nothing else replaces the folder or its files while a command runs. That isn't
-  tested either, and can lose reports ([REVIEWS.md](REVIEWS.md)).
+- They assume that nothing else replaces the folder or its files while a command runs. That a change
+  notices this is only tested, though the compiler checks that it saves, renames and removes no file by
+  a path, which could lead to another folder.
 - They allow any command to fail, and don't say that sealing a month again with other reports is
   refused. Which commands succeed is only tested.
 
@@ -224,6 +237,8 @@ and that a summary has its recorded size and checksum before it's written.
   batch is sound is built again.
 - That an older catalog is noticed, over generated histories of changes and restored backups, and
   that a store from an earlier version still opens.
+- That a folder which is moved, linked or copied into the store's place during a change keeps its
+  reports, within the limits above.
 - That other people's files in the folder are left alone.
 - That a kill, a power cut or a failing disk leaves a change whole or unmade, with the files on the
   disk within the allowance, and that commands which run at once act as if they took turns.

@@ -12,7 +12,7 @@ import ./names { Names }
 import ./reports { Report, Roster }
 import ./shapes { Key, Shape }
 import ./sheets
-import ./store { Store }
+import ./store { Home, Store }
 import ./summaries
 
 // A CSV file that was handed in.
@@ -32,7 +32,7 @@ pub data SummariesNotBuilt { problem: store.Problem }
 pub data Sealed { facilities: Int, reported: Int }
 
 // Sealing the same reports again succeeds, so that a command that was cut off can be repeated.
-pub fn seal(folder: Path, month: YearMonth, facilities: Upload, uploads: [Upload]) -> Sealed {
+pub fn seal(home: Home, month: YearMonth, facilities: Upload, uploads: [Upload]) -> Sealed {
   // A new month holds the reports that were read, and each other listed facility as missing.
   claim before Store.commit(opened, next) {
     opened.catalog.months.has(month)
@@ -65,7 +65,7 @@ pub fn seal(folder: Path, month: YearMonth, facilities: Upload, uploads: [Upload
   }
 
   batch = reports.batch_of(roster, received)
-  var opened = store.open_to_change(folder)
+  var opened = store.open_to_change(home)
   var next = copy opened.catalog
   if next.months.get(month) is some(earlier) {
     if not earlier.patches.is_empty() or opened.read(earlier.batch) != sheets.encode(batch, names) {
@@ -83,7 +83,7 @@ pub fn seal(folder: Path, month: YearMonth, facilities: Upload, uploads: [Upload
 pub data Resubmitted { reports: Int, changed: Int }
 
 // Each report replaces all of that facility's earlier one. Only the differences are stored.
-pub fn resubmit(folder: Path, month: YearMonth, uploads: [Upload]) -> Resubmitted {
+pub fn resubmit(home: Home, month: YearMonth, uploads: [Upload]) -> Resubmitted {
   // The month then holds the new reports in place of those facilities' old ones, and still has one
   // for each facility that it was sealed with.
   claim before Store.commit(opened, next) {
@@ -103,7 +103,7 @@ pub fn resubmit(folder: Path, month: YearMonth, uploads: [Upload]) -> Resubmitte
 
   claim if succeeds { Store.commit returned _ }
 
-  var opened = store.open_to_change(folder), names = Names.new()
+  var opened = store.open_to_change(home), names = Names.new()
   stored = sealed_month(opened.catalog, month)
   current = read_latest(opened, stored, edit names)
   roster = reports.roster_of(current)
@@ -148,7 +148,7 @@ pub fn resubmit(folder: Path, month: YearMonth, uploads: [Upload]) -> Resubmitte
 
 // Replaces a month's batch and differences with one new batch. Returns how many files of
 // differences there were.
-pub fn merge(folder: Path, month: YearMonth) -> Int {
+pub fn merge(home: Home, month: YearMonth) -> Int {
   // No total changes, and no differences are left.
   claim before Store.commit(opened, next) {
     next.keeps_all_but(opened.catalog, month)
@@ -166,7 +166,7 @@ pub fn merge(folder: Path, month: YearMonth) -> Int {
 
   claim if succeeds { Store.commit returned _ }
 
-  var opened = store.open_to_change(folder), names = Names.new()
+  var opened = store.open_to_change(home), names = Names.new()
   stored = sealed_month(opened.catalog, month)
   var next = copy opened.catalog
   if not stored.patches.is_empty() {
@@ -182,7 +182,7 @@ pub fn merge(folder: Path, month: YearMonth) -> Int {
 }
 
 // Gives a month a corrected list of facilities, and merges it.
-pub fn relist(folder: Path, month: YearMonth, facilities: Upload) -> Changes {
+pub fn relist(home: Home, month: YearMonth, facilities: Upload) -> Changes {
   // The month is then as if it had been sealed with the corrected list and the latest reports, and
   // no report is lost or doubled.
   claim before Store.commit(opened, next) {
@@ -207,7 +207,7 @@ pub fn relist(folder: Path, month: YearMonth, facilities: Upload) -> Changes {
 
   claim if succeeds { Store.commit returned _ }
 
-  var opened = store.open_to_change(folder), names = Names.new()
+  var opened = store.open_to_change(home), names = Names.new()
   stored = sealed_month(opened.catalog, month)
   correction = intake.read_correction(facilities.text, edit names) catch mistake {
     fail Refusal.bad_upload(facilities.name, mistake)
@@ -278,7 +278,7 @@ fn apply_correction(current: [Cell], list: Correction, names: Names) -> Relisted
 }
 
 // Removes a month. Returns false if it was already removed.
-pub fn unseal(folder: Path, month: YearMonth, discard_reports: Bool) -> Bool {
+pub fn unseal(home: Home, month: YearMonth, discard_reports: Bool) -> Bool {
   claim before Store.commit(opened, next) {
     next.keeps_all_but(opened.catalog, month) and not next.months.has(month)
   }
@@ -298,7 +298,7 @@ pub fn unseal(folder: Path, month: YearMonth, discard_reports: Bool) -> Bool {
 
   claim if succeeds { Store.commit returned _ }
 
-  var opened = store.open_to_change(folder)
+  var opened = store.open_to_change(home)
   var next = copy opened.catalog
   is_sealed = next.months.has(month)
   if opened.catalog.months.get(month) is some(stored) {
@@ -349,7 +349,7 @@ fn count_reports(opened: Store, stored: Month) -> Sealed {
 }
 
 // Chooses the summaries again, within a new allowance if there is one. Returns the new catalog.
-pub fn summarize(folder: Path, allowance: Size?) -> Catalog {
+pub fn summarize(home: Home, allowance: Size?) -> Catalog {
   claim before Store.commit(opened, next) {
     next.months == opened.catalog.months
       and next.allowance == (allowance else opened.catalog.allowance)
@@ -357,7 +357,7 @@ pub fn summarize(folder: Path, allowance: Size?) -> Catalog {
 
   claim if succeeds { Store.commit returned _ }
 
-  var opened = store.open_to_change(folder)
+  var opened = store.open_to_change(home)
   var next = copy opened.catalog
   next.choose_summaries(opened.questions(), allowance else next.allowance)
   finish(edit opened, next)
@@ -372,7 +372,7 @@ pub type Note =
 
 // Passes each month's totals to `add`, and counts the question.
 pub fn total(
-  folder: Path,
+  home: Home,
   months: [YearMonth],
   question: Question,
   edit names: Names,
@@ -391,7 +391,7 @@ pub fn total(
     counted == months and needed == question.shape()
   }
 
-  opened = store.open_to_read(folder)
+  opened = store.open_to_read(home)
   var has_totals = false, notes = List<Note>()
   for month in months {
     for found in answer_month(opened, month, question, edit names, edit notes) {
@@ -408,12 +408,7 @@ pub fn total(
 pub data Averaged { averages: List<Average>, notes: List<Note> }
 
 // Reads the same files as `total`, and counts as the same question.
-pub fn average(
-  folder: Path,
-  months: [YearMonth],
-  question: Question,
-  edit names: Names,
-) -> Averaged {
+pub fn average(home: Home, months: [YearMonth], question: Question, edit names: Names) -> Averaged {
   // The averages are those of each month's latest reports, whichever summaries supplied them.
   claim if succeeds {
     any store.open_to_read(_) returned opened {
@@ -440,7 +435,7 @@ pub fn average(
     counted == months and needed == question.shape()
   }
 
-  opened = store.open_to_read(folder)
+  opened = store.open_to_read(home)
   var span = Span.new(question), notes = List<Note>()
   for at, month in months {
     invariant every disk: Contents {
@@ -633,7 +628,11 @@ fn finish(edit opened: Store, take next: Catalog) {
     opened.confirm_reports()
     opened.remove_old_reports()
     summaries.build_missing(opened)
+    opened.refuse_if_replaced()
   } catch problem {
+    // What was saved may not be in the store that's there now.
+    if problem is :replaced { fail problem }
+    opened.refuse_if_replaced() catch :disk(_) {}
     fail SummariesNotBuilt { problem }
   }
 }

@@ -10,7 +10,7 @@ import ./catalog { Catalog }
 import ./engine { Upload }
 import ./names { Names }
 import ./output { TotalsTable }
-import ./store
+import ./store { Home }
 
 // Keeps sealed monthly reports of supplies used in the folder STORE, and answers totals from them.
 data Options { store: cli.File, command: Command }
@@ -78,7 +78,7 @@ claim never uses store.Store.commit except [
 ]
 
 // A path can come to lead to another store, so files are only changed through an open folder.
-claim never uses io.save except [store.Store.record_question]
+claim never uses io.save
 claim never uses io.remove
 claim never uses io.rename
 
@@ -87,7 +87,7 @@ const storage_failed = 3
 
 fn main() -> u8 {
   options = cli.read<Options>("presum", reject_repeats: true) catch e { return cli.report(e) }
-  text = run(options.store.path(), options.command) catch failure {
+  text = run(Home.new(options.store.path()), options.command) catch failure {
     (exit_code, message) = match failure {
       BadInput(input) => (refused, input.message)
       engine.Refusal(refusal) => (refused, refusal_text(refusal))
@@ -107,52 +107,52 @@ fn main() -> u8 {
 }
 
 // Returns what to print.
-fn run(folder: Path, command: Command) -> Text {
-  carry_out(folder, command) catch failure {
-    // A command can fail before it opens the store, and an older catalog matters more.
-    store.refuse_older_catalog(folder)
+fn run(home: Home, command: Command) -> Text {
+  carry_out(home, command) catch failure {
+    // A command can fail before it opens the store, and being in the wrong one matters more.
+    if failure is not store.Problem(:replaced) { store.refuse_other_store(home) }
     fail failure
   }
 }
 
-fn carry_out(folder: Path, command: Command) -> Text {
+fn carry_out(home: Home, command: Command) -> Text {
   match command {
     :init(init) => {
-      store.create(folder, Catalog.new(read_size(init.allowance)))
+      store.create(home, Catalog.new(read_size(init.allowance)))
       "made an empty store"
     }
     :seal(month, files, seal) => {
-      sealed = engine.seal(folder, month, read_upload(seal.facilities), files.map(read_upload))
+      sealed = engine.seal(home, month, read_upload(seal.facilities), files.map(read_upload))
       "sealed {month}: {sealed.reported} of {sealed.facilities} facilities reported"
     }
     :resubmit(month, files) => {
-      done = engine.resubmit(folder, month, files.map(read_upload))
+      done = engine.resubmit(home, month, files.map(read_upload))
       "{month}: {done.reports.with_noun("report", "reports")} received, {done.changed} changed"
     }
     :merge(month) => {
-      "{month}: merged {engine.merge(folder, month).with_noun("file", "files")} of differences"
+      "{month}: merged {engine.merge(home, month).with_noun("file", "files")} of differences"
     }
     :relist(month, relist) => {
-      done = engine.relist(folder, month, read_upload(relist.facilities))
+      done = engine.relist(home, month, read_upload(relist.facilities))
       "{month}: {done.added} added, {done.removed} removed, {done.moved} moved, {done.renamed} renamed"
     }
     :unseal(month, unseal) => {
-      was_sealed = engine.unseal(folder, month, unseal.discard_reports)
+      was_sealed = engine.unseal(home, month, unseal.discard_reports)
       if was_sealed { "removed {month}" } else { "{month} was already removed" }
     }
-    :total(first, last, ask) => total(folder, first, last else first, ask)
+    :total(first, last, ask) => total(home, first, last else first, ask)
     :summarize(options) => {
       allowance: Size? = if options.allowance is some(text) { read_size(text) } else { none }
-      output.space_text(engine.summarize(folder, allowance))
+      output.space_text(engine.summarize(home, allowance))
     }
     :status => {
-      opened = store.open_to_read(folder)
+      opened = store.open_to_read(home)
       output.status_text(opened.catalog, opened.questions())
     }
   }
 }
 
-fn total(folder: Path, first: YearMonth, last: YearMonth, ask: Ask) -> Text {
+fn total(home: Home, first: YearMonth, last: YearMonth, ask: Ask) -> Text {
   if last < first { fail BadInput { message: "{last} is before {first}" } }
   var names = Names.new()
   question = Question {
@@ -164,13 +164,13 @@ fn total(folder: Path, first: YearMonth, last: YearMonth, ask: Ask) -> Text {
   }
 
   if ask.average {
-    found = engine.average(folder, first.through(last), question, edit names)
+    found = engine.average(home, first.through(last), question, edit names)
     log_notes(found.notes, ask.explain)
     return output.averages_text(first, last, question.shape(), found.averages, names)
   }
 
   var totals = TotalsTable.new(question.shape())
-  notes = engine.total(folder, first.through(last), question, edit names, (month, found, known) => {
+  notes = engine.total(home, first.through(last), question, edit names, (month, found, known) => {
     totals.add(month, found, known)
   })
 
@@ -234,6 +234,7 @@ fn problem_text(problem: store.Problem) -> Text {
     :damaged_questions => "the store's file of questions is damaged. Remove it to count afresh"
     :older_catalog(later) => "the catalog is older than the reports in {later.join(", ")}. "
       + "Put the right catalog back, or move those files out to accept the older state"
+    :replaced => "the store was replaced while this command ran, so run it again"
     :disk(e) => e.unquoted()
     :in_doubt(e) => "the change may or may not have been saved, so run it again: {e.unquoted()}"
   }

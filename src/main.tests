@@ -2240,3 +2240,24 @@ test "whenever a store is put in an empty folder's place, init leaves it alone" 
     expect step < 30 and store_files(folder) == restored
   })
 }
+
+test "a change is saved on a disk that can't sync folders" with scenarios {
+  with_january(() => {
+    main_host().edit_disk(disk => { disk.can_sync_folders = false })
+    _ = resubmit("Elm,gloves,5")
+    _ = output("db merge 2026-01")
+    expect totals("2026-01") == ["2026-01,32,4,1"]
+  })
+}
+
+test "a file that's a link to another in the store is read" with scenarios {
+  name = each("catalog", "2026-01.1.batch")
+  with_january(() => {
+    main_host().run_function(() => {
+      io.rename("db/{name}", "db/kept")
+      file_details.make_symlink("kept", "db/{name}")
+    })
+
+    expect totals("2026-01") == ["2026-01,27,3,2"]
+  })
+}

@@ -2,8 +2,10 @@
 // of them count, so a crash leaves either the old state or the new one.
 import bytes { Bytes }
 import crc
+import file_changes { SaveOptions }
 import file_trees
 import io
+import system { Disk }
 import time { YearMonth }
 import ./catalog { Catalog, StoredFile, Summary }
 import ./cells { Cell }
@@ -29,83 +31,135 @@ pub type Problem =
   | damaged(Text)
   | damaged_questions
   | older_catalog(later_reports: List<Text>)
+  | replaced
   | disk(io.Error)
   | in_doubt(io.Error)
 
-// An open store. Readers share it, and a command that changes it has it alone.
-pub type Store { folder: Path, lock: io.Lock, gate: io.Lock?, pub readonly catalog: Catalog }
+// A store's path, and the folder that it led to when the command began, if there was one. That's
+// kept open, so no other folder can be given its identity.
+pub type Home { path: Path, first: io.Folder? }
 
-pub fn create(folder: Path, empty: Catalog) {
-  io.make_folders(folder)
-  _lock = io.lock("{folder}/")
-  if not io.list_names(folder).all(name => file_trees.is_unfinished(name)) {
-    fail Problem.not_empty
-  }
-
-  io.save("{folder}/{catalog_name}", with_checksum(empty))
+pub fn Home.new(take path: Path) -> Home {
+  first: io.Folder? = io.Folder.open_to_read(path) catch _ { none }  // Opening it again says why.
+  Home { path, first }
 }
 
-pub fn open_to_read(folder: Path) -> Store {
+fn Home.open(self) -> io.Folder {
+  folder = io.Folder.open_to_edit(@path) catch e {
+    if e.reason is not :missing | :not_folder { fail e }
+    fail if @first is none { Problem.not_a_store } else { Problem.replaced }
+  }
+
+  if @first is some(first) and not is_same(first.stat(), folder.stat()) { fail Problem.replaced }
+  folder
+}
+
+fn is_same(one: io.Stat?, other: io.Stat?) -> Bool {
+  one is some(first) and other is some(second) and first.is_same_file(second)
+}
+
+// An open store. Readers share it, and a command that changes it has it alone.
+pub type Store {
+  path: Path,
+  folder: io.Folder,
+  lock: io.Lock,
+  gate: io.Lock?,
+  catalog_bytes: List<u8>,  // As this command last read or saved them.
+  pub readonly catalog: Catalog,
+}
+
+pub fn create(home: Home, empty: Catalog) {
+  io.make_folders(home.path)
+  folder = home.open()
+  _lock = folder.lock()
+  if not folder.list_names().all(name => file_trees.is_unfinished(name)) { fail Problem.not_empty }
+
+  folder.save_new(catalog_name, with_checksum(empty)) catch io.Error { reason: :exists, .. } {
+    fail Problem.replaced
+  }
+}
+
+pub fn open_to_read(home: Home) -> Store {
+  folder = home.open()
   pass_gate(folder)
-  open(folder, gate: none)
+  open(home.path, folder, gate: none)
 }
 
 // A store has no gate until its first change.
-fn pass_gate(folder: Path) {
-  gate = io.lock("{folder}/{gate_name}/", shared: true) catch io.Error { reason: :missing, .. } {
+fn pass_gate(folder: io.Folder) {
+  if folder.exists(gate_name) { _gate = folder.subfolder(gate_name).lock(shared: true) }
+}
+
+pub fn open_to_change(home: Home) -> Store {
+  folder = home.open()
+  if not folder.exists(catalog_name) { fail Problem.not_a_store }
+  if not folder.exists(gate_name) {
+    refuse_other_store(home)  // Such a folder is left just as it is.
+    folder.make_folders(gate_name, durable: false)
+  }
+
+  gate = folder.subfolder(gate_name).lock()
+  open(home.path, folder, gate)
+}
+
+// Fails if the store has been replaced, or its catalog is older than its reports, and for nothing
+// else.
+pub fn refuse_other_store(home: Home) {
+  _opened = open_to_read(home) catch failure {
+    if failure is Problem(problem) and problem is :replaced | :older_catalog(_) { fail problem }
     return
   }
-
-  _ = take gate
 }
 
-pub fn open_to_change(folder: Path) -> Store {
-  if not io.exists("{folder}/{catalog_name}") { fail Problem.not_a_store }
-  if not io.exists("{folder}/{gate_name}") {
-    refuse_older_catalog(folder)  // Such a folder is left just as it is.
-    io.make_folders("{folder}/{gate_name}", durable: false)
-  }
-
-  open(folder, gate: io.lock("{folder}/{gate_name}/"))
-}
-
-// Fails if the folder is a store whose catalog is older than its reports, and for nothing else.
-pub fn refuse_older_catalog(folder: Path) {
-  _opened = open_to_read(folder) catch failure {
-    if failure is Problem(problem) and problem is :older_catalog(_) { fail problem }
-    return
-  }
-}
-
-fn open(folder: Path, take gate: io.Lock?) -> Store {
+fn open(take path: Path, take folder: io.Folder, take gate: io.Lock?) -> Store {
   claim if succeeds { last Store.later_reports returned later and later.is_empty() }
 
-  opened = {
-    lock = io.lock("{folder}/", shared: gate is none)
-    saved = io.read("{folder}/{catalog_name}")
-    Store {
-      folder,
-      lock,
-      gate,
-      catalog: checked<Catalog>(saved) else fail Problem.damaged(catalog_name),
-    }
-  } catch io.Error { reason: :missing, .. } {
+  lock = folder.lock(shared: gate is none)
+  catalog_bytes = read_in(folder, path, catalog_name) catch io.Error { reason: :missing, .. } {
     fail Problem.not_a_store
   }
 
+  saved = checked<Catalog>(catalog_bytes) else fail Problem.damaged(catalog_name)
+  opened = Store { path, folder, lock, gate, catalog_bytes, catalog: saved }
   later = opened.later_reports()
-  if not later.is_empty() { fail Problem.older_catalog(later) }
-  opened
+  if later.is_empty() { return opened }
+  fail if opened.has_same_catalog() { Problem.older_catalog(later) } else { Problem.replaced }
 }
+
+// An open folder follows no links, so a file that's one is read by its path.
+fn read_in(folder: io.Folder, path: Path, name: Str) -> List<u8> {
+  folder.read(name) catch io.Error { reason: :link, .. } { io.read("{path}/{name}") }
+}
+
+fn Store.read_file(self, name: Str) -> List<u8> { read_in(@folder, @path, name) }
+
+fn Store.stat(self, name: Str) -> io.Stat? {
+  stat = try @folder.stat(name)
+  if stat.kind is :link { io.stat("{@path}/{name}") } else { stat }
+}
+
+// Fails if the path leads to another folder now, or if another store's catalog or reports have been
+// copied into this one. A copy takes no lock, so ask just before each step that could harm it.
+pub fn Store.refuse_if_replaced(self) {
+  is_as_opened = {
+    is_same(io.stat(@path), @folder.stat()) and @later_reports().is_empty() and @has_same_catalog()
+  } catch io.Error(e) {
+    fail Problem.disk(e)
+  }
+
+  if not is_as_opened { fail Problem.replaced }
+}
+
+fn Store.has_same_catalog(self) -> Bool { @read_if_present(catalog_name) == @catalog_bytes }
 
 // Names the files of reports from changes that were saved, but that the catalog doesn't know of. A
 // folder or an empty file holds no reports.
 fn Store.later_reports(self) -> List<Text> {
   listed = @catalog.file_names()
-  io.list_names(@folder).filter(name => {
+  @folder.list_names().filter(name => {
     not listed.has(name)
       and catalog.parse_report_name(name) is some(parts)
-      and io.stat("{@folder}/{name}") is some(stat)
+      and @stat(name) is some(stat)
       and stat.kind is :file
       and stat.size > 0
       and not @was_dropped(name, parts)
@@ -129,7 +183,7 @@ fn Store.was_removed(self, name: Str, revision: Int, gone: catalog.Removed) -> B
   if recorded.is_empty() { return true }
 
   // A month may be removed because its files are damaged, and no report can be had from these.
-  contents = io.read("{@folder}/{name}") catch _ { return true }
+  contents = @read_file(name) catch _ { return true }
   var names = Names.new()
   recorded.has(StoredFile.of(name, contents)) or sheets.decode(contents, edit names) is none
 }
@@ -138,20 +192,23 @@ fn Store.was_merged(self, name: Str, parts: catalog.NameParts) -> Bool {
   stored = @catalog.months.get(parts.month) else return false
   file = stored.merged.first_where(each => each.name == name)
     else return stored.history_begins_after(parts.revision)
-  file.matches(io.read("{@folder}/{name}"))
+  file.matches(@read_file(name))
 }
 
 // Returns a file's contents, which are those that the catalog recorded.
 pub fn Store.read(self, file: StoredFile) -> List<u8> {
-  contents = @read_if_present(file.name)
-    else @read_if_present(file.name + pending_suffix)
-    else fail Problem.damaged(file.name)
-  if not file.matches(contents) { fail Problem.damaged(file.name) }
-  contents
+  if @sound_copy(file) is some(contents) { return contents }
+  @refuse_if_replaced()
+  fail Problem.damaged(file.name)
+}
+
+fn Store.sound_copy(self, file: StoredFile) -> List<u8>? {
+  contents = try (@read_if_present(file.name) else @read_if_present(file.name + pending_suffix))
+  if file.matches(contents) { contents } else { none }
 }
 
 fn Store.read_if_present(self, name: Str) -> List<u8>? {
-  io.read("{@folder}/{name}") catch e {
+  @read_file(name) catch e {
     if e.reason is :missing { return none }
     fail Problem.disk(e)
   }
@@ -163,14 +220,13 @@ pub fn Store.read_cells(self, file: StoredFile, edit names: Names) -> List<Cell>
 
 // A file that can't be read, for whatever reason, is of no more use than a damaged one.
 pub fn Store.has_intact(self, file: StoredFile) -> Bool {
-  _ = @read(file) catch _ { return false }
-  true
+  (@sound_copy(file) catch _ { none }) is not none
 }
 
 // Describes each of a month's files of reports that can be read, but isn't as it was written.
 pub fn Store.damaged_copies(self, stored: catalog.Month) -> List<StoredFile> {
   ([stored.batch] + stored.patches).filter_map(file => {
-    contents = io.read("{@folder}/{file.name}") catch _ { return none }
+    contents = @read_file(file.name) catch _ { return none }
     if file.matches(contents) { none } else { StoredFile.of(file.name, contents) }
   })
 }
@@ -180,9 +236,10 @@ pub fn Store.write_cells(self, take name: Text, all: [Cell], names: Names) -> St
   contents = sheets.encode(all, names)
 
   // Anything that had the final name would be read in place of this file.
-  io.remove("{@folder}/{name}", durable: false)
-  pending = name + pending_suffix
-  io.save("{@folder}/{pending}", contents)
+  is_taken = @folder.exists(name)
+  @refuse_if_replaced()
+  if is_taken { @folder.remove(name, durable: false) }
+  @folder.save(name + pending_suffix, contents)
   StoredFile.of(name, contents)
 }
 
@@ -191,8 +248,8 @@ pub fn Store.write_summary(self, summary: Summary, contents: [u8]) {
   if not summary.file.matches(contents) { panic("a summary didn't come out as it was measured") }
 
   // A damaged copy goes first, as there may not be room for both.
-  io.remove("{@folder}/{summary.file.name}") catch e { fail Problem.disk(e) }
-  io.save("{@folder}/{summary.file.name}", contents) catch e { fail Problem.disk(e) }
+  @folder.remove(summary.file.name) catch e { fail Problem.disk(e) }
+  @folder.save(summary.file.name, contents) catch e { fail Problem.disk(e) }
 }
 
 // Summaries that `next` drops are removed before it's saved, so that those on the disk are within
@@ -204,22 +261,45 @@ pub fn Store.commit(edit self, take next: Catalog) {
   )
 
   // A save can fail after the new file has taken the old one's place.
-  io.save("{@folder}/{catalog_name}", with_checksum(next)) catch e { fail Problem.in_doubt(e) }
+  contents = with_checksum(next)
+  @save_catalog(contents) catch io.Error(e) { fail Problem.in_doubt(e) }
+  @catalog_bytes = contents
   @catalog = next
+}
+
+// Syncing the new file can take long, so the old one is looked at after that.
+fn Store.save_catalog(self, contents: [u8]) {
+  file_changes.with_uncommitted_file_in(
+    @folder,
+    catalog_name,
+    SaveOptions { mode: 0o666 },
+    draft => {
+      if Disk.write_at(draft.file, 0, contents) is :failed(reason) {
+        fail @folder.error(catalog_name, reason)
+      }
+
+      if Disk.sync(draft.file, true) is :failed(reason) { fail @folder.error(catalog_name, reason) }
+      @refuse_if_replaced()
+      draft.commit_unsynced()
+    },
+  )
+
+  @folder.sync() catch e { fail @folder.error(catalog_name, e.reason) }
 }
 
 // Gives the listed files their final names, including any that an earlier change didn't get to.
 pub fn Store.confirm_reports(self) {
   {
     listed = @catalog.report_names()
-    present = io.list_names(@folder)
+    present = @folder.list_names()
     for pending in present {
       name = pending.strip_suffix(pending_suffix) else continue
       if listed.has(name) and not present.has(name) {
-        io.rename("{@folder}/{pending}", "{@folder}/{name}")
+        @refuse_if_replaced()
+        @folder.rename_new(pending, name)
       }
     }
-  } catch e {
+  } catch io.Error(e) {
     fail Problem.disk(e)
   }
 }
@@ -227,7 +307,9 @@ pub fn Store.confirm_reports(self) {
 // Call this only after a commit, when the catalog that has dropped them is safely on the disk, and
 // once the files that it lists have their final names.
 pub fn Store.remove_old_reports(self) {
-  @remove_unlisted(@catalog, name => @is_spare_report(name)) catch e { fail Problem.disk(e) }
+  @remove_unlisted(@catalog, name => @is_spare_report(name)) catch io.Error(e) {
+    fail Problem.disk(e)
+  }
 }
 
 // In a store that has opened, unlisted reports are pending, merged or removed. They stay while a
@@ -235,27 +317,29 @@ pub fn Store.remove_old_reports(self) {
 fn Store.is_spare_report(self, unlisted: Str) -> Bool {
   parts = catalog.parse_report_name(unlisted.trim_suffix(pending_suffix)) else return false
   stored = @catalog.months.get(parts.month) else return true
-  io.exists("{@folder}/{stored.batch.name}")
+  @folder.exists(stored.batch.name)
 }
 
+// The names are chosen first, so that none is of a file which has come since the store was checked.
 fn Store.remove_unlisted(self, listing: Catalog, may_remove: fn(Str) -> Bool fails io.Error) {
   listed = listing.file_names()
-  for name in io.list_names(@folder) {
-    if not listed.has(name) and may_remove(name) { io.remove("{@folder}/{name}") }
-  }
+  unwanted = @folder.list_names().filter(name => not listed.has(name) and may_remove(name))
+  if unwanted.is_empty() { return }
+
+  @refuse_if_replaced()
+  for name in unwanted { @folder.remove(name, durable: false) }
+  @folder.sync()
 }
 
 pub fn Store.questions(self) -> Questions {
-  saved = io.read("{@folder}/{questions_name}") catch io.Error { reason: :missing, .. } {
-    return Questions {}
-  }
+  saved = @read_file(questions_name) catch io.Error { reason: :missing, .. } { return Questions {} }
 
   questions_in(saved)
 }
 
 // Readers call this too. They share the store's lock, and take turns at this one file.
 pub fn Store.record_question(self, months: [YearMonth], needed: Shape) {
-  io.update("{@folder}/{questions_name}", contents => {
+  io.update("{@path}/{questions_name}", contents => {
     var asked = if contents is some(saved) { questions_in(saved) } else { Questions {} }
     asked.record(months, needed)
     with_checksum(asked)
