@@ -1051,6 +1051,22 @@ test "readers share the store, but every change goes before those that come afte
   })
 }
 
+test "a correction isn't overwritten by the report that was waiting before it" with scenarios {
+  gap = Duration.from_ms(each(500..510))
+  with_january(() => {
+    write_file("typo.csv", "facility,item,count\nAsh,gloves,1000")
+    write_file("fixed.csv", "facility,item,count\nAsh,gloves,100")
+    slow_down("db/2026-01.1.batch")
+    slow = start_and_pause("db resubmit 2026-01 january.csv")
+    typo = start_command("db resubmit 2026-01 typo.csv")
+    _ = typo.wait_for_exit(gap)
+    fixed = start_and_pause("db resubmit 2026-01 fixed.csv")
+    slow_down(none)
+    for process in [slow, typo, fixed] { expect process.wait_for_exit(5s) == 0 }
+    expect totals("2026-01 --facility Ash") == ["2026-01,North,Hill,Ash,100,1,0"]
+  })
+}
+
 // The contents of the store's files, by name.
 type Backup = Map<Text, List<u8>>
 
