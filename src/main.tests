@@ -1067,6 +1067,98 @@ test "a correction isn't overwritten by the report that was waiting before it" w
   })
 }
 
+type Errand = correct(count: u8) | merge | total | average | status
+
+fn Errand.command(self) -> Text {
+  match self {
+    :correct(count) => {
+      write_file("ash{count}.csv", "facility,item,count\nAsh,gloves,{count}")
+      "db resubmit 2026-01 ash{count}.csv"
+    }
+    :merge => "db merge 2026-01"
+    :total => "db total 2026-01"
+    :average => "db total 2026-01 --average"
+    :status => "db status"
+  }
+}
+
+// `is_killed` says whether it's killed while it waits, once the next one has begun waiting.
+data Waiter { errand: Errand, is_killed: Bool }
+
+type Waiters = List<Waiter> where it.size <= 8
+
+// Questions that run side by side may be counted in any order.
+fn without_question_counts(printed: Str) -> List<Text> {
+  printed.lines().filter(line => not line.contains("asked")).map(line => copy line)
+}
+
+test "commands that wait act as if they ran in the order they came, less any that are killed" (
+  waiters: Waiters,
+  is_behind_a_question: Bool,
+) with scenarios {
+  set_time_limit(120s)
+  with_january(() => {
+    _ = output("db summarize --allowance 0")
+    backup = store_files()
+    slow_down("db/2026-01.1.batch")
+    opening: List<Errand> = if is_behind_a_question { [:total, :correct(1)] } else { [:correct(1)] }
+    line = opening.map(errand => Waiter { errand, is_killed: false }) + waiters
+
+    var processes = List<scenarios.HostProcess>()
+    for at, waiter in line {
+      processes.push(start_and_pause(waiter.errand.command()))
+      if at > 0 and line[at - 1].is_killed { processes[at - 1].signal(:kill) }
+    }
+
+    if line[line.size - 1].is_killed { processes[line.size - 1].signal(:kill) }
+    _ = tasks.sleep(10ms)
+    slow_down(none)
+    for process in processes { expect process.wait_for_exit(5s) is not none }
+    ending = output(every_report)
+
+    move_out(store_files().keys())
+    restore(backup, :whole_backup)
+    for at, waiter in line {
+      if waiter.is_killed { continue }
+      expect processes[at].exit_code() == 0
+      expect without_question_counts(processes[at].stdout())
+        == without_question_counts(output(waiter.errand.command()))
+    }
+
+    expect output(every_report) == ending
+  })
+}
+
+test "questions that waited together run side by side, and before a later change" with scenarios {
+  with_january(() => {
+    _ = output("db seal 2025-12 --facilities facilities.csv")
+    slow_down("db/2026-01.1.batch")
+    first = start_and_pause(Errand.correct(1).command())
+    slow = start_and_pause("db total 2025-12")
+    quick = start_and_pause("db total 2026-01")
+    last = start_and_pause(Errand.correct(2).command())
+    slow_down("db/2025-12.1.batch")
+    for process in [first, quick] { expect process.wait_for_exit(5s) == 0 }
+    expect quick.stdout().ends_with("2026-01,14,3,2\n") and last.wait_for_exit(1s) is none
+    slow_down(none)
+    for process in [slow, last] { expect process.wait_for_exit(5s) == 0 }
+  })
+}
+
+test "a question is answered in a read-only store" with scenarios {
+  with_january(() => {
+    before = store_files()
+    main_host().run_function(() => {
+      for name in io.list_names("db") { file_details.chmod("db/{name}", 0o555) }
+      file_details.chmod("db", 0o555)
+    })
+
+    outcome = run_command("db total 2026-01")
+    expect outcome.exit_code == 0 and outcome.stdout.ends_with("2026-01,27,3,2\n")
+    expect outcome.stderr.contains("this question wasn't counted") and store_files() == before
+  })
+}
+
 // The contents of the store's files, by name.
 type Backup = Map<Text, List<u8>>
 
