@@ -10,7 +10,8 @@ None.
 4. A summary is used only if it retains every breakdown that the question needs, and the smallest
    such summary is the one that's used.
 5. A report that was accepted is never lost, half applied or applied twice, even if the power fails
-   or two commands run at once. Only `unseal --discard-reports` discards a month's reports.
+   or two commands run at once, and is never replaced by one that was waiting before it. Only
+   `unseal --discard-reports` discards a month's reports.
 6. A damaged file never gives a wrong total.
 7. An older catalog never gives a total that leaves out later reports in the folder, and never costs
    those reports, within the limits that README.md gives.
@@ -27,7 +28,7 @@ None.
     limits that README.md gives.
 
 ## Other rules
-- The latest report is the one that was resubmitted last. Files carry no dates.
+- The latest report is the one whose command began waiting last. Files carry no dates.
 - An item that a report leaves out isn't a zero: for that item the facility counts as missing. In a
   total over all items, a facility has reported if it gave any count at all.
 - A resubmission replaces the whole report of each facility that it names, and nothing of the
@@ -85,8 +86,12 @@ None.
   not for the next smallest summary. The next change builds it again if that month's batch is sound.
   A damaged batch or file of differences fails whatever has to read it, and must be restored from a
   backup.
-- A change waits for the questions that are being answered, and new ones wait for it. The store's
-  empty folder `.gate` is for that, and needn't be backed up.
+- Commands take their turns in the order in which they began waiting. A change waits for every command
+  before it, and a question just for the changes. A command begins waiting once it has read the files
+  that it names, and `seal` once it has checked them too. One that's killed holds nobody up, but one
+  that's suspended keeps its place. After 10 s a command says that it's still waiting.
+- An earlier version's commands take turns with these, but in no order. Its empty folder `.gate` is
+  ignored.
 - Other people's files in the store's folder are left alone. But a file that's named exactly as the
   store names its own is taken for the store's. An unlisted `2026-01.3.batch` counts as later
   reports, unless it's empty or an exact copy of a file that was merged. A change removes those, and

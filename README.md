@@ -66,6 +66,10 @@ It exits with 1 if the input is refused, 2 for a wrong command line, and 3 if th
 is at fault. If its output can't be written, it exits with 101, and any change has been made. A
 command that was cut off can be run again. [NOTES.md](NOTES.md) has the finer rules.
 
+Commands take their turns in the order in which they began waiting, so a question sees every change
+that was waiting before it. Questions run side by side, and work in a read-only store. Turns rest on
+locks on the store's folder, which have only been tried on Linux, between commands on one machine.
+
 For a month of 20,000 facilities and 200 items (100 MB of CSV), sealing took 1.6 s and 700 MB of
 memory. A total by region took 0.3 s from the 19 MB batch, and under 0.01 s from its summary. Moving
 and renaming all its facilities took 2.4 s and 600 MB, about as much as a merge.
@@ -242,5 +246,5 @@ and that a summary has its recorded size and checksum before it's written.
 - That other people's files in the folder are left alone.
 - That a kill, a power cut or a failing disk leaves a change whole or unmade, with the files on the
   disk within the allowance, and that commands which run at once act as if they took turns.
-- That a command which fails says whether its change was saved, and that new questions don't keep a
-  change waiting.
+- That a command which fails says whether its change was saved.
+- That waiting commands go in the order in which they came, even if some are killed.

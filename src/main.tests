@@ -1145,6 +1145,18 @@ test "questions that waited together run side by side, and before a later change
   })
 }
 
+test "a command that waits long says so once" with scenarios {
+  with_january(() => {
+    slow_down("db/2026-01.1.batch")
+    _ = start_and_pause(Errand.correct(1).command())
+    waiting = start_command("db status")
+    expect waiting.wait_for_exit(25s) is none
+    slow_down(none)
+    expect waiting.wait_for_exit(5s) == 0
+    expect waiting.stderr() == "presum: still waiting for the commands that came earlier\n"
+  })
+}
+
 test "a question is answered in a read-only store" with scenarios {
   with_january(() => {
     before = store_files()

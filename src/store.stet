@@ -13,13 +13,10 @@ import ./names { Names }
 import ./sheets
 import ./questions { Questions }
 import ./shapes { Shape }
+import ./turns
 
 const catalog_name = "catalog"
 const questions_name = "questions"
-
-// An empty folder that a change keeps locked, and that readers only pass through. So a change waits
-// just for the readers that came before it, where it could otherwise wait forever for a gap.
-const gate_name = ".gate"
 
 // A file of reports has this after its name until a catalog that lists it is safely on the disk. So
 // a change that was never saved leaves no file under its final name.
@@ -63,7 +60,6 @@ pub type Store {
   path: Path,
   folder: io.Folder,
   lock: io.Lock,
-  gate: io.Lock?,
   catalog_bytes: List<u8>,  // As this command last read or saved them.
   pub readonly catalog: Catalog,
 }
@@ -71,7 +67,7 @@ pub type Store {
 pub fn create(home: Home, empty: Catalog) {
   io.make_folders(home.path)
   folder = home.open()
-  _lock = folder.lock()
+  _lock = turns.wait(folder, is_change: true)
   if not folder.list_names().all(name => file_trees.is_unfinished(name)) { fail Problem.not_empty }
 
   folder.save_new(catalog_name, with_checksum(empty)) catch io.Error { reason: :exists, .. } {
@@ -79,28 +75,9 @@ pub fn create(home: Home, empty: Catalog) {
   }
 }
 
-pub fn open_to_read(home: Home) -> Store {
-  folder = home.open()
-  pass_gate(folder)
-  open(home.path, folder, gate: none)
-}
+pub fn open_to_read(home: Home) -> Store { open(home, is_change: false) }
 
-// A store has no gate until its first change.
-fn pass_gate(folder: io.Folder) {
-  if folder.exists(gate_name) { _gate = folder.subfolder(gate_name).lock(shared: true) }
-}
-
-pub fn open_to_change(home: Home) -> Store {
-  folder = home.open()
-  if not folder.exists(catalog_name) { fail Problem.not_a_store }
-  if not folder.exists(gate_name) {
-    refuse_other_store(home)  // Such a folder is left just as it is.
-    folder.make_folders(gate_name, durable: false)
-  }
-
-  gate = folder.subfolder(gate_name).lock()
-  open(home.path, folder, gate)
-}
+pub fn open_to_change(home: Home) -> Store { open(home, is_change: true) }
 
 // Fails if the store has been replaced, or its catalog is older than its reports, and for nothing
 // else.
@@ -111,16 +88,17 @@ pub fn refuse_other_store(home: Home) {
   }
 }
 
-fn open(take path: Path, take folder: io.Folder, take gate: io.Lock?) -> Store {
+fn open(home: Home, is_change: Bool) -> Store {
   claim if succeeds { last Store.later_reports returned later and later.is_empty() }
 
-  lock = folder.lock(shared: gate is none)
-  catalog_bytes = read_in(folder, path, catalog_name) catch io.Error { reason: :missing, .. } {
+  folder = home.open()
+  lock = turns.wait(folder, is_change)
+  catalog_bytes = read_in(folder, home.path, catalog_name) catch io.Error { reason: :missing, .. } {
     fail Problem.not_a_store
   }
 
   saved = checked<Catalog>(catalog_bytes) else fail Problem.damaged(catalog_name)
-  opened = Store { path, folder, lock, gate, catalog_bytes, catalog: saved }
+  opened = Store { path: home.path, folder, lock, catalog_bytes, catalog: saved }
   later = opened.later_reports()
   if later.is_empty() { return opened }
   fail if opened.has_same_catalog() { Problem.older_catalog(later) } else { Problem.replaced }

@@ -18,6 +18,16 @@ expect_text() {
   grep -qF -- "$2" "$1" || { echo "expected '$2' in $1, but got: $(cat "$1")"; exit 1; }
 }
 
+# Waits until process $1 holds $2 locks. In the line, a question holds one and a change holds two.
+wait_for_place() {
+  for _ in $(seq 1000); do
+    if [ "$(grep -hs '^lock:' /proc/"$1"/fdinfo/* | wc -l)" -ge "$2" ]; then return; fi
+    sleep 0.01
+  done
+  echo "a command never began waiting"
+  exit 1
+}
+
 { echo region,district,facility; for n in $(seq 20); do echo "North,Hill,F$n"; done; } > facilities.csv
 printf 'facility,item,count\nF1,gloves,10\n' > january.csv
 
@@ -46,11 +56,26 @@ expect_text err .region.summary
 expect_exit 0 status
 expect_text out 'asked by region: 21 times'
 
-# An older backup is copied over the folder. Not even the gate is made while it's refused.
+# While the store is busy, corrections and questions line up, and one of the corrections is killed.
+exec 9< db
+flock 9
+pids=
+for n in 1 2 3 4 5 6; do
+  printf 'facility,item,count\nF1,gloves,%s\n' "$n" > "turn$n.csv"
+  "$PROGRAM" db resubmit 2026-01 "turn$n.csv" > /dev/null 9<&- & change=$!
+  wait_for_place "$change" 2
+  "$PROGRAM" db total 2026-01 --facility F1 > "seen$n" 9<&- & pids="$pids $!"
+  wait_for_place $! 1
+  if [ "$n" = 3 ]; then kill -KILL "$change"; else pids="$pids $change"; fi
+done
+exec 9<&-
+for pid in $pids; do wait "$pid"; done
+test "$(tail -qn 1 seen? | cut -d, -f5 | tr -d '\n')" = 122456
+
+# An older backup is copied over the folder. Nothing changes while it's refused.
 cp -R db backup
 expect_exit 0 seal 2026-02 --facilities facilities.csv january.csv
 cp backup/* db
-rmdir db/.gate
 cp -R db before
 expect_exit 3 summarize
 expect_text err 'the catalog is older than the reports in 2026-02.1.batch.'
