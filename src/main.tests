@@ -1458,6 +1458,16 @@ test "a report for another month or district doesn't replace the right one" with
   })
 }
 
+test "a no-break space after its heading doesn't let December's report replace January's"
+    with scenarios {
+  with_january(() => {
+    write_file("december.csv", "month\u{a0},facility,item,count\n2025-12,Ash,gloves,99\n")
+    expect run_command("db resubmit 2026-01 december.csv")
+      == failure(1, "december.csv, line 2: the month is 2025-12, but 2026-01 was expected")
+    expect totals("2026-01") == ["2026-01,27,3,2"]
+  })
+}
+
 type Label = month | region | district
 type Wording = exact | spaced | blank | spaces
 type Slip = another | loose | longer
