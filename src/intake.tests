@@ -215,3 +215,56 @@ test "formerly is read only in a corrected list" {
     message: "two columns have the same name",
   }
 }
+
+table Space   | text: Str {
+  ordinary    | " "
+  tab         | "\t"
+  no_break    | "\u{a0}"
+  thin        | "\u{2009}"
+  narrow      | "\u{202f}"
+  ideographic | "\u{3000}"
+}
+
+// What surrounds a heading. Before it, none stands for a byte-order mark.
+data Padding { before: List<Space?>, after: List<Space> }
+
+fn Padding.around(self, heading: Str) -> Text {
+  before = @before.map(space => space?.text else "\u{feff}")
+  "{before.join("")}{heading}{@after.map(space => space.text).join("")}"
+}
+
+// What a file comes to as reports, and as a corrected list.
+fn readings_of(text: Str) -> (Text, Text) {
+  var names = Names.new()
+  as_reports = reports_in([text]).join(" ") catch e { "{e.line}: {e.message}" }
+  as_list = {
+    list = read_correction(text, edit names)
+    "{list.roster.facilities.size} listed, {list.renamings.size} renamed"
+  } catch e {
+    "{e.line}: {e.message}"
+  }
+
+  (as_reports, as_list)
+}
+
+test "a file is read just the same whatever spaces and byte-order marks pad its headings" (
+  paddings: [Padding; 7],
+) {
+  plain = Column.all.map(column => column.name).join(",")
+  padded = Column.all.map(column => paddings[Int(column)].around(column.name)).join(",")
+  row = each(
+    "2026-01,North,Hill,A,Z,gloves,1",
+    "2025-12,North,Hill,A,,gloves,1",
+    "2026-01,South,Hill,A,,gloves,1",
+    "2026-01,North,Lake,A,,gloves,1",
+  )
+
+  expect readings_of("{padded}\n{row}") == readings_of("{plain}\n{row}")
+  expect readings_of("{plain}\n{row}\n{padded}") == readings_of("{plain}\n{row}\n{plain}")
+}
+
+test "a quoted heading is found after any number of byte-order marks" {
+  marks = "\u{feff}".repeat(each(0..4))
+  expect readings_of("{marks}\"month\",facility,item,count\n2025-12,A,gloves,1").0
+    == "2: the month is 2025-12, but 2026-01 was expected"
+}
