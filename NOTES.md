@@ -41,6 +41,8 @@ None.
   share a name. A file is refused if it has two of a column that's read, which includes a report's
   `month`, `region` and `district` and a corrected list's `formerly`, or if it has a second header,
   as joined files do.
+- Spaces of any kind around a heading or a cell are ignored, and so are byte-order marks before a
+  heading. So `month` with a no-break space after it is still that column.
 - Names are compared exactly, apart from spaces around them, so `ORS` and `ors` are two items. A name
   can't hold control characters or marks that change the direction of text.
 - A facility's name is unique in the country. Two regions can each have a district of the same name,

@@ -175,9 +175,9 @@ fn read_count(text: Str, line: Int) -> Count? {
 fn each_row(text: Str, required: [Column], optional: [Column], handle: fn(Row) fails Mistake) {
   {
     // A named reader would refuse any repeated name, even one that's ignored.
-    var reader = csv.reader(text, ',')
+    var reader = csv.reader(without_marks(text), ',')
     header: List<Text> = if reader.next() {
-      reader.row.map(name => name.trim().lower_ascii())
+      reader.row.map(name => heading_in(name).lower_ascii())
     } else {
       []
     }
@@ -223,6 +223,21 @@ fn csv_mistake(line: Int, kind: csv.ErrorKind) -> Mistake {
 // Files that are joined end to end keep their headers, each perhaps with a byte-order mark.
 fn is_header(row: [Text], columns: [Column]) -> Bool {
   columns.all(column => {
-    row.any(cell => cell.trim_prefix("\u{feff}").trim().equals_no_case_ascii(column.name))
+    row.any(cell => heading_in(cell).equals_no_case_ascii(column.name))
   })
+}
+
+const byte_order_mark = "\u{feff}"
+
+// A cell without the spaces around it, or the byte-order marks among those before it.
+fn heading_in(cell: Str) -> Str {
+  var heading = unicode.trim(cell)
+  while heading.starts_with(byte_order_mark) { heading = unicode.trim(without_marks(heading)) }
+  heading
+}
+
+fn without_marks(text: Str) -> Str {
+  var rest = text
+  while rest.strip_prefix(byte_order_mark) is some(after) { rest = after }
+  rest
 }

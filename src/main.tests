@@ -2391,3 +2391,30 @@ test "a file that's a link to another in the store is read" with scenarios {
     expect totals("2026-01") == ["2026-01,27,3,2"]
   })
 }
+
+test "averages allow for missing reports, which come in files with padded headings" with scenarios {
+  with_store(() => {
+    north = "{hill}\nNorth,Lake,Cedar"
+    seal_rows("2026-01", north, "Ash,gloves,10\nAsh,masks,4\nBirch,gloves,90\nCedar,gloves,5")
+    seal_rows("2026-02", north, "Ash,gloves,10")
+    seal_rows(
+      "2026-03",
+      "{north}\nNorth,Lake,Date\nEast,Bay,Elm\nEast,Bay,Fir",
+      "Ash,gloves,10\nAsh,masks,3\nBirch,gloves,90\nBirch,masks,0\nCedar,gloves,6\nElm,gloves,8",
+    )
+    expect totals("2026-01 2026-03 --average --by district --by item") == [
+      "2026-01,2026-03,East,Bay,gloves,16.00,1,1",
+      "2026-01,2026-03,East,Bay,masks,,0,2",
+      "2026-01,2026-03,North,Hill,gloves,84.00,5,1",
+      "2026-01,2026-03,North,Hill,masks,4.67,3,3",
+      "2026-01,2026-03,North,Lake,gloves,7.33,2,2",
+      "2026-01,2026-03,North,Lake,masks,,0,4",
+    ]
+
+    header = "\u{feff}\u{feff}facility,\u{3000}District,item,count\u{a0}"
+    write_file("birch.csv", "{header}\nBirch,Hill,gloves,0\n")
+    expect output("db resubmit 2026-02 birch.csv") == "2026-02: 1 report received, 1 changed\n"
+    expect totals("2026-01 2026-03 --average --by item")
+      == ["2026-01,2026-03,gloves,101.78,9,3", "2026-01,2026-03,masks,9.33,3,9"]
+  })
+}
