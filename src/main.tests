@@ -910,6 +910,18 @@ test "a change that was saved and then cut off is read, and the next one finishe
   })
 }
 
+test "a backup from after a cut-off change mends that change's damaged file" with scenarios {
+  with_january(() => {
+    _ = resubmit("Elm,gloves,5")
+    patch = store_files()["2026-01.2.patch"]
+    write_file("db/2026-01.2.patch", patch[..20])
+    write_file("db/2026-01.2.patch.pending", patch)
+    expect totals("2026-01") == ["2026-01,32,4,1"]
+    _ = output("db summarize")
+    expect read_file_bytes("db/2026-01.2.patch") == patch
+  })
+}
+
 test "an empty file with the next report's name doesn't take its place" with scenarios {
   with_january(() => {
     write_file("db/2026-01.2.patch", "")
