@@ -922,6 +922,80 @@ test "a backup from after a cut-off change mends that change's damaged file" wit
   })
 }
 
+// What each of a file's two names holds. None is a sound copy.
+data Copies { named: Harm?, pending: Harm? }
+
+fn Copies.has_sound_one(self) -> Bool { @named is none or @pending is none }
+
+fn Copies.make(self, name: Str, contents: [u8]) {
+  for (path, harm) in [("{name}", @named), ("{name}.pending", @pending)] {
+    write_file("db/{path}", contents)
+    if harm is some(done) { done.do_to(path) }
+  }
+}
+
+table Chore    | arguments: Str {
+  summarize    | "db summarize"
+  seal_other   | "db seal 2026-02 --facilities facilities.csv"
+  unseal_other | "db unseal 2025-12"
+  merge        | "db merge 2026-01"
+  relist       | "db relist 2026-01 --facilities facilities.csv"
+  resubmit     | "db resubmit 2026-01 again.csv"
+}
+
+// The files that were merged are back too, as after a cut-off merge or a restored backup.
+test "any sound copy is used and kept, and nothing is cleared away while a file has none" (
+  batch: Copies,
+  patch: Copies?,
+  chore: Chore,
+) with scenarios {
+  with_january(() => {
+    _ = output("db seal 2025-12 --facilities facilities.csv")
+    _ = output("db summarize --allowance 0")
+    _ = resubmit("Ash,gloves,1")
+    unmerged = reports_in(store_files())
+    _ = output("db merge 2026-01")
+    var needed: List<(Text, Copies)> = [("2026-01.3.batch", batch)]
+    if patch is some(copies) {
+      _ = resubmit("Elm,gloves,5")
+      needed.push(("2026-01.4.patch", copies))
+    }
+
+    (sound, answer) = (store_files(), output(every_report))
+    for (name, copies) in needed { copies.make(name, sound[name]) }
+    for (name, contents) in unmerged { write_file("db/{name}", contents) }
+    before = january_files()
+    if needed.all(((_, copies)) => copies.has_sound_one()) {
+      expect output(every_report) == answer
+      _ = output(chore.arguments)
+      expect output(every_report) == answer
+      is_merged = patch is not none and chore is :merge | :relist
+      kept = if is_merged { ["2026-01.5.batch"] } else { needed.map(((name, _)) => name) }
+      expect january_files().keys().sorted() == kept
+    } else {
+      expect run_command(every_report).exit_code == 3
+      _ = run_command(chore.arguments)
+      after = january_files()
+      for name, contents in before {
+        // A file may be given its final name, even in place of a copy that isn't sound.
+        is_mended = sound.has(name) and after.get(name) == sound[name]
+        expect is_mended
+          or after.get(name) == contents
+          or (not after.has(name) and after.get(name.trim_suffix(".pending")) == contents)
+      }
+
+      _ = output(discard_january)
+      expect january_files().is_empty()
+    }
+  })
+}
+
+fn january_files() -> Backup {
+  var files = store_files()
+  files.retain((name, _) => name.starts_with("2026-01"))
+  files
+}
+
 test "an empty file with the next report's name doesn't take its place" with scenarios {
   with_january(() => {
     write_file("db/2026-01.2.patch", "")
