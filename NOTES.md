@@ -26,6 +26,8 @@ None.
     counts a missing report as a zero, and with nothing missing it's the mean of the monthly totals.
 13. A change never harms the reports of a folder that replaces the store while it runs, within the
     limits that README.md gives.
+14. A sound copy of a file of reports is used and kept, under its own name or its pending one. No
+    change but a month's `unseal` clears away its files of reports while one that it needs has none.
 
 ## Other rules
 - The latest report is the one whose command began waiting last. Files carry no dates.
@@ -97,8 +99,7 @@ None.
 - Other people's files in the store's folder are left alone. But a file that's named exactly as the
   store names its own is taken for the store's. An unlisted `2026-01.3.batch` counts as later
   reports, unless it's empty or an exact copy of a file that was merged. A change removes those, and
-  unlisted summaries and pending files, but keeps all of a month's files of reports while its batch
-  is missing.
+  unlisted summaries and pending files, within rule 14.
 - A removed month's files neither revive it nor block the store, and a change removes them. A
   resealed month's file names go on from the last number that it had.
 - By rule 7, a file with a removed file's name counts as later reports if it reads as reports, but is

@@ -140,6 +140,10 @@ afresh, with any list and reports.
 Let commands finish before you make or restore a backup, and back up the store's folder as a whole. A
 backup that's made during a change can lack a file that it needs, with no warning.
 
+To mend a damaged file of reports, copy it back from a backup. A sound copy is used even if its name
+ends in `.pending`, and the next change puts it in the damaged one's place. While a file that a month
+needs has no sound copy, none of the month's files of reports is cleared away, except by its `unseal`.
+
 If you put back an older `catalog`, or copy an older backup over the folder, and later reports are
 still there, every command exits with 3, changes nothing and names their files. Put the right catalog
 back, or move those files out of the folder to accept the older state. If the month has been merged,
@@ -239,6 +243,8 @@ and that a summary has its recorded size and checksum before it's written.
 - That the plan is the greedy one, with ties to the newer month, against a slow search.
 - That a file which is damaged, emptied or lost gives no wrong total, and that each summary whose
   batch is sound is built again.
+- That a sound copy is used and kept under either name, and that a month which lacks one keeps its
+  other files.
 - That an older catalog is noticed, over generated histories of changes and restored backups, and
   that a store from an earlier version still opens.
 - That a folder which is moved, linked or copied into the store's place during a change keeps its

@@ -29,9 +29,12 @@ pub data Month {
   merged: List<StoredFile> = [],   // The earlier files of reports that went into the batch.
 }
 
+// The files of reports that the month's totals need.
+pub fn Month.files(self) -> List<StoredFile> { [@batch] + @patches }
+
 // There's one for each revision since the month was sealed, unless it was merged before `merged`
 // was kept.
-pub fn Month.history(self) -> List<StoredFile> { @merged + [@batch] + @patches }
+pub fn Month.history(self) -> List<StoredFile> { @merged + @files() }
 
 pub fn Month.history_begins_after(self, revision: Int) -> Bool {
   revision <= @revision - @history().size
@@ -187,15 +190,11 @@ pub fn Catalog.smallest_summary(self, month: YearMonth, needed: Shape) -> Summar
 pub fn Catalog.summary_bytes(self) -> Int { @summaries.sum(summary => Int(summary.file.size)) }
 
 pub fn Catalog.file_names(self) -> Set<Text> {
-  @report_names().union(Set.of(@summaries.map(summary => summary.file.name)))
+  Set.of(@reports().map(file => file.name) + @summaries.map(summary => summary.file.name))
 }
 
-pub fn Catalog.report_names(self) -> Set<Text> {
-  var names = Set<Text>()
-  for _, month in @months {
-    names.add(month.batch.name)
-    for patch in month.patches { names.add(patch.name) }
-  }
-
-  names
+pub fn Catalog.reports(self) -> List<StoredFile> {
+  var files = List<StoredFile>()
+  for _, month in @months { files.append(month.files()) }
+  files
 }

@@ -180,8 +180,18 @@ pub fn Store.read(self, file: StoredFile) -> List<u8> {
   fail Problem.damaged(file.name)
 }
 
+// A backup can bring back a sound pending copy of a file that has since been damaged.
 fn Store.sound_copy(self, file: StoredFile) -> List<u8>? {
-  contents = try (@read_if_present(file.name) else @read_if_present(file.name + pending_suffix))
+  pending = file.name + pending_suffix
+  named = @read_if_sound(file, file.name) catch problem {
+    return @read_if_sound(file, pending) else fail problem
+  }
+
+  named else @read_if_sound(file, pending)
+}
+
+fn Store.read_if_sound(self, file: StoredFile, name: Str) -> List<u8>? {
+  contents = try @read_if_present(name)
   if file.matches(contents) { contents } else { none }
 }
 
@@ -197,13 +207,15 @@ pub fn Store.read_cells(self, file: StoredFile, edit names: Names) -> List<Cell>
 }
 
 // A file that can't be read, for whatever reason, is of no more use than a damaged one.
-pub fn Store.has_intact(self, file: StoredFile) -> Bool {
-  (@sound_copy(file) catch _ { none }) is not none
+fn Store.is_sound(self, file: StoredFile, name: Str) -> Bool {
+  (@read_if_sound(file, name) catch _ { none }) is not none
 }
+
+pub fn Store.has_intact(self, file: StoredFile) -> Bool { @is_sound(file, file.name) }
 
 // Describes each of a month's files of reports that can be read, but isn't as it was written.
 pub fn Store.damaged_copies(self, stored: catalog.Month) -> List<StoredFile> {
-  ([stored.batch] + stored.patches).filter_map(file => {
+  stored.files().filter_map(file => {
     contents = @read_file(file.name) catch _ { return none }
     if file.matches(contents) { none } else { StoredFile.of(file.name, contents) }
   })
@@ -213,7 +225,7 @@ pub fn Store.damaged_copies(self, stored: catalog.Month) -> List<StoredFile> {
 pub fn Store.write_cells(self, take name: Text, all: [Cell], names: Names) -> StoredFile {
   contents = sheets.encode(all, names)
 
-  // Anything that had the final name would be read in place of this file.
+  // Anything that had the final name would be in this file's way.
   is_taken = @folder.exists(name)
   @refuse_if_replaced()
   if is_taken { @folder.remove(name, durable: false) }
@@ -233,10 +245,9 @@ pub fn Store.write_summary(self, summary: Summary, contents: [u8]) {
 // Summaries that `next` drops are removed before it's saved, so that those on the disk are within
 // the allowance at every moment.
 pub fn Store.commit(edit self, take next: Catalog) {
-  @remove_unlisted(
-    next,
-    name => catalog.parse_name(name)?.kind is some(:summary(_)) or file_trees.is_unfinished(name),
-  )
+  @remove_all(@unlisted(next).filter(name => {
+    catalog.parse_name(name)?.kind is some(:summary(_)) or file_trees.is_unfinished(name)
+  }))
 
   // A save can fail after the new file has taken the old one's place.
   contents = with_checksum(next)
@@ -265,16 +276,20 @@ fn Store.save_catalog(self, contents: [u8]) {
   @folder.sync() catch e { fail @folder.error(catalog_name, e.reason) }
 }
 
-// Gives the listed files their final names, including any that an earlier change didn't get to.
+// Gives the listed files their final names, including any that an earlier change didn't get to. A
+// copy that has that name already is only replaced by a better one.
 pub fn Store.confirm_reports(self) {
   {
-    listed = @catalog.report_names()
-    present = @folder.list_names()
-    for pending in present {
-      name = pending.strip_suffix(pending_suffix) else continue
-      if listed.has(name) and not present.has(name) {
+    present = Set.of(@folder.list_names())
+    for file in @catalog.reports() {
+      pending = file.name + pending_suffix
+      if not present.has(pending) { continue }
+      if not present.has(file.name) {
         @refuse_if_replaced()
-        @folder.rename_new(pending, name)
+        @folder.rename_new(pending, file.name)
+      } else if not @has_intact(file) and @is_sound(file, pending) {
+        @refuse_if_replaced()
+        @folder.rename(pending, file.name)
       }
     }
   } catch io.Error(e) {
@@ -285,23 +300,33 @@ pub fn Store.confirm_reports(self) {
 // Call this only after a commit, when the catalog that has dropped them is safely on the disk, and
 // once the files that it lists have their final names.
 pub fn Store.remove_old_reports(self) {
-  @remove_unlisted(@catalog, name => @is_spare_report(name)) catch io.Error(e) {
-    fail Problem.disk(e)
-  }
+  @remove_all(@spare_reports()) catch io.Error(e) { fail Problem.disk(e) }
 }
 
 // In a store that has opened, unlisted reports are pending, merged or removed. They stay while a
-// sealed month's batch is missing, as they may be all that's left of it.
-fn Store.is_spare_report(self, unlisted: Str) -> Bool {
-  parts = catalog.parse_report_name(unlisted.trim_suffix(pending_suffix)) else return false
-  stored = @catalog.months.get(parts.month) else return true
-  @folder.exists(stored.batch.name)
+// file that their month needs isn't sound, as they may be all that's left of it.
+fn Store.spare_reports(self) -> List<Text> {
+  by_month = @unlisted(@catalog).group_by(name => {
+    catalog.parse_report_name(name.trim_suffix(pending_suffix))?.month
+  })
+
+  var spare = List<Text>()
+  for found, names in by_month {
+    month = found else continue
+    needed = @catalog.months.get(month)?.files() else []
+    if needed.all(file => @has_intact(file)) { spare.extend(names) }
+  }
+
+  spare
 }
 
-// The names are chosen first, so that none is of a file which has come since the store was checked.
-fn Store.remove_unlisted(self, listing: Catalog, may_remove: fn(Str) -> Bool fails io.Error) {
+fn Store.unlisted(self, listing: Catalog) -> List<Text> {
   listed = listing.file_names()
-  unwanted = @folder.list_names().filter(name => not listed.has(name) and may_remove(name))
+  @folder.list_names().filter(name => not listed.has(name))
+}
+
+// The store is checked after the names were chosen, so none is of a file that a copy has added.
+fn Store.remove_all(self, unwanted: [Text]) {
   if unwanted.is_empty() { return }
 
   @refuse_if_replaced()
