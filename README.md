@@ -173,11 +173,12 @@ If the store is replaced while a change runs, the change either goes wholly into
 began in, or exits with 3 and says that the store was replaced. Run it again then.
 - A folder that's moved into the store's place, or that a link is pointed at, isn't touched. The old
   folder has all of the change or none of it.
-- A copy over the folder is noticed by its catalog, or by reports that the store doesn't know. A change
-  looks for those just before it writes or removes reports, and just before it saves its catalog. But
-  a copy takes no lock. What lands between a look and that step can be overwritten or removed, and a
-  copy that's still going on when the change ends can undo it. So keep the copy's source, and if the
-  two overlapped, copy it again before you run the change again.
+- A change whose turn comes after a copy over the folder is made to what was copied. One that's under
+  way notices the copy by its catalog, or by reports that the store doesn't know. It looks just before
+  it writes or removes reports, just before it saves its catalog, and at its end.
+- A copy takes no lock, so what lands between a look and the next step can be overwritten or removed.
+  A copy that's still going on can also make a file seem damaged, or undo a change that has succeeded.
+  So keep the copy's source. If the two overlapped, copy it again, and then run the change again.
 
 A store from an earlier version opens as it is. Once this one has changed it, the earlier version
 may call its catalog damaged.

@@ -1,5 +1,9 @@
 # Reviews
 
+Of the bugs below, two are still open: the first review's 3 (a sound row is refused as a second
+header) and the second's 4 (a cut-off `init` can't be run again). The others have been fixed, and so
+have two of the points for the owner: low averages, and a cut-off `merge` that deleted sound files.
+
 ## 2027-01-08, at 9800b89
 
 ### What I tried

@@ -1,9 +1,7 @@
-// Lets commands use a folder in the order in which they began waiting, which its lock alone
-// doesn't.
+// Lets commands use a folder in the order in which they began waiting, as its lock alone doesn't.
 //
 // A command holds its place in the line by a shared lock on that byte of the folder. So the line
-// needs no file and no right to write, and the system gives up the place of a command that's
-// killed.
+// needs no file and no right to write, and the system gives up a killed command's place.
 import io
 import system { Disk }
 import tasks
