@@ -495,7 +495,6 @@ pub proof fn missing_report_is_not_a_zero(
   claim fills_gaps_within(average, months, low, high)
 
   sum_is_within(months, average.key, low, high)
-  counts_over_months(months, average.key)
   if average.hundredths is some(hundredths) {
     rounding_keeps_bounds(
       Int(hundredths),
@@ -522,10 +521,6 @@ proof fn rounding_keeps_bounds(
   require is_rounded(hundredths, used * due, reported * months)
 
   claim 200 * low * due - months < 2 * hundredths * months <= 200 * high * due + months
-
-  prove low * reported * due <= used * due <= high * reported * due
-  prove (200 * low * due - months) * reported < 2 * hundredths * months * reported
-  prove 2 * hundredths * months * reported <= (200 * high * due + months) * reported
 }
 
 // With nothing missing, an average is the mean of the monthly totals that aren't blank.
@@ -560,9 +555,6 @@ proof fn factor_cancels(hundredths: Int, amount: Int, divisor: Int, factor: Int)
   require factor > 0 and is_rounded(hundredths, amount * factor, factor * divisor)
 
   claim is_rounded(hundredths, amount, divisor)
-
-  spec error = 2 * (hundredths * divisor - 100 * amount)
-  prove -divisor * factor < error * factor <= divisor * factor
 }
 
 // Whether each report that came in for a line has a count from `low` to `high`.
