@@ -922,6 +922,20 @@ test "a backup from after a cut-off change mends that change's damaged file" wit
   })
 }
 
+test "whatever fails, a month is merged from the pending copy of a damaged file" with scenarios {
+  with_january(() => {
+    _ = resubmit("Elm,gloves,5")
+    Copies { named: :flipped, pending: none }.make(
+      "2026-01.2.patch",
+      store_files()["2026-01.2.patch"],
+    )
+    simulate(() => { _ = run_command("db merge 2026-01") })
+    expect totals("2026-01") == ["2026-01,32,4,1"]
+    _ = output("db merge 2026-01")
+    expect reports_in(store_files()).map(((name, _)) => name) == ["2026-01.3.batch"]
+  })
+}
+
 // What each of a file's two names holds. None is a sound copy.
 data Copies { named: Harm?, pending: Harm? }
 

@@ -207,11 +207,9 @@ pub fn Store.read_cells(self, file: StoredFile, edit names: Names) -> List<Cell>
 }
 
 // A file that can't be read, for whatever reason, is of no more use than a damaged one.
-fn Store.is_sound(self, file: StoredFile, name: Str) -> Bool {
-  (@read_if_sound(file, name) catch _ { none }) is not none
+pub fn Store.has_intact(self, file: StoredFile) -> Bool {
+  (@read_if_sound(file, file.name) catch _ { none }) is not none
 }
-
-pub fn Store.has_intact(self, file: StoredFile) -> Bool { @is_sound(file, file.name) }
 
 // Describes each of a month's files of reports that can be read, but isn't as it was written.
 pub fn Store.damaged_copies(self, stored: catalog.Month) -> List<StoredFile> {
@@ -245,6 +243,7 @@ pub fn Store.write_summary(self, summary: Summary, contents: [u8]) {
 // Summaries that `next` drops are removed before it's saved, so that those on the disk are within
 // the allowance at every moment.
 pub fn Store.commit(edit self, take next: Catalog) {
+  @mend_reports(next)
   @remove_all(@unlisted(next).filter(name => {
     catalog.parse_name(name)?.kind is some(:summary(_)) or file_trees.is_unfinished(name)
   }))
@@ -276,25 +275,40 @@ fn Store.save_catalog(self, contents: [u8]) {
   @folder.sync() catch e { fail @folder.error(catalog_name, e.reason) }
 }
 
-// Gives the listed files their final names, including any that an earlier change didn't get to. A
-// copy that has that name already is only replaced by a better one.
+// Puts sound pending copies in the place of damaged files. That has to be done before `next` merges
+// one, since the damaged file would then be taken for later reports.
+fn Store.mend_reports(self, next: Catalog) {
+  for file in @pending_reports() {
+    if not @folder.exists(file.name) or @has_intact(file) { continue }
+    pending = file.name + pending_suffix
+    contents = @read_if_sound(file, pending) catch problem {
+      if next.months.any((_, stored) => stored.merged.has(file)) { fail problem }
+      none
+    }
+
+    if contents is none { continue }
+    @refuse_if_replaced()
+    @folder.rename(pending, file.name)
+  }
+}
+
+// Gives the listed files their final names, including any that an earlier change didn't get to.
 pub fn Store.confirm_reports(self) {
   {
-    present = Set.of(@folder.list_names())
-    for file in @catalog.reports() {
-      pending = file.name + pending_suffix
-      if not present.has(pending) { continue }
-      if not present.has(file.name) {
-        @refuse_if_replaced()
-        @folder.rename_new(pending, file.name)
-      } else if not @has_intact(file) and @is_sound(file, pending) {
-        @refuse_if_replaced()
-        @folder.rename(pending, file.name)
-      }
+    for file in @pending_reports() {
+      if @folder.exists(file.name) { continue }
+      @refuse_if_replaced()
+      @folder.rename_new(file.name + pending_suffix, file.name)
     }
   } catch io.Error(e) {
     fail Problem.disk(e)
   }
+}
+
+// The listed files that have a pending copy.
+fn Store.pending_reports(self) -> List<StoredFile> {
+  present = Set.of(@folder.list_names())
+  @catalog.reports().filter(file => present.has(file.name + pending_suffix))
 }
 
 // Call this only after a commit, when the catalog that has dropped them is safely on the disk, and
