@@ -467,13 +467,17 @@ fn files_read(question: Str) -> List<Text> {
 
 fn with_summaries(scene: fn()) {
   with_january(() => {
-    // If both were asked equally often, one summary by district and item would be the best buy.
-    for _ in 0..10 { _ = totals("2026-01 --by district") }
-    _ = totals("2026-01 --by region --by item")
-    _ = output("db summarize")
-    expect summaries() == ["2026-01 summary by district", "2026-01 summary by region-item"]
+    build_two_summaries()
     scene()
   })
+}
+
+fn build_two_summaries() {
+  // If both were asked equally often, one summary by district and item would be the best buy.
+  for _ in 0..10 { _ = totals("2026-01 --by district") }
+  _ = totals("2026-01 --by region --by item")
+  _ = output("db summarize")
+  expect summaries() == ["2026-01 summary by district", "2026-01 summary by region-item"]
 }
 
 test "a question reads the smallest summary that retains what it needs" with scenarios {
@@ -827,7 +831,8 @@ test "every combination of picks matches the model over a range, from batches an
   })
 }
 
-table Action     | arguments: Str {
+// The commands that tests try in turn. `with_busy_store` has the files that they name.
+table Action     | command: Str {
   seal           | "db seal 2026-02 --facilities facilities.csv january.csv"
   resubmit       | "db resubmit 2026-01 late.csv"
   resubmit_other | "db resubmit 2026-01 later.csv"
@@ -837,11 +842,13 @@ table Action     | arguments: Str {
   shrink         | "db summarize --allowance 100"
   total          | "db total 2026-01 --by district"
   average        | "db total 2026-01 --by district --average"
+  status         | "db status"
 }
 
-// A store with summaries, and with differences that haven't been merged.
-fn with_busy_store(scene: fn()) {
-  with_summaries(() => {
+// January has differences that haven't been merged, and every Action is ready to run.
+fn with_busy_store(has_summaries: Bool = true, scene: fn()) {
+  with_january(() => {
+    if has_summaries { build_two_summaries() }
     _ = resubmit("Ash,gloves,1")
     write_file("late.csv", "facility,item,count\nElm,masks,5\nBirch,gloves,2")
     write_file("later.csv", "facility,item,count\nElm,gloves,8")
@@ -877,7 +884,7 @@ test "no command touches a file or a folder that only looks like the store's" wi
   with_busy_store(() => {
     paths = look_alike_names().map(name => "db/{name}{inside}")
     for path in paths { write_file(path, "mine") }
-    _ = output(action.arguments)
+    _ = output(action.command)
     expect paths.first_where(path => read_file_bytes(path) != "mine".bytes) is none
   })
 }
@@ -948,21 +955,20 @@ fn Copies.make(self, name: Str, contents: [u8]) {
   }
 }
 
-table Chore    | arguments: Str {
-  summarize    | "db summarize"
-  seal_other   | "db seal 2026-02 --facilities facilities.csv"
-  unseal_other | "db unseal 2025-12"
-  merge        | "db merge 2026-01"
-  relist       | "db relist 2026-01 --facilities facilities.csv"
-  resubmit     | "db resubmit 2026-01 again.csv"
-}
-
 // The files that were merged are back too, as after a cut-off merge or a restored backup.
 test "any sound copy is used and kept, and nothing is cleared away while a file has none" (
   batch: Copies,
   patch: Copies?,
-  chore: Chore,
 ) with scenarios {
+  (change, merges) = each(
+    ("db summarize", false),
+    ("db unseal 2025-12", false),
+    (Action.seal.command, false),
+    (Action.resubmit.command, false),
+    (Action.merge.command, true),
+    (Action.relist.command, true),
+  )
+
   with_january(() => {
     _ = output("db seal 2025-12 --facilities facilities.csv")
     _ = output("db summarize --allowance 0")
@@ -975,20 +981,24 @@ test "any sound copy is used and kept, and nothing is cleared away while a file 
       needed.push(("2026-01.4.patch", copies))
     }
 
+    // None of the changes alters January's reports or its list.
+    write_file("late.csv", "facility,item,count\nAsh,gloves,1")
+    write_file("right.csv", facilities)
+
     (sound, answer) = (store_files(), output(every_report))
     for (name, copies) in needed { copies.make(name, sound[name]) }
     for (name, contents) in unmerged { write_file("db/{name}", contents) }
     before = january_files()
     if needed.all(((_, copies)) => copies.has_sound_one()) {
       expect output(every_report) == answer
-      _ = output(chore.arguments)
+      _ = output(change)
       expect output(every_report) == answer
-      is_merged = patch is not none and chore is :merge | :relist
+      is_merged = patch is not none and merges
       kept = if is_merged { ["2026-01.5.batch"] } else { needed.map(((name, _)) => name) }
       expect january_files().keys().sorted() == kept
     } else {
       expect run_command(every_report).exit_code == 3
-      _ = run_command(chore.arguments)
+      _ = run_command(change)
       after = january_files()
       for name, contents in before {
         // A file may be given its final name, even in place of a copy that isn't sound.
@@ -1018,17 +1028,17 @@ test "an empty file with the next report's name doesn't take its place" with sce
   })
 }
 
-test "two commands at once act as if one ran after the other" (first: Action, second: Action)
-    with scenarios {
+test "two commands at once act as if one ran after the other" with scenarios {
   set_time_limit(120s)
-  with_busy_store(() => check_concurrent(first.arguments, second.arguments))
+  (first, second) = (each(Action.all), each(Action.all))
+  with_busy_store(() => check_concurrent(first.command, second.command))
 }
 
 test "whatever fails, a change is made completely or not at all" with scenarios {
   set_time_limit(120s)
   action = each(Action.seal, :resubmit, :merge, :relist, :unseal, :shrink)
   reads: List<Text> = [every_report, "db total 2026-02 --by facility --by item"]
-  with_busy_store(() => check_all_or_nothing(action.arguments, reads: reads, ignored_files: [
+  with_busy_store(() => check_all_or_nothing(action.command, reads: reads, ignored_files: [
     "db/questions",
   ]))
 }
@@ -1041,7 +1051,7 @@ test "wherever the disk fails, a command says truly whether its change was saved
   with_busy_store(() => {
     before = output("db status")
     main_host().edit_disk(disk => { disk.failing_changes = [failing_step] })
-    outcome = run_command(action.arguments)
+    outcome = run_command(action.command)
     has_failed = main_host().edit_disk(disk => replace(edit disk.failing_changes, []).is_empty())
     expect failing_step < most_steps or not has_failed
 
@@ -1066,7 +1076,7 @@ test "whatever fails, summaries agree with the batch and keep to the allowance" 
     // There's room for one of the two summaries, so the commands have to swap them.
     _ = output("db summarize --allowance 150")
     for _ in 0..30 { _ = totals("2026-01 --by region --by item") }
-    simulate(() => { _ = run_command(action.arguments) })
+    simulate(() => { _ = run_command(action.command) })
 
     allowance = if output("db status").contains("of 100 bytes") { 100 } else { 150 }
     expect summary_bytes_on_disk() <= allowance
@@ -1142,7 +1152,7 @@ test "readers share the store, but every change goes before those that come afte
     slow = start_and_pause("db total 2025-12")
     expect start_and_pause(reader).exit_code() == 0
 
-    waiting = start_and_pause(change.arguments)
+    waiting = start_and_pause(change.command)
     later = start_and_pause(reader)
     expect later.exit_code() is none
     slow_down(none)
@@ -1167,23 +1177,17 @@ test "a correction isn't overwritten by the report that was waiting before it" w
   })
 }
 
-type Errand = correct(count: u8) | merge | total | average | status
+data Waiter {
+  action: Action,
+  gloves: u8,       // What Ash reports, if the action is a resubmission.
+  is_killed: Bool,  // Whether it's killed while it waits, once the next one has begun waiting.
+} where action is :resubmit | :merge | :total | :average | :status
 
-fn Errand.command(self) -> Text {
-  match self {
-    :correct(count) => {
-      write_file("ash{count}.csv", "facility,item,count\nAsh,gloves,{count}")
-      "db resubmit 2026-01 ash{count}.csv"
-    }
-    :merge => "db merge 2026-01"
-    :total => "db total 2026-01"
-    :average => "db total 2026-01 --average"
-    :status => "db status"
-  }
+// A command reads its file before it begins waiting, so the next one can write over it.
+fn Waiter.command(self) -> Str {
+  write_file("late.csv", "facility,item,count\nAsh,gloves,{@gloves}")
+  @action.command
 }
-
-// `is_killed` says whether it's killed while it waits, once the next one has begun waiting.
-data Waiter { errand: Errand, is_killed: Bool }
 
 type Waiters = List<Waiter> where it.size <= 8
 
@@ -1201,12 +1205,12 @@ test "commands that wait act as if they ran in the order they came, less any tha
     _ = output("db summarize --allowance 0")
     backup = store_files()
     slow_down("db/2026-01.1.batch")
-    opening: List<Errand> = if is_behind_a_question { [:total, :correct(1)] } else { [:correct(1)] }
-    line = opening.map(errand => Waiter { errand, is_killed: false }) + waiters
+    opening: List<Action> = if is_behind_a_question { [:total, :resubmit] } else { [:resubmit] }
+    line = opening.map(action => Waiter { action, gloves: 1, is_killed: false }) + waiters
 
     var processes = List<scenarios.HostProcess>()
     for at, waiter in line {
-      processes.push(start_and_pause(waiter.errand.command()))
+      processes.push(start_and_pause(waiter.command()))
       if at > 0 and line[at - 1].is_killed { processes[at - 1].signal(:kill) }
     }
 
@@ -1222,7 +1226,7 @@ test "commands that wait act as if they ran in the order they came, less any tha
       if waiter.is_killed { continue }
       expect processes[at].exit_code() == 0
       expect without_question_counts(processes[at].stdout())
-        == without_question_counts(output(waiter.errand.command()))
+        == without_question_counts(output(waiter.command()))
     }
 
     expect output(every_report) == ending
@@ -1232,11 +1236,13 @@ test "commands that wait act as if they ran in the order they came, less any tha
 test "questions that waited together run side by side, and before a later change" with scenarios {
   with_january(() => {
     _ = output("db seal 2025-12 --facilities facilities.csv")
+    write_file("late.csv", "facility,item,count\nAsh,gloves,1")
+    write_file("later.csv", "facility,item,count\nAsh,gloves,2")
     slow_down("db/2026-01.1.batch")
-    first = start_and_pause(Errand.correct(1).command())
+    first = start_and_pause(Action.resubmit.command)
     slow = start_and_pause("db total 2025-12")
     quick = start_and_pause("db total 2026-01")
-    last = start_and_pause(Errand.correct(2).command())
+    last = start_and_pause(Action.resubmit_other.command)
     slow_down("db/2025-12.1.batch")
     for process in [first, quick] { expect process.wait_for_exit(5s) == 0 }
     expect quick.stdout().ends_with("2026-01,14,3,2\n") and last.wait_for_exit(1s) is none
@@ -1247,8 +1253,9 @@ test "questions that waited together run side by side, and before a later change
 
 test "a command that waits long says so once" with scenarios {
   with_january(() => {
+    write_file("late.csv", "facility,item,count\nAsh,gloves,1")
     slow_down("db/2026-01.1.batch")
-    _ = start_and_pause(Errand.correct(1).command())
+    _ = start_and_pause(Action.resubmit.command)
     waiting = start_command("db status")
     expect waiting.wait_for_exit(25s) is none
     slow_down(none)
@@ -1305,7 +1312,7 @@ test "an older catalog gives no total, until the later reports are moved out" wi
   with_january(() => {
     backup = store_files()
     _ = resubmit("Cedar,gloves,5")
-    _ = output(Action.seal.arguments)
+    _ = output(Action.seal.command)
     restore(backup, :catalog_alone)
     later: List<Text> = ["2026-01.2.patch", "2026-02.1.batch"]
     expect run_command("db total 2026-01") == older_catalog(later)
@@ -1466,9 +1473,9 @@ test "a backup made after any failure doesn't hide the change once it has succee
 
   with_busy_store(() => {
     before = output("db status")
-    simulate(() => { _ = run_command(action.arguments) })
+    simulate(() => { _ = run_command(action.command) })
     (backup, was_saved) = (store_files(), output("db status") != before)
-    _ = output(action.arguments)
+    _ = output(action.command)
     answers = every_total()
 
     restore(backup, :whole_backup)
@@ -2340,7 +2347,7 @@ test "a store that's put in place during a resubmission keeps its February" with
   with_busy_store(() => {
     prepare_replacement(how, [new_february])
     slow_down("db/2026-01.1.batch")
-    change = start_and_pause(Action.resubmit.arguments)
+    change = start_and_pause(Action.resubmit.command)
     _ = how.carry_out()
     slow_down(none)
     exit_code = change.wait_for_exit(5s)
@@ -2370,7 +2377,7 @@ test "a change that's still reading leaves whatever takes the store's place as i
     prepare_replacement(how, difference)
     expected = store_files("new")
     slow_down("db/2026-01.1.batch")
-    change = start_and_pause(action.arguments)
+    change = start_and_pause(action.command)
     folder = how.carry_out()
     slow_down(none)
     expect change.wait_for_exit(5s) == 3 and change.stderr() == store_replaced().stderr
@@ -2383,7 +2390,7 @@ test "a copy that has yet to reach the catalog stops a change too" with scenario
   with_busy_store(() => {
     prepare_replacement(:copied, new_reports)
     slow_down("db/2026-01.1.batch")
-    change = start_and_pause(Action.merge.arguments)
+    change = start_and_pause(Action.merge.command)
     name = each("2025-12.1.batch", "2026-01.3.patch")
     write_file("db/{name}", store_files("new")[name])
     before = store_files()
@@ -2402,31 +2409,22 @@ fn replace_during(command: Str, step: Int, how: Replacement) -> (CommandResult, 
 // No change in these tests has this many file operations. It has begun once it has made the first.
 const most_operations = 150
 
-fn with_patched_january(scene: fn()) {
-  with_january(() => {
-    _ = resubmit("Ash,gloves,1")
-    write_file("late.csv", "facility,item,count\nElm,masks,5")
-    write_file("later.csv", "facility,item,count\nElm,gloves,8")
-    scene()
-  })
-}
-
 test "whenever the folder is swapped, the new one is untouched and the old one is whole"
     with scenarios {
   set_time_limit(120s)
   action = each(Action.seal, :resubmit, :merge, :unseal)
   how = each(Replacement.renamed, :linked)
   step = each(2..=most_operations)
-  with_patched_january(() => {
+  with_busy_store(has_summaries: false, () => {
     prepare_replacement(how, new_reports)
     (before, expected) = (output("db status"), store_files("new"))
-    (outcome, replaced) = replace_during(action.arguments, step, how)
+    (outcome, replaced) = replace_during(action.command, step, how)
     folder = replaced else return
     expect step < most_operations and store_files(folder) == expected
 
     status = output("old status")
     expect outcome == store_replaced() or (outcome.exit_code == 0 and status != before)
-    _ = output(action.arguments.replace("db ", "old "))
+    _ = output(action.command.replace("db ", "old "))
     expect status == before or status == output("old status")
   })
 }
@@ -2435,17 +2433,17 @@ test "whenever a copy is made over the folder, the reports that it brings stay" 
   set_time_limit(120s)
   action = each(Action.seal, :resubmit, :merge, :unseal)
   step = each(1..=most_operations)
-  with_patched_january(() => {
+  with_busy_store(has_summaries: false, () => {
     prepare_replacement(:copied, new_reports)
     brought = reports_in(store_files("new")).difference(reports_in(store_files()))
-    (outcome, replaced) = replace_during(action.arguments, step, :copied)
+    (outcome, replaced) = replace_during(action.command, step, :copied)
     if replaced is none { return }
     expect step < most_operations
     expect outcome == store_replaced() or outcome.exit_code == 0
 
     // If the change's turn came after the copy, it's made to the new store.
     files = store_files()
-    _ = output("new{action.arguments.trim_prefix("db")}")
+    _ = output("new{action.command.trim_prefix("db")}")
     if outcome.exit_code == 0 and files["catalog"] == store_files("new")["catalog"] {
       expect reports_in(files) == reports_in(store_files("new"))
     } else {
