@@ -101,7 +101,7 @@ test "sealing again is refused if one count or one place differs" with scenarios
 
 test "a mistake in any file seals nothing" with scenarios {
   with_store(() => {
-    write_file("late.csv", "facility,item,count\nElm,gloves,3\nFir,gloves,1\n")
+    write_reports("late.csv", "Elm,gloves,3\nFir,gloves,1\n")
     expect run_command("{seal_january} late.csv")
       == failure(1, "late.csv, line 3: facility Fir isn't on this month's list")
     expect run_command("{seal_january} lost.csv") == failure(1, "lost.csv: no such file or folder")
@@ -164,7 +164,7 @@ test "a reported zero is 0, and a missing report is blank" with scenarios {
 
 test "each month has its own list of facilities" with scenarios {
   with_january(() => {
-    write_file("moved.csv", "region,district,facility\nSouth,Hill,Ash\nNorth,Hill,Fir\n")
+    write_file("moved.csv", "{list_header}\nSouth,Hill,Ash\nNorth,Hill,Fir\n")
     _ = output("db seal 2026-02 --facilities moved.csv")
     expect totals("2026-01 2026-02 --district Hill")
       == ["2026-01,North,Hill,20,2,0", "2026-02,North,Hill,,0,1", "2026-02,South,Hill,,0,1"]
@@ -194,7 +194,7 @@ test "an option that takes one value can't be given two" with scenarios {
   )
 
   with_january(() => {
-    write_file("west.csv", "region,district,facility\nWest,Dune,Fir")
+    write_file("west.csv", "{list_header}\nWest,Dune,Fir")
     status = output("db status")
     expect run_command("{command} {option} {first} {option} {second}")
       == failure(2, "{option} was given twice (see --help)")
@@ -204,7 +204,7 @@ test "an option that takes one value can't be given two" with scenarios {
 
 test "names are compared exactly, apart from spaces around them" with scenarios {
   with_january(() => {
-    _ = resubmit("Ash,ors,1\nAsh, ORS ,2\nBirch,ORS,3")
+    _ = send("2026-01", "Ash,ors,1\nAsh, ORS ,2\nBirch,ORS,3")
     expect totals("2026-01 --by item")
       == ["2026-01,ORS,5,2,3", "2026-01,gloves,7,1,4", "2026-01,ors,1,1,4"]
     expect totals(`2026-01 --region " North" --district "Hill " --facility " Ash " --item " ORS"`)
@@ -214,7 +214,7 @@ test "names are compared exactly, apart from spaces around them" with scenarios 
 
 test "items are listed by name, whichever file they came from" with scenarios {
   with_january(() => {
-    _ = resubmit("Cedar,soap,1\nCedar,bandages,2")
+    _ = send("2026-01", "Cedar,soap,1\nCedar,bandages,2")
     expect totals("2026-01 --by item").map(line => copy line.split(',').list()[1])
       == ["bandages", "gloves", "masks", "soap"]
   })
@@ -222,8 +222,7 @@ test "items are listed by name, whichever file they came from" with scenarios {
 
 test "an item's name can't run as a formula" with scenarios {
   with_store(() => {
-    write_file("january.csv", "facility,item,count\nAsh,=1+1,2\n")
-    _ = output(seal_january)
+    _ = send("2026-01", "Ash,=1+1,2", seal_with: facilities)
     expect csv.rows(output("db total 2026-01 --by item"), ',')[1][1] == "'=1+1"
   })
 }
@@ -236,19 +235,35 @@ test "a damaged batch gives no total" (position: u16) with scenarios {
   })
 }
 
-fn resubmit(rows: Str) -> Text {
-  write_file("again.csv", "facility,item,count\n{rows}")
-  output("db resubmit 2026-01 again.csv")
+const list_header = "region,district,facility"
+const report_header = "facility,item,count"
+
+fn write_reports(path: Str, rows: Str, header: Str = report_header) {
+  write_file(path, "{header}\n{rows}")
+}
+
+// Writes these rows to sent.csv, and returns the command that resubmits them. Given a list of
+// facilities, the command seals the month with them instead.
+fn sending(month: Str, rows: Str, seal_with: Text? = none, header: Str = report_header) -> Text {
+  write_reports("sent.csv", rows, header)
+  list = seal_with else return "db resubmit {month} sent.csv"
+  write_file("list.csv", list)
+  "db seal {month} --facilities list.csv sent.csv"
+}
+
+// Runs that command, which has to succeed.
+fn send(month: Str, rows: Str, seal_with: Text? = none, header: Str = report_header) -> Text {
+  output(sending(month, rows, seal_with, header))
 }
 
 test "a resubmission replaces a facility's whole report, and not the batch" with scenarios {
   with_january(() => {
     batch = read_file_bytes("db/2026-01.1.batch")
-    expect resubmit("Ash,gloves,12\nAsh,soap,1\nDate,gloves,7")
+    expect send("2026-01", "Ash,gloves,12\nAsh,soap,1\nDate,gloves,7")
       == "2026-01: 2 reports received, 1 changed\n"
     expect totals("2026-01 --by item")
       == ["2026-01,gloves,19,3,2", "2026-01,masks,6,1,4", "2026-01,soap,1,1,4"]
-    _ = resubmit("Ash,gloves,11")
+    _ = send("2026-01", "Ash,gloves,11")
     expect totals("2026-01 --by item") == ["2026-01,gloves,18,3,2", "2026-01,masks,6,1,4"]
     expect read_file_bytes("db/2026-01.1.batch") == batch
     expect run_command(seal_january).exit_code == 1
@@ -257,27 +272,26 @@ test "a resubmission replaces a facility's whole report, and not the batch" with
 
 test "a late zero changes who has reported, and blank counts withdraw a report" with scenarios {
   with_january(() => {
-    _ = resubmit("Cedar,gloves,0")
+    _ = send("2026-01", "Cedar,gloves,0")
     expect totals("2026-01 --district Lake") == ["2026-01,North,Lake,0,1,0"]
-    _ = resubmit("Cedar,gloves,")
+    _ = send("2026-01", "Cedar,gloves,")
     expect totals("2026-01 --district Lake") == ["2026-01,North,Lake,,0,1"]
   })
 }
 
 test "the same resubmission twice is applied once" with scenarios {
   with_january(() => {
-    _ = resubmit("Elm,gloves,5")
+    _ = send("2026-01", "Elm,gloves,5")
     status = output("db status")
-    expect resubmit("Elm,gloves,5") == "2026-01: 1 report received, 0 changed\n"
+    expect send("2026-01", "Elm,gloves,5") == "2026-01: 1 report received, 0 changed\n"
     expect output("db status") == status and totals("2026-01") == ["2026-01,32,4,1"]
   })
 }
 
 test "a resubmission with a mistake changes nothing" with scenarios {
   with_january(() => {
-    write_file("again.csv", "facility,item,count\nAsh,gloves,1\nFir,gloves,1")
-    expect run_command("db resubmit 2026-01 again.csv")
-      == failure(1, "again.csv, line 3: facility Fir isn't on this month's list")
+    expect run_command(sending("2026-01", "Ash,gloves,1\nFir,gloves,1"))
+      == failure(1, "sent.csv, line 3: facility Fir isn't on this month's list")
     expect run_command("db resubmit 2026-02 january.csv")
       == failure(1, "2026-02 hasn't been sealed")
     expect totals("2026-01") == ["2026-01,27,3,2"]
@@ -286,7 +300,7 @@ test "a resubmission with a mistake changes nothing" with scenarios {
 
 test "damaged differences give no total" (position: u16) with scenarios {
   with_january(() => {
-    _ = resubmit("Elm,gloves,5")
+    _ = send("2026-01", "Elm,gloves,5")
     flip_a_bit("db/2026-01.2.patch", position)
     expect run_command("db total 2026-01")
       == failure(3, "the store's file 2026-01.2.patch is damaged or missing")
@@ -295,8 +309,8 @@ test "damaged differences give no total" (position: u16) with scenarios {
 
 test "a merge keeps every total, and leaves one batch" with scenarios {
   with_january(() => {
-    _ = resubmit("Ash,soap,1\nCedar,gloves,0")
-    _ = resubmit("Birch,gloves,\nElm,masks,9")
+    _ = send("2026-01", "Ash,soap,1\nCedar,gloves,0")
+    _ = send("2026-01", "Birch,gloves,\nElm,masks,9")
     before = totals("2026-01 --by facility --by item")
     expect output("db merge 2026-01") == "2026-01: merged 2 files of differences\n"
     expect totals("2026-01 --by facility --by item") == before
@@ -344,8 +358,7 @@ test "questions are counted by the breakdowns that they need" with scenarios {
 test "a range is answered and counted for each of its months, and no others" with scenarios {
   with_store(() => {
     for count, month in ["2025-10", "2025-11", "2025-12", "2026-01", "2026-02"] {
-      write_file("sent.csv", "facility,item,count\nAsh,gloves,{count}")
-      _ = output("db seal {month} --facilities facilities.csv sent.csv")
+      _ = send(month, "Ash,gloves,{count}", seal_with: facilities)
     }
 
     expect totals("2025-11 2026-01") == ["2025-11,1,1,4", "2025-12,2,1,4", "2026-01,3,1,4"]
@@ -495,7 +508,7 @@ test "a question reads the smallest summary that retains what it needs" with sce
 
 test "a summary is patched by differences until the month is merged" with scenarios {
   with_summaries(() => {
-    _ = resubmit("Cedar,soap,2\nDate,gloves,")
+    _ = send("2026-01", "Cedar,soap,2\nDate,gloves,")
     expected: List<Text> = [
       "2026-01,North,Hill,20,2,0", "2026-01,North,Lake,2,1,0", "2026-01,South,Bay,,0,2",
     ]
@@ -522,7 +535,7 @@ test "a damaged summary is passed over, and built again" (position: u16) with sc
 test "a file that's lost or emptied is never read as having no cells" with scenarios {
   name = each("2026-01.1.batch", "2026-01.2.patch", "2026-01.1.district.summary")
   with_summaries(() => {
-    _ = resubmit("Elm,gloves,5")
+    _ = send("2026-01", "Elm,gloves,5")
     expected = output("db total 2026-01 --by district")
     if each(true, false) {
       write_file("db/{name}", "")
@@ -541,7 +554,7 @@ test "a file that's lost or emptied is never read as having no cells" with scena
       for command in [
         "total 2026-01 --by facility",
         "merge 2026-01",
-        "resubmit 2026-01 again.csv",
+        "resubmit 2026-01 sent.csv",
         "relist 2026-01 --facilities facilities.csv",
         "unseal 2026-01",
       ] {
@@ -554,7 +567,7 @@ test "a file that's lost or emptied is never read as having no cells" with scena
 test "a resubmission builds a damaged summary again too" with scenarios {
   with_summaries(() => {
     flip_a_bit("db/2026-01.1.district.summary", 0)
-    _ = resubmit("Elm,gloves,5")
+    _ = send("2026-01", "Elm,gloves,5")
     expect files_read("2026-01 --by district") == ["2026-01.1.district.summary", "2026-01.2.patch"]
   })
 }
@@ -573,9 +586,8 @@ test "a change that's saved without its summaries says so" with scenarios {
 test "a change that's saved says so, even if an old file can't be cleared away" with scenarios {
   with_january(() => {
     write_file("db/2025-12.1.batch/stuck", "")
-    write_file("late.csv", "facility,item,count\nElm,gloves,5")
     problem = "db/2025-12.1.batch: the folder isn't empty"
-    expect run_command("db resubmit 2026-01 late.csv")
+    expect run_command(sending("2026-01", "Elm,gloves,5"))
       == failure(3, "the change was saved, but not its summaries: {problem}")
     expect totals("2026-01") == ["2026-01,32,4,1"]
   })
@@ -650,16 +662,14 @@ fn summary_bytes_on_disk() -> Int {
   })
 }
 
-// Returns the command that seals a month with these reports, or resubmits them if it's sealed.
-fn sending(ministry: Ministry, month: SampleMonth, reports: Str) -> Text {
-  write_file("sent.csv", reports)
-  if ministry.latest.has(month) { return "db resubmit {month.text} sent.csv" }
-  write_file("facilities.csv", model.facilities_csv(month.clinics))
-  "db seal {month.text} --facilities facilities.csv sent.csv"
+// The list to seal a month with, unless it's already sealed.
+fn list_if_new(month: SampleMonth, is_sealed: Bool) -> Text? {
+  if is_sealed { none } else { model.facilities_csv(month.clinics) }
 }
 
-fn send(edit ministry: Ministry, month: SampleMonth, rows: Rows) {
-  _ = output(sending(ministry, month, model.reports_csv(ministry.list(month), rows)))
+fn report(edit ministry: Ministry, month: SampleMonth, rows: Rows) {
+  list = list_if_new(month, is_sealed: ministry.latest.has(month))
+  _ = send(month.text, model.report_rows(ministry.list(month), rows), seal_with: list)
   ministry.receive(month, rows)
 }
 
@@ -738,13 +748,14 @@ test "totals and counts of questions match a plain model, and summaries keep to 
     var ministry = Ministry {}, allowance = 1024
     for step in opening + steps {
       match step {
-        :send(month, rows) => send(edit ministry, month, rows)
+        :send(month, rows) => report(edit ministry, month, rows)
         :send_with_a_stranger(month, rows) => {
           stranger = ministry.unlisted(month)
-          reports = "{model.reports_csv(ministry.list(month), rows)}{stranger},gloves,1"
+          reports = "{model.report_rows(ministry.list(month), rows)}{stranger},gloves,1"
+          list = list_if_new(month, is_sealed: ministry.latest.has(month))
           problem = "facility {stranger} isn't on this month's list"
-          expect run_command(sending(ministry, month, reports))
-            == failure(1, "sent.csv, line {reports.lines().size}: {problem}")
+          expect run_command(sending(month.text, reports, seal_with: list))
+            == failure(1, "sent.csv, line {reports.lines().size + 1}: {problem}")
         }
         :merge(month) => if ministry.latest.has(month) { _ = output("db merge {month.text}") }
         :relist(month, amendments) => relist(edit ministry, month, amendments)
@@ -785,9 +796,9 @@ test "a relisted month is as if it had been sealed so, and the nation's use is t
   set_time_limit(120s)
   with_store(() => {
     var ministry = Ministry {}
-    send(edit ministry, :january, first)
+    report(edit ministry, :january, first)
     for (rows, amendments) in rounds {
-      send(edit ministry, :january, rows)
+      report(edit ministry, :january, rows)
       used = national_use()
       relist(edit ministry, :january, amendments)
       expect national_use() == used
@@ -795,9 +806,8 @@ test "a relisted month is as if it had been sealed so, and the nation's use is t
 
       // A month can only be sealed again with just the list and the reports that it holds.
       list = ministry.list(:january)
-      write_file("facilities.csv", model.facilities_csv(list))
-      write_file("january.csv", model.reports_csv(list, ministry.latest[:january]))
-      _ = output(seal_january)
+      latest = model.report_rows(list, ministry.latest[:january])
+      _ = send("2026-01", latest, seal_with: model.facilities_csv(list))
     }
   })
 }
@@ -818,8 +828,8 @@ test "every combination of picks matches the model over a range, from batches an
 
   with_store(() => {
     var ministry = Ministry {}
-    for month in SampleMonth.all { send(edit ministry, month, rows) }
-    send(edit ministry, :december, Map.of_pairs([((:birch, :soap), :zero)]))
+    for month in SampleMonth.all { report(edit ministry, month, rows) }
+    report(edit ministry, :december, Map.of_pairs([((:birch, :soap), :zero)]))
     for allowance in ["0", "1M"] {
       _ = output("db summarize --allowance {allowance}")
       for picks in model.every_choice_of_picks([:ash, :date, :fir]) {
@@ -849,9 +859,9 @@ table Action     | command: Str {
 fn with_busy_store(has_summaries: Bool = true, scene: fn()) {
   with_january(() => {
     if has_summaries { build_two_summaries() }
-    _ = resubmit("Ash,gloves,1")
-    write_file("late.csv", "facility,item,count\nElm,masks,5\nBirch,gloves,2")
-    write_file("later.csv", "facility,item,count\nElm,gloves,8")
+    _ = send("2026-01", "Ash,gloves,1")
+    write_reports("late.csv", "Elm,masks,5\nBirch,gloves,2")
+    write_reports("later.csv", "Elm,gloves,8")
     write_file("right.csv", corrected)
     scene()
   })
@@ -906,7 +916,7 @@ test "a change clears away each kind of file that a command which was cut off ca
 test "a change that was saved and then cut off is read, and the next one finishes it"
     with scenarios {
   with_january(() => {
-    _ = resubmit("Elm,gloves,5")
+    _ = send("2026-01", "Elm,gloves,5")
     patch = read_file_bytes("db/2026-01.2.patch") else panic("it has its final name")
     write_file("db/2026-01.2.patch.pending", patch)
     Harm.lost.do_to("2026-01.2.patch")
@@ -919,7 +929,7 @@ test "a change that was saved and then cut off is read, and the next one finishe
 
 test "a backup from after a cut-off change mends that change's damaged file" with scenarios {
   with_january(() => {
-    _ = resubmit("Elm,gloves,5")
+    _ = send("2026-01", "Elm,gloves,5")
     patch = store_files()["2026-01.2.patch"]
     write_file("db/2026-01.2.patch", patch[..20])
     write_file("db/2026-01.2.patch.pending", patch)
@@ -931,7 +941,7 @@ test "a backup from after a cut-off change mends that change's damaged file" wit
 
 test "whatever fails, a month is merged from the pending copy of a damaged file" with scenarios {
   with_january(() => {
-    _ = resubmit("Elm,gloves,5")
+    _ = send("2026-01", "Elm,gloves,5")
     Copies { named: :flipped, pending: none }.make(
       "2026-01.2.patch",
       store_files()["2026-01.2.patch"],
@@ -972,17 +982,17 @@ test "any sound copy is used and kept, and nothing is cleared away while a file 
   with_january(() => {
     _ = output("db seal 2025-12 --facilities facilities.csv")
     _ = output("db summarize --allowance 0")
-    _ = resubmit("Ash,gloves,1")
+    _ = send("2026-01", "Ash,gloves,1")
     unmerged = reports_in(store_files())
     _ = output("db merge 2026-01")
     var needed: List<(Text, Copies)> = [("2026-01.3.batch", batch)]
     if patch is some(copies) {
-      _ = resubmit("Elm,gloves,5")
+      _ = send("2026-01", "Elm,gloves,5")
       needed.push(("2026-01.4.patch", copies))
     }
 
     // None of the changes alters January's reports or its list.
-    write_file("late.csv", "facility,item,count\nAsh,gloves,1")
+    write_reports("late.csv", "Ash,gloves,1")
     write_file("right.csv", facilities)
 
     (sound, answer) = (store_files(), output(every_report))
@@ -1023,7 +1033,7 @@ fn january_files() -> Backup {
 test "an empty file with the next report's name doesn't take its place" with scenarios {
   with_january(() => {
     write_file("db/2026-01.2.patch", "")
-    _ = resubmit("Elm,gloves,5")
+    _ = send("2026-01", "Elm,gloves,5")
     expect totals("2026-01") == ["2026-01,32,4,1"]
   })
 }
@@ -1105,7 +1115,7 @@ test "whatever fails, a summary is removed before its room is given up or used a
     _ = output("db summarize --allowance {district}")
     expect summary_bytes_on_disk() == district
     command = each("db summarize --allowance 0", "db merge 2026-01", "db summarize")
-    if command.contains("merge") { _ = resubmit("Ash,gloves,11\nAsh,masks,4") }
+    if command.contains("merge") { _ = send("2026-01", "Ash,gloves,11\nAsh,masks,4") }
     if command == "db summarize" { flip_a_bit("db/2026-01.1.district.summary", 0) }
     simulate(() => { _ = run_command(command) })
     expect summary_bytes_on_disk() <= allowance_in_force()
@@ -1164,8 +1174,8 @@ test "readers share the store, but every change goes before those that come afte
 test "a correction isn't overwritten by the report that was waiting before it" with scenarios {
   gap = Duration.from_ms(each(500..510))
   with_january(() => {
-    write_file("typo.csv", "facility,item,count\nAsh,gloves,1000")
-    write_file("fixed.csv", "facility,item,count\nAsh,gloves,100")
+    write_reports("typo.csv", "Ash,gloves,1000")
+    write_reports("fixed.csv", "Ash,gloves,100")
     slow_down("db/2026-01.1.batch")
     slow = start_and_pause("db resubmit 2026-01 january.csv")
     typo = start_command("db resubmit 2026-01 typo.csv")
@@ -1185,7 +1195,7 @@ data Waiter {
 
 // A command reads its file before it begins waiting, so the next one can write over it.
 fn Waiter.command(self) -> Str {
-  write_file("late.csv", "facility,item,count\nAsh,gloves,{@gloves}")
+  write_reports("late.csv", "Ash,gloves,{@gloves}")
   @action.command
 }
 
@@ -1236,8 +1246,8 @@ test "commands that wait act as if they ran in the order they came, less any tha
 test "questions that waited together run side by side, and before a later change" with scenarios {
   with_january(() => {
     _ = output("db seal 2025-12 --facilities facilities.csv")
-    write_file("late.csv", "facility,item,count\nAsh,gloves,1")
-    write_file("later.csv", "facility,item,count\nAsh,gloves,2")
+    write_reports("late.csv", "Ash,gloves,1")
+    write_reports("later.csv", "Ash,gloves,2")
     slow_down("db/2026-01.1.batch")
     first = start_and_pause(Action.resubmit.command)
     slow = start_and_pause("db total 2025-12")
@@ -1253,7 +1263,7 @@ test "questions that waited together run side by side, and before a later change
 
 test "a command that waits long says so once" with scenarios {
   with_january(() => {
-    write_file("late.csv", "facility,item,count\nAsh,gloves,1")
+    write_reports("late.csv", "Ash,gloves,1")
     slow_down("db/2026-01.1.batch")
     _ = start_and_pause(Action.resubmit.command)
     waiting = start_command("db status")
@@ -1311,7 +1321,7 @@ fn older_catalog(file_names: [Text]) -> CommandResult {
 test "an older catalog gives no total, until the later reports are moved out" with scenarios {
   with_january(() => {
     backup = store_files()
-    _ = resubmit("Cedar,gloves,5")
+    _ = send("2026-01", "Cedar,gloves,5")
     _ = output(Action.seal.command)
     restore(backup, :catalog_alone)
     later: List<Text> = ["2026-01.2.patch", "2026-02.1.batch"]
@@ -1324,7 +1334,7 @@ test "an older catalog gives no total, until the later reports are moved out" wi
 
 test "a catalog from before a merge doesn't cost the month its only batch" with scenarios {
   with_january(() => {
-    _ = resubmit("Cedar,gloves,5")
+    _ = send("2026-01", "Cedar,gloves,5")
     backup = store_files()
     _ = output("db merge 2026-01")
     merged = store_files()
@@ -1411,8 +1421,14 @@ fn check_backups(events: [Event]) {
     var pasts: List<Past> = [Past { backup: store_files(), answers: every_total(), history }]
     for event in events {
       match event {
-        :send(month, rows) => seal_or_resubmit(month, model.reports_csv(month.clinics, rows))
-        :correct(count) => seal_or_resubmit(:january, "facility,item,count\nAsh,gloves,{count}")
+        :send(month, rows) => {
+          list = list_if_new(month, is_sealed(month))
+          _ = send(month.text, model.report_rows(month.clinics, rows), seal_with: list)
+        }
+        :correct(count) => {
+          list = list_if_new(:january, is_sealed(:january))
+          _ = send("2026-01", "Ash,gloves,{count}", seal_with: list)
+        }
         :merge => {
           if not is_sealed(:january) { continue }
           _ = output("db merge 2026-01")
@@ -1441,12 +1457,6 @@ fn check_backups(events: [Event]) {
 }
 
 fn is_sealed(month: SampleMonth) -> Bool { output("db status").contains("{month.text} batch") }
-
-fn seal_or_resubmit(month: SampleMonth, reports: Str) {
-  var ministry = Ministry {}
-  if is_sealed(month) { ministry.receive(month, Map()) }
-  _ = output(sending(ministry, month, reports))
-}
 
 test "any backup is refused just while the folder holds reports that it doesn't know" (
   events: Events,
@@ -1490,7 +1500,7 @@ test "a backup made after any failure doesn't hide the change once it has succee
 test "a damaged file of later reports still shows that the catalog is older" with scenarios {
   with_january(() => {
     backup = store_files()
-    _ = resubmit("Cedar,gloves,5")
+    _ = send("2026-01", "Cedar,gloves,5")
     restore(backup, :catalog_alone)
     each(Harm.flipped, :unreadable).do_to("2026-01.2.patch")
     expect run_command("db total 2026-01") == older_catalog(["2026-01.2.patch"])
@@ -1500,7 +1510,7 @@ test "a damaged file of later reports still shows that the catalog is older" wit
 test "merged files that come back are cleared away, but not while their batch is missing"
     with scenarios {
   with_january(() => {
-    _ = resubmit("Cedar,gloves,5")
+    _ = send("2026-01", "Cedar,gloves,5")
     unmerged = store_files()
     _ = output("db merge 2026-01")
     merged = store_files()
@@ -1548,7 +1558,7 @@ test "a store from an earlier version opens after a cut-off merge, and is protec
   with_early_store(() => {
     backup = store_files()
     expect totals("2026-01") == ["2026-01,2,1,0"]
-    _ = resubmit("Ash,gloves,3")
+    _ = send("2026-01", "Ash,gloves,3")
     expect totals("2026-01") == ["2026-01,3,1,0"] and read_file_bytes("db/2026-01.2.patch") is none
     restore(backup, each(Restored.all))
     expect_every_command_refused(["2026-01.4.patch"])
@@ -1558,9 +1568,9 @@ test "a store from an earlier version opens after a cut-off merge, and is protec
 test "a report for another month or district doesn't replace the right one" with scenarios {
   (column, cell, expected) = each(("month", "2025-12", "2026-01"), ("district", "Lake", "Hill"))
   with_january(() => {
-    write_file("again.csv", "{column},facility,item,count\n{cell},Ash,gloves,99")
-    expect run_command("db resubmit 2026-01 again.csv")
-      == failure(1, "again.csv, line 2: the {column} is {cell}, but {expected} was expected")
+    command = sending("2026-01", "{cell},Ash,gloves,99", header: "{column},{report_header}")
+    expect run_command(command)
+      == failure(1, "sent.csv, line 2: the {column} is {cell}, but {expected} was expected")
     expect totals("2026-01") == ["2026-01,27,3,2"]
   })
 }
@@ -1568,9 +1578,9 @@ test "a report for another month or district doesn't replace the right one" with
 test "a no-break space after its heading doesn't let December's report replace January's"
     with scenarios {
   with_january(() => {
-    write_file("december.csv", "month\u{a0},facility,item,count\n2025-12,Ash,gloves,99\n")
-    expect run_command("db resubmit 2026-01 december.csv")
-      == failure(1, "december.csv, line 2: the month is 2025-12, but 2026-01 was expected")
+    command = sending("2026-01", "2025-12,Ash,gloves,99", header: "month\u{a0},{report_header}")
+    expect run_command(command)
+      == failure(1, "sent.csv, line 2: the month is 2025-12, but 2026-01 was expected")
     expect totals("2026-01") == ["2026-01,27,3,2"]
   })
 }
@@ -1613,8 +1623,8 @@ test "a file counts just if no row names another month, region or district" (
   if slip is some((label, _)) { columns.push_unique(label) }
   clinics.insert(ash_at % 3, :ash_moved)
 
-  var text = "facility,{columns.map(label => "{label.name},").join("")}item,count\n"
-  var sent: Rows = Map()
+  header = "facility,{columns.map(label => "{label.name},").join("")}item,count"
+  var text = "", sent: Rows = Map()
   for at, clinic in clinics {
     (amount, wordings) = rows[at]
     cells = columns.map(label => {
@@ -1631,13 +1641,14 @@ test "a file counts just if no row names another month, region or district" (
 
   with_store(() => {
     var ministry = Ministry {}
-    send(edit ministry, :january, Map())
+    report(edit ministry, :january, Map())
     if is_resubmitted {
-      send(edit ministry, :february, Map.of_pairs([((:ash_moved, :soap), :few)]))
+      report(edit ministry, :february, Map.of_pairs([((:ash_moved, :soap), :few)]))
     }
 
     before = store_files()
-    command = sending(ministry, :february, text)
+    list = list_if_new(:february, is_sealed: is_resubmitted)
+    command = sending("2026-02", text, seal_with: list, header: header)
     if slip is some((label, how)) {
       (said, expected) = (label.wrong_for_ash(how), label.right_for(:ash_moved, :exact))
       problem = "the {label.name} is {said}, but {expected} was expected"
@@ -1654,75 +1665,43 @@ test "a file counts just if no row names another month, region or district" (
 
 test "a month is sealed and resubmitted from files with months, places and notes" with scenarios {
   with_store(() => {
-    write_file(
-      "list.csv",
-      """
-        region,district,facility
-        North,Hill,Ash
-        North,Hill,Birch
-        North,Lake,Cedar
-        """,
+    mixed = sending(
+      "2026-01",
+      "Ash,gloves,70,North\nBirch,gloves,80,South\n",
+      seal_with: "{list_header}\nNorth,Hill,Ash\nNorth,Hill,Birch\nNorth,Lake,Cedar\n",
+      header: "{report_header},region",
     )
-    write_file(
-      "mixed.csv",
-      """
-        facility,item,count,region
-        Ash,gloves,70,North
-        Birch,gloves,80,South
-        """,
-    )
-    expect run_command("db seal 2026-01 --facilities list.csv mixed.csv")
-      == failure(1, "mixed.csv, line 3: the region is South, but North was expected")
+    expect run_command(mixed)
+      == failure(1, "sent.csv, line 3: the region is South, but North was expected")
 
-    write_file(
-      "noted.csv",
+    noted = """
+      region,district,facility,note,month,note
+      North,Hill,Ash,a,2025-06,b
+      North,Hill,Birch,,2025-06,
+      North,Lake,Cedar,,2025-06,
       """
-        region,district,facility,note,month,note
-        North,Hill,Ash,a,2025-06,b
-        North,Hill,Birch,,2025-06,
-        North,Lake,Cedar,,2025-06,
-        """,
-    )
-    write_file(
-      "hill.csv",
+    header = "note,Month, District ,facility,item,count,REGION,note"
+    rows = """
+      x, 2026-01 ,Hill,Ash,gloves,10,North,y
+      ,,,Ash,masks,4,,
+      x,2026-01, Hill,Birch,gloves,0,,y
       """
-        note,Month, District ,facility,item,count,REGION,note
-        x, 2026-01 ,Hill,Ash,gloves,10,North,y
-        ,,,Ash,masks,4,,
-        x,2026-01, Hill,Birch,gloves,0,,y
-        """,
-    )
-    expect output("db seal 2026-01 --facilities noted.csv hill.csv")
+    expect send("2026-01", rows, seal_with: noted, header: header)
       == "sealed 2026-01: 2 of 3 facilities reported\n"
 
-    write_file("birch.csv", "month,facility,item,count\n2026-01,Birch,gloves,30\n")
-    write_file(
-      "december.csv",
-      """
-        month,facility,item,count
-        2026-01,Ash,masks,6
-        2025-12,Ash,gloves,99
-        """,
-    )
-    expect run_command("db resubmit 2026-01 birch.csv december.csv")
+    dated = "month,{report_header}"
+    write_reports("december.csv", "2026-01,Ash,masks,6\n2025-12,Ash,gloves,99", header: dated)
+    birch = sending("2026-01", "2026-01,Birch,gloves,30\n", header: dated)
+    expect run_command("{birch} december.csv")
       == failure(1, "december.csv, line 3: the month is 2025-12, but 2026-01 was expected")
+    expect run_command(sending("2026-01", "Lake,Ash,gloves,\n", header: "district,{report_header}"))
+      == failure(1, "sent.csv, line 2: the district is Lake, but Hill was expected")
+    expect run_command(sending("2026-01", "Jan-26,Birch,gloves,7\n", header: dated))
+      == failure(1, "sent.csv, line 2: the month is Jan-26, but 2026-01 was expected")
 
-    write_file("other.csv", "district,facility,item,count\nLake,Ash,gloves,\n")
-    expect run_command("db resubmit 2026-01 other.csv")
-      == failure(1, "other.csv, line 2: the district is Lake, but Hill was expected")
-
-    write_file("excel.csv", "month,facility,item,count\nJan-26,Birch,gloves,7\n")
-    expect run_command("db resubmit 2026-01 excel.csv")
-      == failure(1, "excel.csv, line 2: the month is Jan-26, but 2026-01 was expected")
-
-    write_file(
-      "lake.csv",
-      """
-        note,month,region,district,facility,item,count,note
-        late,2026-01,North,Lake,Cedar,gloves,5,checked
-        """,
-    )
-    expect output("db resubmit 2026-01 lake.csv") == "2026-01: 1 report received, 1 changed\n"
+    lake = "late,2026-01,North,Lake,Cedar,gloves,5,checked"
+    expect send("2026-01", lake, header: "note,month,region,district,{report_header},note")
+      == "2026-01: 1 report received, 1 changed\n"
 
     expect output("db total 2026-01 --by district --by item").lines() == [
       "month,region,district,item,used,reported,missing", "2026-01,North,Hill,gloves,10,2,0",
@@ -1755,34 +1734,33 @@ const corrected = """
 test "a corrected list adds, removes and moves facilities, and later reports follow it"
     with scenarios {
   with_summaries(() => {
-    _ = resubmit("Ash,gloves,12")
+    _ = send("2026-01", "Ash,gloves,12")
     expect output(relisting(corrected)) == "2026-01: 1 added, 1 removed, 1 moved, 0 renamed\n"
     expect totals("2026-01 --by district")
       == ["2026-01,North,Hill,6,1,0", "2026-01,South,Bay,7,1,2", "2026-01,South,Hill,12,1,0"]
     expect files_read("2026-01 --by district") == ["2026-01.3.district.summary"]
     expect run_command("db total 2026-01 --district Lake") == no_such_place()
 
-    _ = resubmit("Fir,gloves,1")
+    _ = send("2026-01", "Fir,gloves,1")
     expect totals("2026-01") == ["2026-01,26,4,1"]
     (row, problem) = each(
       ("North,Cedar", "facility Cedar isn't on this month's list"),
       ("North,Ash", "the region is North, but South was expected"),
     )
 
-    write_file("again.csv", "region,facility,item,count\n{row},gloves,1")
-    expect run_command("db resubmit 2026-01 again.csv")
-      == failure(1, "again.csv, line 2: {problem}")
+    expect run_command(sending("2026-01", "{row},gloves,1", header: "region,{report_header}"))
+      == failure(1, "sent.csv, line 2: {problem}")
   })
 }
 
 test "a facility with any count can't be removed until its report is withdrawn" with scenarios {
   with_january(() => {
-    _ = resubmit("Cedar,gloves,0")
+    _ = send("2026-01", "Cedar,gloves,0")
     before = store_files()
-    command = relisting("region,district,facility\nNorth,Hill,Birch")
+    command = relisting("{list_header}\nNorth,Hill,Birch")
     expect run_command(command) == would_lose("Ash, Cedar, Date")
     expect store_files() == before
-    _ = resubmit("Ash,gloves,\nCedar,gloves,\nDate,soap,")
+    _ = send("2026-01", "Ash,gloves,\nCedar,gloves,\nDate,soap,")
     expect output(command) == "2026-01: 0 added, 4 removed, 0 moved, 0 renamed\n"
     expect totals("2026-01") == ["2026-01,6,1,0"]
   })
@@ -1791,7 +1769,7 @@ test "a facility with any count can't be removed until its report is withdrawn" 
 test "a list that changes nothing does just what a merge does" with scenarios {
   is_patched = each(true, false)
   with_january(() => {
-    if is_patched { _ = resubmit("Cedar,gloves,5") }
+    if is_patched { _ = send("2026-01", "Cedar,gloves,5") }
     _ = totals("2026-01 --by region")
     before = store_files()
     _ = output("db merge 2026-01")
@@ -1809,12 +1787,9 @@ test "a corrected list is checked as for seal, and needs a sealed month" with sc
     before = store_files()
     expect run_command(relisting("{facilities}\nWest,Dune,Ash"))
       == failure(1, "right.csv, line 7: facility Ash is listed twice")
-    expect run_command(relisting("region,district,facility"))
+    expect run_command(relisting(list_header))
       == failure(1, "right.csv, line 1: it lists no facilities")
-    write_file(
-      "unclear.csv",
-      "region,district,facility,formerly\nNorth,Hill,Ash,\nSouth,Hill,Elm,Ash",
-    )
+    write_file("unclear.csv", "{list_header},formerly\nNorth,Hill,Ash,\nSouth,Hill,Elm,Ash")
     expect run_command("db relist 2026-02 --facilities {each("facilities.csv", "unclear.csv")}")
       == failure(1, "2026-02 hasn't been sealed")
     expect store_files() == before
@@ -1836,7 +1811,7 @@ test "a catalog from before a list was corrected is noticed as older" with scena
 test "a renamed facility keeps its latest report, and the same list again changes nothing"
     with scenarios {
   with_january(() => {
-    _ = resubmit("Ash,gloves,12")
+    _ = send("2026-01", "Ash,gloves,12")
     command = relisting("""
       formerly,region,district,facility
       Ash,North,Lake,Alder
@@ -1861,7 +1836,7 @@ test "a renamed facility keeps its latest report, and the same list again change
 test "one facility can't be renamed as another that's on the list" with scenarios {
   with_january(() => {
     before = store_files()
-    expect run_command(relisting("region,district,facility,formerly\nNorth,Lake,Cedar,Ash"))
+    expect run_command(relisting("{list_header},formerly\nNorth,Lake,Cedar,Ash"))
       == failure(1, "right.csv, line 2: Ash can't be renamed Cedar: both are on this month's list")
     expect store_files() == before
   })
@@ -1869,7 +1844,7 @@ test "one facility can't be renamed as another that's on the list" with scenario
 
 test "a month with any count is only removed if its reports are to be discarded" with scenarios {
   with_summaries(() => {
-    _ = resubmit("Ash,gloves,\nBirch,gloves,0\nDate,gloves,")
+    _ = send("2026-01", "Ash,gloves,\nBirch,gloves,0\nDate,gloves,")
     before = store_files()
     expect run_command("db unseal 2026-01")
       == failure(1, "2026-01 has reports from 1 of 5 facilities")
@@ -1877,7 +1852,7 @@ test "a month with any count is only removed if its reports are to be discarded"
     if each(true, false) {
       expect output(discard_january) == "removed 2026-01\n"
     } else {
-      _ = resubmit("Birch,gloves,")
+      _ = send("2026-01", "Birch,gloves,")
       expect output("db unseal 2026-01") == "removed 2026-01\n"
     }
 
@@ -1924,9 +1899,7 @@ test "a removed month's questions count for the newest, and are its own if it's 
 
 // Seals January afresh, with another list and other reports.
 fn reseal_january() {
-  write_file("west.csv", "region,district,facility\nWest,Dune,Ash\nWest,Dune,Fir")
-  write_file("sent.csv", "facility,item,count\nFir,soap,1")
-  _ = output("db seal 2026-01 --facilities west.csv sent.csv")
+  _ = send("2026-01", "Fir,soap,1", seal_with: "{list_header}\nWest,Dune,Ash\nWest,Dune,Fir")
 }
 
 test "a removed month's files neither revive it nor count once it's resealed" with scenarios {
@@ -1934,7 +1907,7 @@ test "a removed month's files neither revive it nor count once it's resealed" wi
   with_summaries(() => {
     var backups = List<Backup>()
     for _ in 0..2 {
-      _ = resubmit("Cedar,gloves,5")
+      _ = send("2026-01", "Cedar,gloves,5")
       backups.push(store_files())
       _ = output("db merge 2026-01")
       backups.push(store_files())
@@ -2002,7 +1975,7 @@ test "a removed month's damaged file doesn't block the store if it comes back" (
 ) with scenarios {
   name = if is_batch { "2026-01.1.batch" } else { "2026-01.2.patch" }
   with_january(() => {
-    _ = resubmit("Cedar,gloves,5")
+    _ = send("2026-01", "Cedar,gloves,5")
     sound = store_files()[name]
     flip_a_bit("db/{name}", position)
     damaged = store_files()[name]
@@ -2023,11 +1996,11 @@ test "a removed month's damaged file doesn't block the store if it comes back" (
 test "a later report isn't taken for a removed one that had the same name" with scenarios {
   with_january(() => {
     backup = store_files()
-    _ = resubmit("Cedar,gloves,5")
+    _ = send("2026-01", "Cedar,gloves,5")
     _ = output(discard_january)
     removed = store_files()
     restore(backup, :whole_backup)
-    _ = resubmit("Cedar,gloves,6")
+    _ = send("2026-01", "Cedar,gloves,6")
     restore(removed, :catalog_alone)
     expect_every_command_refused(["2026-01.2.patch"])
   })
@@ -2037,7 +2010,7 @@ test "a month from an earlier version can be relisted and removed, and its files
     with scenarios {
   with_early_store(() => {
     backup = store_files()
-    expect output(relisting("region,district,facility,formerly\nNorth,Hill,Alder,Ash"))
+    expect output(relisting("{list_header},formerly\nNorth,Hill,Alder,Ash"))
       == "2026-01: 0 added, 0 removed, 0 moved, 1 renamed\n"
     expect totals("2026-01 --by facility") == ["2026-01,North,Hill,Alder,2,1,0"]
     _ = output(discard_january)
@@ -2052,7 +2025,7 @@ test "a month from an earlier version can be relisted and removed, and its files
 test "whatever fails, a damaged month is removed completely or not at all" with scenarios {
   set_time_limit(120s)
   with_january(() => {
-    _ = resubmit("Cedar,gloves,5")
+    _ = send("2026-01", "Cedar,gloves,5")
     Harm.flipped.do_to("2026-01.1.batch")
     check_all_or_nothing(discard_january, reads: ["db status"])
   })
@@ -2062,7 +2035,7 @@ test "whatever fails, a month that was being removed is resealed without its old
     with scenarios {
   set_time_limit(120s)
   with_january(() => {
-    _ = resubmit("Cedar,gloves,5")
+    _ = send("2026-01", "Cedar,gloves,5")
     simulate(() => {
       if run_command(discard_january).exit_code == 0 { _ = run_command(seal_january) }
     })
@@ -2090,29 +2063,9 @@ test "a report that arrives as an empty month is removed is either kept or refus
 
 test "a month's list is corrected, and then the month is removed" with scenarios {
   with_store(() => {
-    write_file(
-      "list.csv",
-      """
-        region,district,facility
-        North,Hill,Ash
-        North,Hill,Brich
-        North,Marsh,Cedar
-        North,Lake,Dale
-        """,
-    )
-    write_file(
-      "january.csv",
-      """
-        facility,item,count
-        Ash,gloves,10
-        Ash,masks,4
-        Brich,gloves,7
-        Cedar,gloves,0
-        Dale,gloves,
-        """,
-    )
-    expect output("db seal 2026-01 --facilities list.csv january.csv")
-      == "sealed 2026-01: 3 of 4 facilities reported\n"
+    list = "{list_header}\nNorth,Hill,Ash\nNorth,Hill,Brich\nNorth,Marsh,Cedar\nNorth,Lake,Dale"
+    first = "Ash,gloves,10\nAsh,masks,4\nBrich,gloves,7\nCedar,gloves,0\nDale,gloves,"
+    expect send("2026-01", first, seal_with: list) == "sealed 2026-01: 3 of 4 facilities reported\n"
 
     short = """
       region,district,facility
@@ -2133,8 +2086,9 @@ test "a month's list is corrected, and then the month is removed" with scenarios
       """
     expect output(relisting(right)) == "2026-01: 2 added, 1 removed, 2 moved, 1 renamed\n"
 
-    write_file("bay.csv", "district,facility,item,count\nBay,Elm,gloves,5\nLake,Birch,gloves,7\n")
-    expect output("db resubmit 2026-01 bay.csv") == "2026-01: 2 reports received, 1 changed\n"
+    rows = "Bay,Elm,gloves,5\nLake,Birch,gloves,7"
+    expect send("2026-01", rows, header: "district,{report_header}")
+      == "2026-01: 2 reports received, 1 changed\n"
     expect totals("2026-01 --by district") == [
       "2026-01,North,Hill,14,1,0", "2026-01,North,Lake,7,1,0", "2026-01,South,Bay,5,1,1",
       "2026-01,South,Marsh,0,1,0",
@@ -2146,33 +2100,26 @@ test "a month's list is corrected, and then the month is removed" with scenarios
   })
 }
 
-// Seals a month from the rows of a list and of reports, which come without their headers.
-fn seal_rows(month: Str, list: Str, reports: Str) {
-  write_file("list.csv", "region,district,facility\n{list}")
-  write_file("sent.csv", "facility,item,count\n{reports}")
-  _ = output("db seal {month} --facilities list.csv sent.csv")
-}
-
-const hill = "North,Hill,Ash\nNorth,Hill,Birch"
+const hill = "{list_header}\nNorth,Hill,Ash\nNorth,Hill,Birch"
 
 test "a quarter's average follows the latest reports" with scenarios {
   with_store(() => {
     north = "{hill}\nNorth,Lake,Cedar"
-    seal_rows(
+    _ = send(
       "2026-01",
-      north,
       "Ash,gloves,10\nAsh,masks,4\nBirch,gloves,0\nBirch,masks,1\nCedar,gloves,5\nCedar,masks,0",
+      seal_with: north,
     )
-    seal_rows(
+    _ = send(
       "2026-02",
-      north,
       "Ash,gloves,12\nAsh,masks,2\nBirch,gloves,3\nBirch,masks,1\nCedar,gloves,5\nCedar,masks,0",
+      seal_with: north,
     )
-    seal_rows(
+    _ = send(
       "2026-03",
-      "{north}\nEast,Bay,Date",
       "Ash,gloves,9\nAsh,masks,3\nBirch,gloves,1\nBirch,masks,0\nCedar,gloves,6\nCedar,masks,0\n"
         + "Date,gloves,8\nDate,masks,2",
+      seal_with: "{north}\nEast,Bay,Date",
     )
     expect output("db total 2026-01 2026-03 --by item --average").lines() == [
       "from,to,item,average,reported,missing",
@@ -2180,8 +2127,8 @@ test "a quarter's average follows the latest reports" with scenarios {
       "2026-01,2026-03,masks,4.33,10,0",
     ]
 
-    write_file("lake.csv", "facility,item,count\nCedar,gloves,9\nCedar,masks,0\n")
-    expect output("db resubmit 2026-02 lake.csv") == "2026-02: 1 report received, 1 changed\n"
+    expect send("2026-02", "Cedar,gloves,9\nCedar,masks,0")
+      == "2026-02: 1 report received, 1 changed\n"
     expect output("db total 2026-01 2026-03 --average --by district --by item").lines() == [
       "from,to,region,district,item,average,reported,missing",
       "2026-01,2026-03,East,Bay,gloves,8.00,1,0",
@@ -2207,12 +2154,11 @@ test "one month's average is from and to that month" with scenarios {
 test "a month with no report doesn't lower an average, and a reported zero does" with scenarios {
   with_store(() => {
     list = "{hill}\nNorth,Lake,Cedar"
-    seal_rows("2026-01", list, "Ash,gloves,9\nBirch,gloves,9")
-    seal_rows("2026-02", list, "Birch,gloves,0")
-    seal_rows("2026-03", list, "Ash,gloves,3")
+    _ = send("2026-01", "Ash,gloves,9\nBirch,gloves,9", seal_with: list)
+    _ = send("2026-02", "Birch,gloves,0", seal_with: list)
+    _ = send("2026-03", "Ash,gloves,3", seal_with: list)
     _ = output("db summarize")
-    write_file("blank.csv", "facility,item,count\nAsh,gloves,")
-    _ = output("db resubmit 2026-03 blank.csv")
+    _ = send("2026-03", "Ash,gloves,")
     expect totals("2026-01 2026-03 --average --by facility") == [
       "2026-01,2026-03,North,Hill,Ash,9.00,1,2",
       "2026-01,2026-03,North,Hill,Birch,4.50,2,1",
@@ -2225,23 +2171,22 @@ test "a month with no report doesn't lower an average, and a reported zero does"
 
 test "one facility's missing report isn't averaged as a zero" with scenarios {
   with_store(() => {
-    seal_rows("2026-01", hill, "Ash,gloves,10\nBirch,gloves,90")
-    seal_rows("2026-02", hill, "Ash,gloves,10")
-    seal_rows("2026-03", hill, "Ash,gloves,10\nBirch,gloves,90")
+    _ = send("2026-01", "Ash,gloves,10\nBirch,gloves,90", seal_with: hill)
+    _ = send("2026-02", "Ash,gloves,10", seal_with: hill)
+    _ = send("2026-03", "Ash,gloves,10\nBirch,gloves,90", seal_with: hill)
     question = "2026-01 2026-03 --average --by district"
     expect totals(question) == ["2026-01,2026-03,North,Hill,84.00,5,1"]
 
-    write_file("birch.csv", "facility,item,count\nBirch,gloves,0")
-    _ = output("db resubmit 2026-02 birch.csv")
+    _ = send("2026-02", "Birch,gloves,0")
     expect totals(question) == ["2026-01,2026-03,North,Hill,70.00,6,0"]
   })
 }
 
 test "an item that nobody reported in some month is missing then" with scenarios {
   with_store(() => {
-    seal_rows("2026-01", hill, "Ash,soap,6")
-    seal_rows("2026-02", hill, "")
-    seal_rows("2026-03", hill, "Ash,gloves,1\nBirch,gloves,2")
+    _ = send("2026-01", "Ash,soap,6", seal_with: hill)
+    _ = send("2026-02", "", seal_with: hill)
+    _ = send("2026-03", "Ash,gloves,1\nBirch,gloves,2", seal_with: hill)
     expect totals("2026-01 2026-03 --average --by item")
       == ["2026-01,2026-03,gloves,3.00,2,4", "2026-01,2026-03,soap,12.00,1,5"]
     expect totals("2026-01 2026-03 --average --item soap") == ["2026-01,2026-03,soap,12.00,1,5"]
@@ -2252,9 +2197,9 @@ test "an item that nobody reported in some month is missing then" with scenarios
 test "a facility that changed district has averages under each, for its months there"
     with scenarios {
   with_store(() => {
-    seal_rows("2026-01", "North,Lake,Ash", "Ash,gloves,1\nAsh,soap,5")
-    seal_rows("2026-02", "North,Lake,Ash", "Ash,gloves,2")
-    seal_rows("2026-03", "North,Hill,Ash", "Ash,gloves,7")
+    _ = send("2026-01", "Ash,gloves,1\nAsh,soap,5", seal_with: "{list_header}\nNorth,Lake,Ash")
+    _ = send("2026-02", "Ash,gloves,2", seal_with: "{list_header}\nNorth,Lake,Ash")
+    _ = send("2026-03", "Ash,gloves,7", seal_with: "{list_header}\nNorth,Hill,Ash")
     lines = totals("2026-01 2026-03 --average --facility Ash --by item")
     expect lines == [
       "2026-01,2026-03,North,Hill,Ash,gloves,7.00,1,0",
@@ -2271,11 +2216,11 @@ test "an average of the largest counts is right to the last digit" with scenario
   with_store(() => {
     for month in 1..=8 {
       ash = if month == 1 { Int.max_value() - 3 } else { Int.max_value() }
-      seal_rows("2026-0{month}", hill, "Ash,gloves,{ash}\nBirch,gloves,{Int.max_value()}")
+      _ = send("2026-0{month}", "Ash,gloves,{ash}\nBirch,gloves,{Int.max_value()}", seal_with: hill)
     }
 
     expect totals("2026-01 2026-08 --average") == ["2026-01,2026-08,18446744073709551613.63,16,0"]
-    seal_rows("2026-09", "{hill}\nNorth,Lake,Cedar", "")
+    _ = send("2026-09", "", seal_with: "{hill}\nNorth,Lake,Cedar")
     expect totals("2026-01 2026-09 --average") == ["2026-01,2026-09,19471563188915637814.38,16,3"]
   })
 }
@@ -2294,7 +2239,7 @@ test "an average reads the same files as the totals, and has the same warnings a
   options = each("--by district", "--by district --explain", "--facility Ash --explain")
   with_summaries(() => {
     _ = output("db seal 2026-02 --facilities facilities.csv january.csv")
-    _ = resubmit("Ash,gloves,1")
+    _ = send("2026-01", "Ash,gloves,1")
     question = "db total 2026-01 2026-02 {options}"
     sound = run_command("{question} --average")
     if damaged is some(name) { flip_a_bit("db/{name}", 20) }
@@ -2472,7 +2417,7 @@ test "whenever a store is put in an empty folder's place, init leaves it alone" 
 test "a change is saved on a disk that can't sync folders" with scenarios {
   with_january(() => {
     main_host().edit_disk(disk => { disk.can_sync_folders = false })
-    _ = resubmit("Elm,gloves,5")
+    _ = send("2026-01", "Elm,gloves,5")
     _ = output("db merge 2026-01")
     expect totals("2026-01") == ["2026-01,32,4,1"]
   })
@@ -2493,12 +2438,16 @@ test "a file that's a link to another in the store is read" with scenarios {
 test "averages allow for missing reports, which come in files with padded headings" with scenarios {
   with_store(() => {
     north = "{hill}\nNorth,Lake,Cedar"
-    seal_rows("2026-01", north, "Ash,gloves,10\nAsh,masks,4\nBirch,gloves,90\nCedar,gloves,5")
-    seal_rows("2026-02", north, "Ash,gloves,10")
-    seal_rows(
+    _ = send(
+      "2026-01",
+      "Ash,gloves,10\nAsh,masks,4\nBirch,gloves,90\nCedar,gloves,5",
+      seal_with: north,
+    )
+    _ = send("2026-02", "Ash,gloves,10", seal_with: north)
+    _ = send(
       "2026-03",
-      "{north}\nNorth,Lake,Date\nEast,Bay,Elm\nEast,Bay,Fir",
       "Ash,gloves,10\nAsh,masks,3\nBirch,gloves,90\nBirch,masks,0\nCedar,gloves,6\nElm,gloves,8",
+      seal_with: "{north}\nNorth,Lake,Date\nEast,Bay,Elm\nEast,Bay,Fir",
     )
     expect totals("2026-01 2026-03 --average --by district --by item") == [
       "2026-01,2026-03,East,Bay,gloves,16.00,1,1",
@@ -2510,8 +2459,8 @@ test "averages allow for missing reports, which come in files with padded headin
     ]
 
     header = "\u{feff}\u{feff}facility,\u{3000}District,item,count\u{a0}"
-    write_file("birch.csv", "{header}\nBirch,Hill,gloves,0\n")
-    expect output("db resubmit 2026-02 birch.csv") == "2026-02: 1 report received, 1 changed\n"
+    expect send("2026-02", "Birch,Hill,gloves,0", header: header)
+      == "2026-02: 1 report received, 1 changed\n"
     expect totals("2026-01 2026-03 --average --by item")
       == ["2026-01,2026-03,gloves,101.78,9,3", "2026-01,2026-03,masks,9.33,3,9"]
   })

@@ -44,9 +44,9 @@ pub fn facilities_csv(clinics: [Clinic]) -> Text {
   "region,district,facility\n" + clinics.reversed().map(clinic => clinic.path.join(",")).join("\n")
 }
 
-// Leaves out the rows of clinics that aren't on the list.
-pub fn reports_csv(clinics: [Clinic], rows: Rows) -> Text {
-  var text = "facility,item,count\n"
+// The CSV rows of facility, item and count, less those of clinics that aren't on the list.
+pub fn report_rows(clinics: [Clinic], rows: Rows) -> Text {
+  var text = ""
   for (clinic, supply), amount in rows {
     if clinics.has(clinic) { text.add("{clinic.path[2]},{supply.name},{amount.text}\n") }
   }
