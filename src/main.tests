@@ -9,71 +9,23 @@ import server/scenarios {
   start_command, write_file,
 }
 import ./model { Amendment, Column, Items, Ministry, Query, Rows, SampleMonth }
-
-const facilities = """
-  region,district,facility
-  North,Hill,Ash
-  North,Hill,Birch
-  North,Lake,Cedar
-  South,Bay,Date
-  South,Bay,Elm
-  """
-
-// Cedar and Elm send nothing, Birch reports a zero, and Date leaves out masks.
-const january = """
-  facility,item,count
-  Ash,gloves,10
-  Ash,masks,4
-  Birch,gloves,0
-  Birch,masks,6
-  Date,gloves,7
-  """
-
-const seal_january = "db seal 2026-01 --facilities facilities.csv january.csv"
-const discard_january = "db unseal 2026-01 --discard-reports"
-
-fn with_store(scene: fn()) {
-  scenarios.run(
-    main,
-    autostart: false,
-    files: [("facilities.csv", facilities), ("january.csv", january)],
-    () => {
-      _ = output("db init --allowance 1K")
-      scene()
-    },
-  )
+import ./scenarios/helpers/commands {
+  every_report, failure, files_read, is_sealed, list_header, list_if_new, no_such_place, output,
+  question_counts, relisting, report_header, send, sending, start_and_pause, summaries, totals,
+  would_lose, write_reports,
+}
+import ./scenarios/helpers/files {
+  Backup, Harm, Restored, file_size, flip_a_bit, move_out, reports_in, restore, slow_down,
+  store_files, summary_bytes_on_disk,
+}
+import ./scenarios/helpers/stores {
+  Action, corrected, discard_january, facilities, january, seal_january, with_busy_store,
+  with_january, with_store, with_summaries,
 }
 
-fn with_january(scene: fn()) {
-  with_store(() => {
-    _ = output(seal_january)
-    scene()
-  })
-}
-
-// Runs a command that has to succeed with no warning.
-fn output(command: Str) -> Text {
-  outcome = run_command(command)
-  expect outcome.stderr == "" and outcome.exit_code == 0
-  outcome.stdout
-}
-
-fn failure(exit_code: u8, message: Str) -> CommandResult {
-  CommandResult { exit_code, stderr: "presum: {message}\n" }
-}
-
-fn no_such_place() -> CommandResult {
-  failure(1, "no facility was listed in that place at that time")
-}
-
-fn file_size(path: Str) -> Int {
-  read_file_bytes(path)?.size else panic("{path} should exist")
-}
-
-fn flip_a_bit(path: Str, position: Size) {
-  var contents = read_file_bytes(path) else panic("{path} should exist")
-  contents[position % contents.size] ^= 1
-  write_file(path, contents)
+// Runs a scene on a machine that has the program and these files.
+pub fn with_machine(files: [(Str, [u8])], scene: fn()) {
+  scenarios.run(main, autostart: false, files: files, scene)
 }
 
 test "a month is sealed once" with scenarios {
@@ -122,11 +74,6 @@ test "a damaged catalog is noticed" (position: u16) with scenarios {
     flip_a_bit("db/catalog", position)
     expect run_command("db status") == failure(3, "the store's file catalog is damaged or missing")
   })
-}
-
-// Returns a question's totals, without the header.
-fn totals(question: Str) -> List<Text> {
-  output("db total {question}").lines()[1..].map(line => copy line)
 }
 
 test "totals come with the number of facilities that haven't reported" with scenarios {
@@ -235,27 +182,6 @@ test "a damaged batch gives no total" (position: u16) with scenarios {
   })
 }
 
-const list_header = "region,district,facility"
-const report_header = "facility,item,count"
-
-fn write_reports(path: Str, rows: Str, header: Str = report_header) {
-  write_file(path, "{header}\n{rows}")
-}
-
-// Writes these rows to sent.csv, and returns the command that resubmits them. Given a list of
-// facilities, the command seals the month with them instead.
-fn sending(month: Str, rows: Str, seal_with: Text? = none, header: Str = report_header) -> Text {
-  write_reports("sent.csv", rows, header)
-  list = seal_with else return "db resubmit {month} sent.csv"
-  write_file("list.csv", list)
-  "db seal {month} --facilities list.csv sent.csv"
-}
-
-// Runs that command, which has to succeed.
-fn send(month: Str, rows: Str, seal_with: Text? = none, header: Str = report_header) -> Text {
-  output(sending(month, rows, seal_with, header))
-}
-
 test "a resubmission replaces a facility's whole report, and not the batch" with scenarios {
   with_january(() => {
     batch = read_file_bytes("db/2026-01.1.batch")
@@ -339,11 +265,6 @@ test "a district's file in the folder is still there after it's been resubmitted
   })
 }
 
-// The lines of `status` that count questions, sorted.
-fn question_counts() -> List<Text> {
-  output("db status").lines().filter(line => line.contains("asked")).map(line => copy line).sorted()
-}
-
 test "questions are counted by the breakdowns that they need" with scenarios {
   with_january(() => {
     _ = totals("2026-01 --by district")
@@ -405,12 +326,6 @@ test "nothing is planned from a damaged file of questions" (position: u16) with 
   })
 }
 
-// The summaries that the catalog lists, as in "2026-01 summary by region".
-fn summaries() -> List<Text> {
-  lines = output("db status").lines().filter(line => line.contains("summary by"))
-  lines.map(line => copy line.cut(':').0)
-}
-
 test "summaries are built for the questions asked, as far as the allowance goes" with scenarios {
   with_january(() => {
     expect output("db summarize") == "0 summaries in 0 of 1024 bytes\n"
@@ -470,27 +385,6 @@ test "an allowance has to be a size" with scenarios {
     expect run_command("db summarize --allowance={each("-1", "lots", "0.5", "65P")}")
       == failure(1, "the allowance has to be a size from 0 to 64P, such as 4096, 500K or 20M")
   })
-}
-
-// The names of the files that a question reads.
-fn files_read(question: Str) -> List<Text> {
-  words = run_command("db total {question} --explain").stderr.words()
-  words.filter(word => word.starts_with("2026-")).map(word => copy word)
-}
-
-fn with_summaries(scene: fn()) {
-  with_january(() => {
-    build_two_summaries()
-    scene()
-  })
-}
-
-fn build_two_summaries() {
-  // If both were asked equally often, one summary by district and item would be the best buy.
-  for _ in 0..10 { _ = totals("2026-01 --by district") }
-  _ = totals("2026-01 --by region --by item")
-  _ = output("db summarize")
-  expect summaries() == ["2026-01 summary by district", "2026-01 summary by region-item"]
 }
 
 test "a question reads the smallest summary that retains what it needs" with scenarios {
@@ -605,16 +499,7 @@ test "one month's damaged batch doesn't keep another from getting its summary" w
   })
 }
 
-type Harm = flipped | lost | unreadable
 type MonthFile = batch | summary
-
-fn Harm.do_to(self, name: Str) {
-  match self {
-    :flipped => flip_a_bit("db/{name}", 0)
-    :lost => _ = main_host().edit_disk(disk => disk.files.swap_remove("db/{name}"))
-    :unreadable => main_host().run_function(() => file_details.chmod("db/{name}", 0))
-  }
-}
 
 test "whatever is wrong with other files, a change builds each summary whose batch is sound" (
   harms: Map<(SampleMonth, MonthFile), Harm>,
@@ -653,19 +538,6 @@ type Step =
 
 type Amendments = List<Amendment> where it.size <= 3
 type Steps = List<Step> where it.size <= 12
-
-fn summary_bytes_on_disk() -> Int {
-  main_host().edit_disk(disk => {
-    disk.files
-      .map((path, contents) => if path.contains(".summary") { contents.size } else { 0 })
-      .sum()
-  })
-}
-
-// The list to seal a month with, unless it's already sealed.
-fn list_if_new(month: SampleMonth, is_sealed: Bool) -> Text? {
-  if is_sealed { none } else { model.facilities_csv(month.clinics) }
-}
 
 fn report(edit ministry: Ministry, month: SampleMonth, rows: Rows) {
   list = list_if_new(month, is_sealed: ministry.latest.has(month))
@@ -840,34 +712,6 @@ test "every combination of picks matches the model over a range, from batches an
     expect question_counts() == ministry.question_counts()
   })
 }
-
-// The commands that tests try in turn. `with_busy_store` has the files that they name.
-table Action     | command: Str {
-  seal           | "db seal 2026-02 --facilities facilities.csv january.csv"
-  resubmit       | "db resubmit 2026-01 late.csv"
-  resubmit_other | "db resubmit 2026-01 later.csv"
-  merge          | "db merge 2026-01"
-  relist         | "db relist 2026-01 --facilities right.csv"
-  unseal         | discard_january
-  shrink         | "db summarize --allowance 100"
-  total          | "db total 2026-01 --by district"
-  average        | "db total 2026-01 --by district --average"
-  status         | "db status"
-}
-
-// January has differences that haven't been merged, and every Action is ready to run.
-fn with_busy_store(has_summaries: Bool = true, scene: fn()) {
-  with_january(() => {
-    if has_summaries { build_two_summaries() }
-    _ = send("2026-01", "Ash,gloves,1")
-    write_reports("late.csv", "Elm,masks,5\nBirch,gloves,2")
-    write_reports("later.csv", "Elm,gloves,8")
-    write_file("right.csv", corrected)
-    scene()
-  })
-}
-
-const every_report = "db total 2026-01 --by facility --by item"
 
 // The store's names are a month, a revision and an ending. These have one part or more that isn't.
 fn look_alike_names() -> List<Text> {
@@ -1129,16 +973,6 @@ test "questions that are asked at the same time are all counted" with scenarios 
   })
 }
 
-// Whatever reads this file waits, as if it were huge, until this is called again.
-fn slow_down(path: Text?) { expect main_host().edit_disk(disk => disk.stall(path)) }
-
-// Starts a command, and gives it time to finish or to start waiting.
-fn start_and_pause(command: Str) -> scenarios.HostProcess {
-  process = start_command(command)
-  _ = process.wait_for_exit(1s)
-  process
-}
-
 test "a new question doesn't get ahead of a resubmission that's waiting" with scenarios {
   with_january(() => {
     _ = output("db seal 2026-02 --facilities facilities.csv")
@@ -1288,31 +1122,6 @@ test "a question is answered in a read-only store" with scenarios {
   })
 }
 
-// The contents of the store's files, by name.
-type Backup = Map<Text, List<u8>>
-
-fn store_files(folder: Str = "db") -> Backup {
-  var files: Backup = Map()
-  for path, contents in main_host().edit_disk(disk => copy disk.files) {
-    if path.strip_prefix("{folder}/") is some(name) { files[name] = contents }
-  }
-
-  files
-}
-
-type Restored = catalog_alone | whole_backup
-
-// Copies from a backup over the folder, and removes nothing.
-fn restore(backup: Backup, restored: Restored) {
-  for name, contents in backup {
-    if name == "catalog" or restored is :whole_backup { write_file("db/{name}", contents) }
-  }
-}
-
-fn move_out(file_names: [Text]) {
-  for name in file_names { Harm.lost.do_to(name) }
-}
-
 fn older_catalog(file_names: [Text]) -> CommandResult {
   advice = "Put the right catalog back, or move those files out to accept the older state"
   failure(3, "the catalog is older than the reports in {file_names.join(", ")}. {advice}")
@@ -1371,11 +1180,6 @@ fn expect_every_command_refused(later: [Text]) {
   }
 
   expect store_files() == before
-}
-
-fn reports_in(files: Backup) -> Set<(Text, List<u8>)> {
-  all = files.map((name, contents) => (name, contents))
-  Set.of(all.filter(((name, _)) => name.ends_with(".batch") or name.ends_with(".patch")))
 }
 
 fn every_total() -> List<CommandResult> {
@@ -1455,8 +1259,6 @@ fn check_backups(events: [Event]) {
     }
   })
 }
-
-fn is_sealed(month: SampleMonth) -> Bool { output("db status").contains("{month.text} batch") }
 
 test "any backup is refused just while the folder holds reports that it doesn't know" (
   events: Events,
@@ -1710,26 +1512,6 @@ test "a month is sealed and resubmitted from files with months, places and notes
     ]
   })
 }
-
-fn relisting(list: Str) -> Text {
-  write_file("right.csv", list)
-  "db relist 2026-01 --facilities right.csv"
-}
-
-fn would_lose(facility_names: Str) -> CommandResult {
-  problem = "the list leaves out facilities that have reported: {facility_names}"
-  failure(1, "{problem}. Withdraw their reports first")
-}
-
-// Ash moves to another region, Cedar closes and Fir opens.
-const corrected = """
-  region,district,facility
-  South,Hill,Ash
-  North,Hill,Birch
-  South,Bay,Date
-  South,Bay,Elm
-  South,Bay,Fir
-  """
 
 test "a corrected list adds, removes and moves facilities, and later reports follow it"
     with scenarios {
