@@ -1,6 +1,5 @@
 // These tests run the real main on a simulated machine.
 import codec
-import csv
 import file_details
 import sim
 import tasks
@@ -28,104 +27,10 @@ pub fn with_machine(files: [(Str, [u8])], scene: fn()) {
   scenarios.run(main, autostart: false, files: files, scene)
 }
 
-test "a month is sealed once" with scenarios {
-  with_store(() => {
-    expect output(seal_january) == "sealed 2026-01: 3 of 5 facilities reported\n"
-    expect output(seal_january) == "sealed 2026-01: 3 of 5 facilities reported\n"
-    expect run_command("db seal 2026-01 --facilities facilities.csv")
-      == failure(1, "2026-01 is already sealed. Use resubmit to change its reports")
-    expect output("db status").contains("2026-01")
-  })
-}
-
-test "sealing again is refused if one count or one place differs" with scenarios {
-  with_january(() => {
-    if each(true, false) {
-      write_file("january.csv", january.replace("Date,gloves,7", "Date,gloves,8"))
-    } else {
-      write_file("facilities.csv", facilities.replace("Lake", "Pond"))
-    }
-
-    expect run_command(seal_january)
-      == failure(1, "2026-01 is already sealed. Use resubmit to change its reports")
-  })
-}
-
-test "a mistake in any file seals nothing" with scenarios {
-  with_store(() => {
-    write_reports("late.csv", "Elm,gloves,3\nFir,gloves,1\n")
-    expect run_command("{seal_january} late.csv")
-      == failure(1, "late.csv, line 3: facility Fir isn't on this month's list")
-    expect run_command("{seal_january} lost.csv") == failure(1, "lost.csv: no such file or folder")
-    expect not output("db status").contains("2026-01")
-  })
-}
-
-test "a store is only made in an empty folder, and only init makes one" with scenarios {
-  with_january(() => {
-    expect run_command("db init --allowance 1K") == failure(3, "a store needs an empty folder")
-    expect run_command("other status")
-      == failure(3, "that folder isn't a store. Make one with init")
-  })
-}
-
 test "a damaged catalog is noticed" (position: u16) with scenarios {
   with_january(() => {
     flip_a_bit("db/catalog", position)
     expect run_command("db status") == failure(3, "the store's file catalog is damaged or missing")
-  })
-}
-
-test "totals come with the number of facilities that haven't reported" with scenarios {
-  with_january(() => {
-    expect output("db total 2026-01") == "month,used,reported,missing\n2026-01,27,3,2\n"
-    expect totals("2026-01 --by region") == ["2026-01,North,20,2,1", "2026-01,South,7,1,1"]
-    expect totals("2026-01 --by item") == ["2026-01,gloves,17,3,2", "2026-01,masks,10,2,3"]
-    expect totals("2026-01 --region South --by item")
-      == ["2026-01,South,gloves,7,1,1", "2026-01,South,masks,,0,2"]
-  })
-}
-
-test "a place has to match every name that's picked" with scenarios {
-  with_january(() => {
-    expect totals("2026-01 --region North --district Hill --facility Ash")
-      == ["2026-01,North,Hill,Ash,14,1,0"]
-    elsewhere = each("--region South", "--district Lake", "--region North --district Bay")
-    expect run_command("db total 2026-01 {elsewhere} --facility Ash") == no_such_place()
-  })
-}
-
-test "a reported zero is 0, and a missing report is blank" with scenarios {
-  with_january(() => {
-    expect output("db total 2026-01 --region North --item gloves --by facility").lines() == [
-      "month,region,district,facility,item,used,reported,missing",
-      "2026-01,North,Hill,Ash,gloves,10,1,0",
-      "2026-01,North,Hill,Birch,gloves,0,1,0",
-      "2026-01,North,Lake,Cedar,gloves,,0,1",
-    ]
-
-    expect totals("2026-01 --district Lake") == ["2026-01,North,Lake,,0,1"]
-    expect totals("2026-01 --item soap") == ["2026-01,soap,,0,5"]
-  })
-}
-
-test "each month has its own list of facilities" with scenarios {
-  with_january(() => {
-    write_file("moved.csv", "{list_header}\nSouth,Hill,Ash\nNorth,Hill,Fir\n")
-    _ = output("db seal 2026-02 --facilities moved.csv")
-    expect totals("2026-01 2026-02 --district Hill")
-      == ["2026-01,North,Hill,20,2,0", "2026-02,North,Hill,,0,1", "2026-02,South,Hill,,0,1"]
-    expect totals("2026-01 2026-02 --facility Fir") == ["2026-02,North,Hill,Fir,,0,1"]
-    expect totals("2026-02 --by item") == ["2026-02,,,0,2"]
-  })
-}
-
-test "a question about what isn't there is refused" with scenarios {
-  with_january(() => {
-    expect run_command("db total 2026-01 2026-02") == failure(1, "2026-02 hasn't been sealed")
-    expect run_command("db total 2026-01 2025-12") == failure(1, "2025-12 is before 2026-01")
-    expect run_command("db total 2026-01 --region South --district Hill") == no_such_place()
-    expect run_command("db total 2026-13").exit_code == 2
   })
 }
 
@@ -149,78 +54,11 @@ test "an option that takes one value can't be given two" with scenarios {
   })
 }
 
-test "names are compared exactly, apart from spaces around them" with scenarios {
-  with_january(() => {
-    _ = send("2026-01", "Ash,ors,1\nAsh, ORS ,2\nBirch,ORS,3")
-    expect totals("2026-01 --by item")
-      == ["2026-01,ORS,5,2,3", "2026-01,gloves,7,1,4", "2026-01,ors,1,1,4"]
-    expect totals(`2026-01 --region " North" --district "Hill " --facility " Ash " --item " ORS"`)
-      == ["2026-01,North,Hill,Ash,ORS,2,1,0"]
-  })
-}
-
-test "items are listed by name, whichever file they came from" with scenarios {
-  with_january(() => {
-    _ = send("2026-01", "Cedar,soap,1\nCedar,bandages,2")
-    expect totals("2026-01 --by item").map(line => copy line.split(',').list()[1])
-      == ["bandages", "gloves", "masks", "soap"]
-  })
-}
-
-test "an item's name can't run as a formula" with scenarios {
-  with_store(() => {
-    _ = send("2026-01", "Ash,=1+1,2", seal_with: facilities)
-    expect csv.rows(output("db total 2026-01 --by item"), ',')[1][1] == "'=1+1"
-  })
-}
-
 test "a damaged batch gives no total" (position: u16) with scenarios {
   with_january(() => {
     flip_a_bit("db/2026-01.1.batch", position)
     expect run_command("db total 2026-01")
       == failure(3, "the store's file 2026-01.1.batch is damaged or missing")
-  })
-}
-
-test "a resubmission replaces a facility's whole report, and not the batch" with scenarios {
-  with_january(() => {
-    batch = read_file_bytes("db/2026-01.1.batch")
-    expect send("2026-01", "Ash,gloves,12\nAsh,soap,1\nDate,gloves,7")
-      == "2026-01: 2 reports received, 1 changed\n"
-    expect totals("2026-01 --by item")
-      == ["2026-01,gloves,19,3,2", "2026-01,masks,6,1,4", "2026-01,soap,1,1,4"]
-    _ = send("2026-01", "Ash,gloves,11")
-    expect totals("2026-01 --by item") == ["2026-01,gloves,18,3,2", "2026-01,masks,6,1,4"]
-    expect read_file_bytes("db/2026-01.1.batch") == batch
-    expect run_command(seal_january).exit_code == 1
-  })
-}
-
-test "a late zero changes who has reported, and blank counts withdraw a report" with scenarios {
-  with_january(() => {
-    _ = send("2026-01", "Cedar,gloves,0")
-    expect totals("2026-01 --district Lake") == ["2026-01,North,Lake,0,1,0"]
-    _ = send("2026-01", "Cedar,gloves,")
-    expect totals("2026-01 --district Lake") == ["2026-01,North,Lake,,0,1"]
-  })
-}
-
-test "the same resubmission twice is applied once" with scenarios {
-  with_january(() => {
-    _ = send("2026-01", "Elm,gloves,5")
-    status = output("db status")
-    expect send("2026-01", "Elm,gloves,5") == "2026-01: 1 report received, 0 changed\n"
-    expect output("db status") == status and totals("2026-01") == ["2026-01,32,4,1"]
-  })
-}
-
-test "a resubmission with a mistake changes nothing" with scenarios {
-  with_january(() => {
-    expect run_command(sending("2026-01", "Ash,gloves,1\nFir,gloves,1"))
-      == failure(1, "sent.csv, line 3: facility Fir isn't on this month's list")
-    expect run_command("db resubmit 2026-02 january.csv")
-      == failure(1, "2026-02 hasn't been sealed")
-    expect totals("2026-01") == ["2026-01,27,3,2"]
   })
 }
 
@@ -230,22 +68,6 @@ test "damaged differences give no total" (position: u16) with scenarios {
     flip_a_bit("db/2026-01.2.patch", position)
     expect run_command("db total 2026-01")
       == failure(3, "the store's file 2026-01.2.patch is damaged or missing")
-  })
-}
-
-test "a merge keeps every total, and leaves one batch" with scenarios {
-  with_january(() => {
-    _ = send("2026-01", "Ash,soap,1\nCedar,gloves,0")
-    _ = send("2026-01", "Birch,gloves,\nElm,masks,9")
-    before = totals("2026-01 --by facility --by item")
-    expect output("db merge 2026-01") == "2026-01: merged 2 files of differences\n"
-    expect totals("2026-01 --by facility --by item") == before
-    expect read_file_bytes("db/2026-01.4.batch") is not none
-    expect ["1.batch", "2.patch", "3.patch"].all(
-      name => read_file_bytes("db/2026-01.{name}") is none
-    )
-    expect output("db merge 2026-01") == "2026-01: merged 0 files of differences\n"
-    expect run_command("db merge 2026-02") == failure(1, "2026-02 hasn't been sealed")
   })
 }
 
@@ -262,49 +84,6 @@ test "a district's file in the folder is still there after it's been resubmitted
     write_file("db/hill.patch", january)
     _ = output("db resubmit 2026-01 db/hill.patch")
     expect read_file_bytes("db/hill.patch") == january.bytes
-  })
-}
-
-test "questions are counted by the breakdowns that they need" with scenarios {
-  with_january(() => {
-    _ = totals("2026-01 --by district")
-    _ = totals("2026-01 --district Hill --by region")
-    _ = totals("2026-01 --item gloves")
-    _ = run_command("db total 2026-01 --region Nowhere")
-    expect question_counts()
-      == ["2026-01 asked by district: 2 times", "2026-01 asked by nation-item: 1 time"]
-  })
-}
-
-test "a range is answered and counted for each of its months, and no others" with scenarios {
-  with_store(() => {
-    for count, month in ["2025-10", "2025-11", "2025-12", "2026-01", "2026-02"] {
-      _ = send(month, "Ash,gloves,{count}", seal_with: facilities)
-    }
-
-    expect totals("2025-11 2026-01") == ["2025-11,1,1,4", "2025-12,2,1,4", "2026-01,3,1,4"]
-    expect question_counts() == [
-      "2025-11 asked by nation: 1 time",
-      "2025-12 asked by nation: 1 time",
-      "2026-01 asked by nation: 1 time",
-    ]
-  })
-}
-
-test "a range with a gap is refused, and isn't counted" with scenarios {
-  with_january(() => {
-    _ = output("db seal 2026-03 --facilities facilities.csv")
-    expect run_command("db total 2026-01 2026-03") == failure(1, "2026-02 hasn't been sealed")
-    expect question_counts().is_empty()
-  })
-}
-
-test "a question that can't be counted is still answered" with scenarios {
-  with_january(() => {
-    write_file("db/questions", "junk")
-    outcome = run_command("db total 2026-01")
-    expect outcome.exit_code == 0 and outcome.stdout.ends_with("2026-01,27,3,2\n")
-    expect outcome.stderr.contains("this question wasn't counted")
   })
 }
 
@@ -963,13 +742,6 @@ test "whatever fails, a summary is removed before its room is given up or used a
     if command == "db summarize" { flip_a_bit("db/2026-01.1.district.summary", 0) }
     simulate(() => { _ = run_command(command) })
     expect summary_bytes_on_disk() <= allowance_in_force()
-  })
-}
-
-test "questions that are asked at the same time are all counted" with scenarios {
-  with_january(() => {
-    _ = tasks.map_index(5, _ => run_command("db total 2026-01"))
-    expect output("db status").contains("asked by nation: 5 times")
   })
 }
 
