@@ -318,7 +318,7 @@ type Step =
 type Amendments = List<Amendment> where it.size <= 3
 type Steps = List<Step> where it.size <= 12
 
-fn report(edit ministry: Ministry, month: SampleMonth, rows: Rows) {
+pub fn report(edit ministry: Ministry, month: SampleMonth, rows: Rows) {
   list = list_if_new(month, is_sealed: ministry.latest.has(month))
   _ = send(month.text, model.report_rows(ministry.list(month), rows), seal_with: list)
   ministry.receive(month, rows)
@@ -364,7 +364,7 @@ fn unseal(edit ministry: Ministry, month: SampleMonth, discard: Bool) {
 }
 
 // Asks the program about some months in a row, and expects the model's totals and averages.
-fn ask(edit ministry: Ministry, months: [SampleMonth], query: Query) {
+pub fn ask(edit ministry: Ministry, months: [SampleMonth], query: Query) {
   last = if months.size > 1 { " {months[months.size - 1].text}" } else { "" }
   question = "{months[0].text}{last}{query.arguments()}"
   expect_answer(question, ministry.ask(months, query))
@@ -1139,152 +1139,6 @@ test "a store from an earlier version opens after a cut-off merge, and is protec
   })
 }
 
-test "a report for another month or district doesn't replace the right one" with scenarios {
-  (column, cell, expected) = each(("month", "2025-12", "2026-01"), ("district", "Lake", "Hill"))
-  with_january(() => {
-    command = sending("2026-01", "{cell},Ash,gloves,99", header: "{column},{report_header}")
-    expect run_command(command)
-      == failure(1, "sent.csv, line 2: the {column} is {cell}, but {expected} was expected")
-    expect totals("2026-01") == ["2026-01,27,3,2"]
-  })
-}
-
-test "a no-break space after its heading doesn't let December's report replace January's"
-    with scenarios {
-  with_january(() => {
-    command = sending("2026-01", "2025-12,Ash,gloves,99", header: "month\u{a0},{report_header}")
-    expect run_command(command)
-      == failure(1, "sent.csv, line 2: the month is 2025-12, but 2026-01 was expected")
-    expect totals("2026-01") == ["2026-01,27,3,2"]
-  })
-}
-
-type Label = month | region | district
-type Wording = exact | spaced | blank | spaces
-type Slip = another | loose | longer
-
-// Ash was in North and Hill before February, and Cedar is still in North.
-table Label.wrong_for_ash(self, slip: Slip) -> Str {
-  :month    | :another => "2026-01"
-  :month    | :loose   => "2026-2"
-  :month    | :longer  => "2026-02-01"
-  :region   | :another => "North"
-  :region   | :loose   => "south"
-  :region   | :longer  => "South Bay"
-  :district | :another => "Hill"
-  :district | :loose   => "BAY"
-  :district | :longer  => "Bay."
-}
-
-fn Label.right_for(self, clinic: model.Clinic, wording: Wording) -> Text {
-  value = ["2026-02", clinic.path[0], clinic.path[1]][Int(self)]
-  match wording {
-    :exact => "{value}"
-    :spaced => " {value}\u{a0}"
-    :blank => ""
-    :spaces => "  "
-  }
-}
-
-test "a file counts just if no row names another month, region or district" (
-  labels: Set<Label>,
-  rows: [(model.Amount, [Wording; 3]); 3],
-  slip: (Label, Slip)?,
-  ash_at: u8,
-  is_resubmitted: Bool,
-) with scenarios {
-  var columns = labels.keys(), clinics: List<model.Clinic> = [:cedar, :elm]
-  if slip is some((label, _)) { columns.push_unique(label) }
-  clinics.insert(ash_at % 3, :ash_moved)
-
-  header = "facility,{columns.map(label => "{label.name},").join("")}item,count"
-  var text = "", sent: Rows = Map()
-  for at, clinic in clinics {
-    (amount, wordings) = rows[at]
-    cells = columns.map(label => {
-      if clinic is :ash_moved and slip is some((wrong, how)) and wrong == label {
-        "{label.wrong_for_ash(how)},"
-      } else {
-        "{label.right_for(clinic, wordings[Int(label)])},"
-      }
-    })
-
-    text.add("{clinic.path[2]},{cells.join("")}gloves,{amount.text}\n")
-    sent[(clinic, :gloves)] = amount
-  }
-
-  with_store(() => {
-    var ministry = Ministry {}
-    report(edit ministry, :january, Map())
-    if is_resubmitted {
-      report(edit ministry, :february, Map.of_pairs([((:ash_moved, :soap), :few)]))
-    }
-
-    before = store_files()
-    list = list_if_new(:february, is_sealed: is_resubmitted)
-    command = sending("2026-02", text, seal_with: list, header: header)
-    if slip is some((label, how)) {
-      (said, expected) = (label.wrong_for_ash(how), label.right_for(:ash_moved, :exact))
-      problem = "the {label.name} is {said}, but {expected} was expected"
-      expect run_command(command) == failure(1, "sent.csv, line {2 + ash_at % 3}: {problem}")
-      expect store_files() == before
-    } else {
-      _ = output(command)
-      ministry.receive(:february, sent)
-      query = Query { by: Set.of([Column.facility]), picks: Map(), items: :separately }
-      ask(edit ministry, [:february], query)
-    }
-  })
-}
-
-test "a month is sealed and resubmitted from files with months, places and notes" with scenarios {
-  with_store(() => {
-    mixed = sending(
-      "2026-01",
-      "Ash,gloves,70,North\nBirch,gloves,80,South\n",
-      seal_with: "{list_header}\nNorth,Hill,Ash\nNorth,Hill,Birch\nNorth,Lake,Cedar\n",
-      header: "{report_header},region",
-    )
-    expect run_command(mixed)
-      == failure(1, "sent.csv, line 3: the region is South, but North was expected")
-
-    noted = """
-      region,district,facility,note,month,note
-      North,Hill,Ash,a,2025-06,b
-      North,Hill,Birch,,2025-06,
-      North,Lake,Cedar,,2025-06,
-      """
-    header = "note,Month, District ,facility,item,count,REGION,note"
-    rows = """
-      x, 2026-01 ,Hill,Ash,gloves,10,North,y
-      ,,,Ash,masks,4,,
-      x,2026-01, Hill,Birch,gloves,0,,y
-      """
-    expect send("2026-01", rows, seal_with: noted, header: header)
-      == "sealed 2026-01: 2 of 3 facilities reported\n"
-
-    dated = "month,{report_header}"
-    write_reports("december.csv", "2026-01,Ash,masks,6\n2025-12,Ash,gloves,99", header: dated)
-    birch = sending("2026-01", "2026-01,Birch,gloves,30\n", header: dated)
-    expect run_command("{birch} december.csv")
-      == failure(1, "december.csv, line 3: the month is 2025-12, but 2026-01 was expected")
-    expect run_command(sending("2026-01", "Lake,Ash,gloves,\n", header: "district,{report_header}"))
-      == failure(1, "sent.csv, line 2: the district is Lake, but Hill was expected")
-    expect run_command(sending("2026-01", "Jan-26,Birch,gloves,7\n", header: dated))
-      == failure(1, "sent.csv, line 2: the month is Jan-26, but 2026-01 was expected")
-
-    lake = "late,2026-01,North,Lake,Cedar,gloves,5,checked"
-    expect send("2026-01", lake, header: "note,month,region,district,{report_header},note")
-      == "2026-01: 1 report received, 1 changed\n"
-
-    expect output("db total 2026-01 --by district --by item").lines() == [
-      "month,region,district,item,used,reported,missing", "2026-01,North,Hill,gloves,10,2,0",
-      "2026-01,North,Hill,masks,4,1,1", "2026-01,North,Lake,gloves,5,1,0",
-      "2026-01,North,Lake,masks,,0,1",
-    ]
-  })
-}
-
 test "a corrected list adds, removes and moves facilities, and later reports follow it"
     with scenarios {
   with_summaries(() => {
@@ -1654,155 +1508,6 @@ test "a month's list is corrected, and then the month is removed" with scenarios
   })
 }
 
-const hill = "{list_header}\nNorth,Hill,Ash\nNorth,Hill,Birch"
-
-test "a quarter's average follows the latest reports" with scenarios {
-  with_store(() => {
-    north = "{hill}\nNorth,Lake,Cedar"
-    _ = send(
-      "2026-01",
-      "Ash,gloves,10\nAsh,masks,4\nBirch,gloves,0\nBirch,masks,1\nCedar,gloves,5\nCedar,masks,0",
-      seal_with: north,
-    )
-    _ = send(
-      "2026-02",
-      "Ash,gloves,12\nAsh,masks,2\nBirch,gloves,3\nBirch,masks,1\nCedar,gloves,5\nCedar,masks,0",
-      seal_with: north,
-    )
-    _ = send(
-      "2026-03",
-      "Ash,gloves,9\nAsh,masks,3\nBirch,gloves,1\nBirch,masks,0\nCedar,gloves,6\nCedar,masks,0\n"
-        + "Date,gloves,8\nDate,masks,2",
-      seal_with: "{north}\nEast,Bay,Date",
-    )
-    expect output("db total 2026-01 2026-03 --by item --average").lines() == [
-      "from,to,item,average,reported,missing",
-      "2026-01,2026-03,gloves,19.67,10,0",
-      "2026-01,2026-03,masks,4.33,10,0",
-    ]
-
-    expect send("2026-02", "Cedar,gloves,9\nCedar,masks,0")
-      == "2026-02: 1 report received, 1 changed\n"
-    expect output("db total 2026-01 2026-03 --average --by district --by item").lines() == [
-      "from,to,region,district,item,average,reported,missing",
-      "2026-01,2026-03,East,Bay,gloves,8.00,1,0",
-      "2026-01,2026-03,East,Bay,masks,2.00,1,0",
-      "2026-01,2026-03,North,Hill,gloves,11.67,6,0",
-      "2026-01,2026-03,North,Hill,masks,3.67,6,0",
-      "2026-01,2026-03,North,Lake,gloves,6.67,3,0",
-      "2026-01,2026-03,North,Lake,masks,0.00,3,0",
-    ]
-
-    expect run_command("db total 2026-02 2026-04 --average")
-      == failure(1, "2026-04 hasn't been sealed")
-  })
-}
-
-test "one month's average is from and to that month" with scenarios {
-  with_january(() => {
-    expect output("db total 2026-01 --average")
-      == "from,to,average,reported,missing\n2026-01,2026-01,45.00,3,2\n"
-  })
-}
-
-test "a month with no report doesn't lower an average, and a reported zero does" with scenarios {
-  with_store(() => {
-    list = "{hill}\nNorth,Lake,Cedar"
-    _ = send("2026-01", "Ash,gloves,9\nBirch,gloves,9", seal_with: list)
-    _ = send("2026-02", "Birch,gloves,0", seal_with: list)
-    _ = send("2026-03", "Ash,gloves,3", seal_with: list)
-    _ = output("db summarize")
-    _ = send("2026-03", "Ash,gloves,")
-    expect totals("2026-01 2026-03 --average --by facility") == [
-      "2026-01,2026-03,North,Hill,Ash,9.00,1,2",
-      "2026-01,2026-03,North,Hill,Birch,4.50,2,1",
-      "2026-01,2026-03,North,Lake,Cedar,,0,3",
-    ]
-
-    expect totals("2026-01 2026-03 --average") == ["2026-01,2026-03,18.00,3,6"]
-  })
-}
-
-test "one facility's missing report isn't averaged as a zero" with scenarios {
-  with_store(() => {
-    _ = send("2026-01", "Ash,gloves,10\nBirch,gloves,90", seal_with: hill)
-    _ = send("2026-02", "Ash,gloves,10", seal_with: hill)
-    _ = send("2026-03", "Ash,gloves,10\nBirch,gloves,90", seal_with: hill)
-    question = "2026-01 2026-03 --average --by district"
-    expect totals(question) == ["2026-01,2026-03,North,Hill,84.00,5,1"]
-
-    _ = send("2026-02", "Birch,gloves,0")
-    expect totals(question) == ["2026-01,2026-03,North,Hill,70.00,6,0"]
-  })
-}
-
-test "an item that nobody reported in some month is missing then" with scenarios {
-  with_store(() => {
-    _ = send("2026-01", "Ash,soap,6", seal_with: hill)
-    _ = send("2026-02", "", seal_with: hill)
-    _ = send("2026-03", "Ash,gloves,1\nBirch,gloves,2", seal_with: hill)
-    expect totals("2026-01 2026-03 --average --by item")
-      == ["2026-01,2026-03,gloves,3.00,2,4", "2026-01,2026-03,soap,12.00,1,5"]
-    expect totals("2026-01 2026-03 --average --item soap") == ["2026-01,2026-03,soap,12.00,1,5"]
-    expect totals("2026-02 --average --by item") == ["2026-02,2026-02,,,0,2"]
-  })
-}
-
-test "a facility that changed district has averages under each, for its months there"
-    with scenarios {
-  with_store(() => {
-    _ = send("2026-01", "Ash,gloves,1\nAsh,soap,5", seal_with: "{list_header}\nNorth,Lake,Ash")
-    _ = send("2026-02", "Ash,gloves,2", seal_with: "{list_header}\nNorth,Lake,Ash")
-    _ = send("2026-03", "Ash,gloves,7", seal_with: "{list_header}\nNorth,Hill,Ash")
-    lines = totals("2026-01 2026-03 --average --facility Ash --by item")
-    expect lines == [
-      "2026-01,2026-03,North,Hill,Ash,gloves,7.00,1,0",
-      "2026-01,2026-03,North,Hill,Ash,soap,,0,1",
-      "2026-01,2026-03,North,Lake,Ash,gloves,1.50,2,0",
-      "2026-01,2026-03,North,Lake,Ash,soap,5.00,1,1",
-    ]
-
-    expect totals("2026-01 2026-03 --average --district Hill --by facility --by item") == lines[..2]
-  })
-}
-
-test "an average of the largest counts is right to the last digit" with scenarios {
-  with_store(() => {
-    for month in 1..=8 {
-      ash = if month == 1 { Int.max_value() - 3 } else { Int.max_value() }
-      _ = send("2026-0{month}", "Ash,gloves,{ash}\nBirch,gloves,{Int.max_value()}", seal_with: hill)
-    }
-
-    expect totals("2026-01 2026-08 --average") == ["2026-01,2026-08,18446744073709551613.63,16,0"]
-    _ = send("2026-09", "", seal_with: "{hill}\nNorth,Lake,Cedar")
-    expect totals("2026-01 2026-09 --average") == ["2026-01,2026-09,19471563188915637814.38,16,3"]
-  })
-}
-
-test "an average reads the same files as the totals, and has the same warnings and failures"
-    with scenarios {
-  damaged = each(
-    none,
-    "2026-01.1.district.summary",
-    "2026-01.1.batch",
-    "2026-01.2.patch",
-    "2026-02.1.district.summary",
-    "questions",
-  )
-
-  options = each("--by district", "--by district --explain", "--facility Ash --explain")
-  with_summaries(() => {
-    _ = output("db seal 2026-02 --facilities facilities.csv january.csv")
-    _ = send("2026-01", "Ash,gloves,1")
-    question = "db total 2026-01 2026-02 {options}"
-    sound = run_command("{question} --average")
-    if damaged is some(name) { flip_a_bit("db/{name}", 20) }
-    plain = run_command(question)
-    expect run_command("{question} --average")
-      == CommandResult { ..plain, stdout: if plain.exit_code == 0 { sound.stdout } else { "" } }
-  })
-}
-
 // The ways to put the folder "new" in the store's place.
 type Replacement = renamed | linked | copied
 
@@ -1986,36 +1691,5 @@ test "a file that's a link to another in the store is read" with scenarios {
     })
 
     expect totals("2026-01") == ["2026-01,27,3,2"]
-  })
-}
-
-test "averages allow for missing reports, which come in files with padded headings" with scenarios {
-  with_store(() => {
-    north = "{hill}\nNorth,Lake,Cedar"
-    _ = send(
-      "2026-01",
-      "Ash,gloves,10\nAsh,masks,4\nBirch,gloves,90\nCedar,gloves,5",
-      seal_with: north,
-    )
-    _ = send("2026-02", "Ash,gloves,10", seal_with: north)
-    _ = send(
-      "2026-03",
-      "Ash,gloves,10\nAsh,masks,3\nBirch,gloves,90\nBirch,masks,0\nCedar,gloves,6\nElm,gloves,8",
-      seal_with: "{north}\nNorth,Lake,Date\nEast,Bay,Elm\nEast,Bay,Fir",
-    )
-    expect totals("2026-01 2026-03 --average --by district --by item") == [
-      "2026-01,2026-03,East,Bay,gloves,16.00,1,1",
-      "2026-01,2026-03,East,Bay,masks,,0,2",
-      "2026-01,2026-03,North,Hill,gloves,84.00,5,1",
-      "2026-01,2026-03,North,Hill,masks,4.67,3,3",
-      "2026-01,2026-03,North,Lake,gloves,7.33,2,2",
-      "2026-01,2026-03,North,Lake,masks,,0,4",
-    ]
-
-    header = "\u{feff}\u{feff}facility,\u{3000}District,item,count\u{a0}"
-    expect send("2026-02", "Birch,Hill,gloves,0", header: header)
-      == "2026-02: 1 report received, 1 changed\n"
-    expect totals("2026-01 2026-03 --average --by item")
-      == ["2026-01,2026-03,gloves,101.78,9,3", "2026-01,2026-03,masks,9.33,3,9"]
   })
 }
