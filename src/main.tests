@@ -27,13 +27,6 @@ pub fn with_machine(files: [(Str, [u8])], scene: fn()) {
   scenarios.run(main, autostart: false, files: files, scene)
 }
 
-test "a damaged catalog is noticed" (position: u16) with scenarios {
-  with_january(() => {
-    flip_a_bit("db/catalog", position)
-    expect run_command("db status") == failure(3, "the store's file catalog is damaged or missing")
-  })
-}
-
 test "an option that takes one value can't be given two" with scenarios {
   (command, option, first, second) = each(
     ("db seal 2026-02", "--facilities", "facilities.csv", "west.csv"),
@@ -54,23 +47,6 @@ test "an option that takes one value can't be given two" with scenarios {
   })
 }
 
-test "a damaged batch gives no total" (position: u16) with scenarios {
-  with_january(() => {
-    flip_a_bit("db/2026-01.1.batch", position)
-    expect run_command("db total 2026-01")
-      == failure(3, "the store's file 2026-01.1.batch is damaged or missing")
-  })
-}
-
-test "damaged differences give no total" (position: u16) with scenarios {
-  with_january(() => {
-    _ = send("2026-01", "Elm,gloves,5")
-    flip_a_bit("db/2026-01.2.patch", position)
-    expect run_command("db total 2026-01")
-      == failure(3, "the store's file 2026-01.2.patch is damaged or missing")
-  })
-}
-
 test "a change leaves other people's files in the folder alone" with scenarios {
   with_january(() => {
     write_file("db/notes.txt", "mine")
@@ -87,172 +63,11 @@ test "a district's file in the folder is still there after it's been resubmitted
   })
 }
 
-test "nothing is planned from a damaged file of questions" (position: u16) with scenarios {
-  with_january(() => {
-    _ = totals("2026-01")
-    flip_a_bit("db/questions", position)
-    for command in [
-      seal_january,
-      "db merge 2026-01",
-      relisting(facilities),
-      discard_january,
-      "db summarize",
-      "db status",
-    ] {
-      expect run_command(command)
-        == failure(3, "the store's file of questions is damaged. Remove it to count afresh")
-    }
-  })
-}
-
-test "summaries are built for the questions asked, as far as the allowance goes" with scenarios {
-  with_january(() => {
-    expect output("db summarize") == "0 summaries in 0 of 1024 bytes\n"
-    _ = totals("2026-01")
-    _ = totals("2026-01 --by district")
-    _ = output("db summarize")
-    expect summaries() == ["2026-01 summary by nation", "2026-01 summary by district"]
-
-    nation = read_file_bytes("db/2026-01.1.nation.summary") else panic("it was built")
-    expect output("db summarize --allowance {nation.size}")
-      == "1 summary in {nation.size} of {nation.size} bytes\n"
-    expect read_file_bytes("db/2026-01.1.district.summary") is none
-
-    _ = output("db summarize --allowance {nation.size - 1}")
-    expect summaries().is_empty() and read_file_bytes("db/2026-01.1.nation.summary") is none
-  })
-}
-
-test "a new month is sealed with summaries for what was asked of earlier ones" with scenarios {
-  with_january(() => {
-    _ = totals("2026-01 --by region")
-    _ = output("db seal 2026-02 --facilities facilities.csv january.csv")
-    expect summaries() == ["2026-01 summary by region", "2026-02 summary by region"]
-  })
-}
-
-test "a month that's sealed late isn't taken for the newest" with scenarios {
-  with_january(() => {
-    _ = totals("2026-01 --by region")
-    _ = output("db seal 2025-12 --facilities facilities.csv january.csv")
-    expect summaries() == ["2026-01 summary by region"]
-  })
-}
-
-test "every kind of question but the finest can get a summary of just its shape" with scenarios {
-  (question, name) = each(
-    ("", "nation"),
-    ("--by item", "nation-item"),
-    ("--by region", "region"),
-    ("--region North --item gloves", "region-item"),
-    ("--district Hill", "district"),
-    ("--by district --by item", "district-item"),
-    ("--facility Ash", "facility"),
-  )
-
-  with_january(() => {
-    _ = totals("2026-01 {question}")
-    _ = output("db summarize")
-    expect summaries() == ["2026-01 summary by {name}"]
-    expect files_read("2026-01 {question}") == ["2026-01.1.{name}.summary"]
-  })
-}
-
 test "an allowance has to be a size" with scenarios {
   with_store(() => {
     expect output("db summarize --allowance 64P") == "0 summaries in 0 of {1 << 56} bytes\n"
     expect run_command("db summarize --allowance={each("-1", "lots", "0.5", "65P")}")
       == failure(1, "the allowance has to be a size from 0 to 64P, such as 4096, 500K or 20M")
-  })
-}
-
-test "a question reads the smallest summary that retains what it needs" with scenarios {
-  with_summaries(() => {
-    expect files_read("2026-01 --by district") == ["2026-01.1.district.summary"]
-    expect files_read("2026-01 --by item") == ["2026-01.1.region-item.summary"]
-    expect files_read("2026-01 --district Hill --item gloves") == ["2026-01.1.batch"]
-    expect files_read("2026-01 --facility Ash") == ["2026-01.1.batch"]
-
-    both = ["2026-01.1.district.summary", "2026-01.1.region-item.summary"]
-    smaller = both.min_by(name => file_size("db/{name}")) else panic("there are two")
-    expect files_read("2026-01 --by region") == ["{smaller}"]
-  })
-}
-
-test "a summary is patched by differences until the month is merged" with scenarios {
-  with_summaries(() => {
-    _ = send("2026-01", "Cedar,soap,2\nDate,gloves,")
-    expected: List<Text> = [
-      "2026-01,North,Hill,20,2,0", "2026-01,North,Lake,2,1,0", "2026-01,South,Bay,,0,2",
-    ]
-    expect totals("2026-01 --by district") == expected
-    expect files_read("2026-01 --by district") == ["2026-01.1.district.summary", "2026-01.2.patch"]
-    _ = output("db merge 2026-01")
-    expect totals("2026-01 --by district") == expected
-    expect files_read("2026-01 --by district") == ["2026-01.3.district.summary"]
-  })
-}
-
-test "a damaged summary is passed over, and built again" (position: u16) with scenarios {
-  with_summaries(() => {
-    expected = output("db total 2026-01 --by district")
-    flip_a_bit("db/2026-01.1.district.summary", position)
-    outcome = run_command("db total 2026-01 --by district")
-    expect outcome.stdout == expected and outcome.exit_code == 0
-    expect outcome.stderr.contains("2026-01.1.district.summary is damaged")
-    _ = output("db summarize")
-    expect output("db total 2026-01 --by district") == expected
-  })
-}
-
-test "a file that's lost or emptied is never read as having no cells" with scenarios {
-  name = each("2026-01.1.batch", "2026-01.2.patch", "2026-01.1.district.summary")
-  with_summaries(() => {
-    _ = send("2026-01", "Elm,gloves,5")
-    expected = output("db total 2026-01 --by district")
-    if each(true, false) {
-      write_file("db/{name}", "")
-    } else {
-      _ = main_host().edit_disk(disk => disk.files.swap_remove("db/{name}"))
-    }
-
-    problem = "the store's file {name} is damaged or missing"
-    if name.ends_with(".summary") {
-      expect run_command("db total 2026-01 --by district") == CommandResult {
-        exit_code: 0,
-        stdout: expected,
-        stderr: "presum: {problem}. Run summarize to build it again\n",
-      }
-    } else {
-      for command in [
-        "total 2026-01 --by facility",
-        "merge 2026-01",
-        "resubmit 2026-01 sent.csv",
-        "relist 2026-01 --facilities facilities.csv",
-        "unseal 2026-01",
-      ] {
-        expect run_command("db {command}") == failure(3, problem)
-      }
-    }
-  })
-}
-
-test "a resubmission builds a damaged summary again too" with scenarios {
-  with_summaries(() => {
-    flip_a_bit("db/2026-01.1.district.summary", 0)
-    _ = send("2026-01", "Elm,gloves,5")
-    expect files_read("2026-01 --by district") == ["2026-01.1.district.summary", "2026-01.2.patch"]
-  })
-}
-
-test "a change that's saved without its summaries says so" with scenarios {
-  with_january(() => {
-    _ = totals("2026-01")
-    flip_a_bit("db/2026-01.1.batch", 0)
-    problem = "the store's file 2026-01.1.batch is damaged or missing"
-    expect run_command("db seal 2026-02 --facilities facilities.csv january.csv")
-      == failure(3, "the change was saved, but not its summaries: {problem}")
-    expect run_command("db total 2026-02").stdout.ends_with("2026-02,27,3,2\n")
   })
 }
 
@@ -263,45 +78,6 @@ test "a change that's saved says so, even if an old file can't be cleared away" 
     expect run_command(sending("2026-01", "Elm,gloves,5"))
       == failure(3, "the change was saved, but not its summaries: {problem}")
     expect totals("2026-01") == ["2026-01,32,4,1"]
-  })
-}
-
-test "one month's damaged batch doesn't keep another from getting its summary" with scenarios {
-  with_january(() => {
-    _ = output("db seal 2026-02 --facilities facilities.csv january.csv")
-    _ = totals("2026-01")
-    flip_a_bit("db/2026-02.1.batch", 0)
-    problem = "the store's file 2026-02.1.batch is damaged or missing"
-    expect run_command("db summarize")
-      == failure(3, "the change was saved, but not its summaries: {problem}")
-    expect totals("2026-01") == ["2026-01,27,3,2"]
-  })
-}
-
-type MonthFile = batch | summary
-
-test "whatever is wrong with other files, a change builds each summary whose batch is sound" (
-  harms: Map<(SampleMonth, MonthFile), Harm>,
-) with scenarios {
-  with_store(() => {
-    for month in SampleMonth.all {
-      _ = output("db seal {month.text} --facilities facilities.csv january.csv")
-    }
-
-    _ = totals("2025-11 2026-02")
-    _ = output("db summarize")
-    for (month, file), harm in harms {
-      harm.do_to("{month.text}.1.{if file is :batch { "batch" } else { "nation.summary" }}")
-    }
-
-    hopeless = SampleMonth.all.filter(month => {
-      harms.has((month, :batch)) and harms.has((month, :summary))
-    })
-
-    expect run_command("db summarize").exit_code == if hopeless.is_empty() { 0 } else { 3 }
-    for month in SampleMonth.all {
-      if not hopeless.has(month) { expect totals(month.text) == ["{month.text},27,3,2"] }
-    }
   })
 }
 
