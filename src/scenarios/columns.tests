@@ -1,7 +1,7 @@
 // A report's headings, and its columns for the month, the region and the district.
 import server/scenarios { run_command }
-import ../main { ask, report }
 import ../model { Column, Ministry, Query, Rows }
+import ./against_model { ask, report }
 import ./helpers/commands {
   failure, list_header, list_if_new, output, report_header, send, sending, totals, write_reports,
 }
