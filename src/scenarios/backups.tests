@@ -309,6 +309,14 @@ test "a later report isn't taken for a merged one that had the same name" with s
   check_backups([:correct(1), :correct(2), :merge, :go_back(1), :correct(3), :go_back(3)])
 }
 
+// Only an earlier version's merged files are known by their revision alone.
+test "a stray file with the batch's own revision isn't taken for a merged one" with scenarios {
+  with_january(() => {
+    write_file("db/2026-01.1.patch", store_files()["2026-01.1.batch"])
+    expect_every_command_refused(["2026-01.1.patch"])
+  })
+}
+
 // The program wrote these before its catalog listed merged files. Ash had corrected 1 glove to 2.
 const early_catalog = """
   g9ozLXr60mJHMjAyNi0wMYQxKKSojrn4xacD5UR/0Kn9gkYPRHwAwG2ERzIwMjYtMDGD3zCHq/z6WBgyMDI2LTAxLjMubmF0
