@@ -1,7 +1,7 @@
 // Resubmitting reports, and merging them into their month's batch.
 import server/scenarios { read_file_bytes, run_command }
-import ./helpers/commands { failure, output, send, sending, totals }
-import ./helpers/stores { seal_january, with_january }
+import ./helpers/commands { failure, list_header, output, send, sending, totals, write_reports }
+import ./helpers/stores { seal_january, with_january, with_store }
 
 test "a resubmission replaces a facility's whole report, and not the batch" with scenarios {
   with_january(() => {
@@ -58,5 +58,26 @@ test "a merge keeps every total, and leaves one batch" with scenarios {
     )
     expect output("db merge 2026-01") == "2026-01: merged 0 files of differences\n"
     expect run_command("db merge 2026-02") == failure(1, "2026-02 hasn't been sealed")
+  })
+}
+
+test "the largest counts stay exact through a resubmission and a merge" with scenarios {
+  list = "{list_header}\nSouth,Hill,Cedar\nSouth,Bay,Date\nNorth,Hill,Ash\nNorth,Hill,Birch\n"
+  north = "Ash,gloves,{Int.max_value()}\nBirch,gloves,{Int.max_value()}\nBirch,ORS,2\n"
+  with_store(() => {
+    write_reports("south.csv", "Cedar,gloves,5\nCedar,soap,2\n")
+    expect output(sending("2026-01", north, seal_with: list) + " south.csv")
+      == "sealed 2026-01: 3 of 4 facilities reported\n"
+    expect totals("2026-01 --district Hill")
+      == ["2026-01,North,Hill,18446744073709551616,2,0", "2026-01,South,Hill,7,1,0"]
+
+    expect send("2026-01", "Cedar,gloves,\nDate,ors,0\n")
+      == "2026-01: 2 reports received, 2 changed\n"
+    expect output("db merge 2026-01") == "2026-01: merged 1 file of differences\n"
+    expect run_command(sending("2026-01", north, seal_with: list) + " south.csv")
+      == failure(1, "2026-01 is already sealed. Use resubmit to change its reports")
+    expect output("db summarize --allowance 0") == "0 summaries in 0 of 0 bytes\n"
+    expect totals("2026-01 --by item")
+      == ["2026-01,ORS,2,1,3", "2026-01,gloves,18446744073709551614,2,2", "2026-01,ors,0,1,3"]
   })
 }
