@@ -12,7 +12,8 @@ import ./names { Names }
 import ./reports { Report, Roster }
 import ./shapes { Key, Shape }
 import ./sheets
-import ./store { Home, Store }
+import ./store { Store }
+import ./store/homes { Home }
 import ./summaries
 
 // A CSV file that was handed in.

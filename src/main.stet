@@ -10,7 +10,8 @@ import ./catalog { Catalog }
 import ./engine { Upload }
 import ./names { Names }
 import ./output { TotalsTable }
-import ./store { Home }
+import ./store
+import ./store/homes { Home }
 
 // Keeps sealed monthly reports of supplies used in the folder STORE, and answers totals from them.
 data Options { store: cli.File, command: Command }

@@ -13,6 +13,7 @@ import ./names { Names }
 import ./sheets
 import ./questions { Questions }
 import ./shapes { Shape }
+import ./store/homes { Home, OpenHome }
 import ./turns
 
 const catalog_name = "catalog"
@@ -32,33 +33,9 @@ pub type Problem =
   | disk(io.Error)
   | in_doubt(io.Error)
 
-// A store's path, and the folder that it led to when the command began, if there was one. That's
-// kept open, so no other folder can be given its identity.
-pub type Home { path: Path, first: io.Folder? }
-
-pub fn Home.new(take path: Path) -> Home {
-  first: io.Folder? = io.Folder.open_to_read(path) catch _ { none }  // Opening it again says why.
-  Home { path, first }
-}
-
-fn Home.open(self) -> io.Folder {
-  folder = io.Folder.open_to_edit(@path) catch e {
-    if e.reason is not :missing | :not_folder { fail e }
-    fail if @first is none { Problem.not_a_store } else { Problem.replaced }
-  }
-
-  if @first is some(first) and not is_same(first.stat(), folder.stat()) { fail Problem.replaced }
-  folder
-}
-
-fn is_same(one: io.Stat?, other: io.Stat?) -> Bool {
-  one is some(first) and other is some(second) and first.is_same_file(second)
-}
-
 // An open store. Readers share it, and a command that changes it has it alone.
 pub type Store {
-  path: Path,
-  folder: io.Folder,
+  home: OpenHome,
   lock: io.Lock,
   catalog_bytes: List<u8>,  // As this command last read or saved them.
   pub readonly catalog: Catalog,
@@ -66,11 +43,16 @@ pub type Store {
 
 pub fn create(home: Home, empty: Catalog) {
   io.make_folders(home.path)
-  folder = home.open()
-  _lock = turns.wait(folder, is_change: true)
-  if not folder.list_names().all(name => file_trees.is_unfinished(name)) { fail Problem.not_empty }
+  opened = home.open()
+  _lock = turns.wait(opened.folder, is_change: true)
+  if not opened.folder.list_names().all(name => file_trees.is_unfinished(name)) {
+    fail Problem.not_empty
+  }
 
-  folder.save_new(catalog_name, with_checksum(empty)) catch io.Error { reason: :exists, .. } {
+  opened.folder.save_new(
+    catalog_name,
+    with_checksum(empty),
+  ) catch io.Error { reason: :exists, .. } {
     fail Problem.replaced
   }
 }
@@ -91,36 +73,21 @@ pub fn refuse_other_store(home: Home) {
 fn open(home: Home, is_change: Bool) -> Store {
   claim if succeeds { last Store.later_reports returned later and later.is_empty() }
 
-  folder = home.open()
-  lock = turns.wait(folder, is_change)
-  catalog_bytes = read_in(folder, home.path, catalog_name) catch io.Error { reason: :missing, .. } {
-    fail Problem.not_a_store
-  }
-
+  open_home = home.open()
+  lock = turns.wait(open_home.folder, is_change)
+  catalog_bytes = open_home.read_unless_missing(catalog_name) else fail Problem.not_a_store
   saved = checked<Catalog>(catalog_bytes) else fail Problem.damaged(catalog_name)
-  opened = Store { path: home.path, folder, lock, catalog_bytes, catalog: saved }
+  opened = Store { home: open_home, lock, catalog_bytes, catalog: saved }
   later = opened.later_reports()
   if later.is_empty() { return opened }
   fail if opened.has_same_catalog() { Problem.older_catalog(later) } else { Problem.replaced }
-}
-
-// An open folder follows no links, so a file that's one is read by its path.
-fn read_in(folder: io.Folder, path: Path, name: Str) -> List<u8> {
-  folder.read(name) catch io.Error { reason: :link, .. } { io.read("{path}/{name}") }
-}
-
-fn Store.read_file(self, name: Str) -> List<u8> { read_in(@folder, @path, name) }
-
-fn Store.stat(self, name: Str) -> io.Stat? {
-  stat = try @folder.stat(name)
-  if stat.kind is :link { io.stat("{@path}/{name}") } else { stat }
 }
 
 // Fails if the path leads to another folder now, or if another store's catalog or reports have been
 // copied into this one. A copy takes no lock, so ask just before each step that could harm it.
 pub fn Store.refuse_if_replaced(self) {
   is_as_opened = {
-    is_same(io.stat(@path), @folder.stat()) and @later_reports().is_empty() and @has_same_catalog()
+    @home.is_still_at_its_path() and @later_reports().is_empty() and @has_same_catalog()
   } catch io.Error(e) {
     fail Problem.disk(e)
   }
@@ -128,16 +95,18 @@ pub fn Store.refuse_if_replaced(self) {
   if not is_as_opened { fail Problem.replaced }
 }
 
-fn Store.has_same_catalog(self) -> Bool { @read_if_present(catalog_name) == @catalog_bytes }
+fn Store.has_same_catalog(self) -> Bool {
+  @home.read_unless_missing(catalog_name) == @catalog_bytes
+}
 
 // Names the files of reports from changes that were saved, but that the catalog doesn't know of. A
 // folder or an empty file holds no reports.
 fn Store.later_reports(self) -> List<Text> {
   listed = @catalog.file_names()
-  @folder.list_names().filter(name => {
+  @home.folder.list_names().filter(name => {
     not listed.has(name)
       and catalog.parse_report_name(name) is some(parts)
-      and @stat(name) is some(stat)
+      and @home.stat(name) is some(stat)
       and stat.kind is :file
       and stat.size > 0
       and not @was_dropped(name, parts)
@@ -161,7 +130,7 @@ fn Store.was_removed(self, name: Str, revision: Int, gone: catalog.Removed) -> B
   if recorded.is_empty() { return true }
 
   // A month may be removed because its files are damaged, and no report can be had from these.
-  contents = @read_file(name) catch _ { return true }
+  contents = @home.read(name) catch _ { return true }
   var names = Names.new()
   recorded.has(StoredFile.of(name, contents)) or sheets.decode(contents, edit names) is none
 }
@@ -170,7 +139,7 @@ fn Store.was_merged(self, name: Str, parts: catalog.NameParts) -> Bool {
   stored = @catalog.months.get(parts.month) else return false
   file = stored.merged.first_where(each => each.name == name)
     else return stored.history_begins_after(parts.revision)
-  file.matches(@read_file(name))
+  file.matches(@home.read(name))
 }
 
 // Returns a file's contents, which are those that the catalog recorded.
@@ -191,15 +160,8 @@ fn Store.sound_copy(self, file: StoredFile) -> List<u8>? {
 }
 
 fn Store.read_if_sound(self, file: StoredFile, name: Str) -> List<u8>? {
-  contents = try @read_if_present(name)
+  contents = try @home.read_unless_missing(name)
   if file.matches(contents) { contents } else { none }
-}
-
-fn Store.read_if_present(self, name: Str) -> List<u8>? {
-  @read_file(name) catch e {
-    if e.reason is :missing { return none }
-    fail Problem.disk(e)
-  }
 }
 
 pub fn Store.read_cells(self, file: StoredFile, edit names: Names) -> List<Cell> {
@@ -214,7 +176,7 @@ pub fn Store.has_intact(self, file: StoredFile) -> Bool {
 // Describes each of a month's files of reports that can be read, but isn't as it was written.
 pub fn Store.damaged_copies(self, stored: catalog.Month) -> List<StoredFile> {
   stored.files().filter_map(file => {
-    contents = @read_file(file.name) catch _ { return none }
+    contents = @home.read(file.name) catch _ { return none }
     if file.matches(contents) { none } else { StoredFile.of(file.name, contents) }
   })
 }
@@ -224,10 +186,10 @@ pub fn Store.write_cells(self, take name: Text, all: [Cell], names: Names) -> St
   contents = sheets.encode(all, names)
 
   // Anything that had the final name would be in this file's way.
-  is_taken = @folder.exists(name)
+  is_taken = @home.folder.exists(name)
   @refuse_if_replaced()
-  if is_taken { @folder.remove(name, durable: false) }
-  @folder.save(name + pending_suffix, contents)
+  if is_taken { @home.folder.remove(name, durable: false) }
+  @home.folder.save(name + pending_suffix, contents)
   StoredFile.of(name, contents)
 }
 
@@ -236,8 +198,8 @@ pub fn Store.write_summary(self, summary: Summary, contents: [u8]) {
   if not summary.file.matches(contents) { panic("a summary didn't come out as it was measured") }
 
   // A damaged copy goes first, as there may not be room for both.
-  @folder.remove(summary.file.name) catch e { fail Problem.disk(e) }
-  @folder.save(summary.file.name, contents) catch e { fail Problem.disk(e) }
+  @home.folder.remove(summary.file.name) catch e { fail Problem.disk(e) }
+  @home.folder.save(summary.file.name, contents) catch e { fail Problem.disk(e) }
 }
 
 // Summaries that `next` drops are removed before it's saved, so that those on the disk are within
@@ -258,28 +220,31 @@ pub fn Store.commit(edit self, take next: Catalog) {
 // Syncing the new file can take long, so the old one is looked at after that.
 fn Store.save_catalog(self, contents: [u8]) {
   file_changes.with_uncommitted_file_in(
-    @folder,
+    @home.folder,
     catalog_name,
     SaveOptions { mode: 0o666 },
     draft => {
       if Disk.write_at(draft.file, 0, contents) is :failed(reason) {
-        fail @folder.error(catalog_name, reason)
+        fail @home.folder.error(catalog_name, reason)
       }
 
-      if Disk.sync(draft.file, true) is :failed(reason) { fail @folder.error(catalog_name, reason) }
+      if Disk.sync(draft.file, true) is :failed(reason) {
+        fail @home.folder.error(catalog_name, reason)
+      }
+
       @refuse_if_replaced()
       draft.commit_unsynced()
     },
   )
 
-  @folder.sync() catch e { fail @folder.error(catalog_name, e.reason) }
+  @home.folder.sync() catch e { fail @home.folder.error(catalog_name, e.reason) }
 }
 
 // Puts sound pending copies in the place of damaged files. That has to be done before `next` merges
 // one, since the damaged file would then be taken for later reports.
 fn Store.mend_reports(self, next: Catalog) {
   for file in @pending_reports() {
-    if not @folder.exists(file.name) or @has_intact(file) { continue }
+    if not @home.folder.exists(file.name) or @has_intact(file) { continue }
     pending = file.name + pending_suffix
     contents = @read_if_sound(file, pending) catch problem {
       if next.months.any((_, stored) => stored.merged.has(file)) { fail problem }
@@ -288,7 +253,7 @@ fn Store.mend_reports(self, next: Catalog) {
 
     if contents is none { continue }
     @refuse_if_replaced()
-    @folder.rename(pending, file.name)
+    @home.folder.rename(pending, file.name)
   }
 }
 
@@ -296,9 +261,9 @@ fn Store.mend_reports(self, next: Catalog) {
 pub fn Store.confirm_reports(self) {
   {
     for file in @pending_reports() {
-      if @folder.exists(file.name) { continue }
+      if @home.folder.exists(file.name) { continue }
       @refuse_if_replaced()
-      @folder.rename_new(file.name + pending_suffix, file.name)
+      @home.folder.rename_new(file.name + pending_suffix, file.name)
     }
   } catch io.Error(e) {
     fail Problem.disk(e)
@@ -307,7 +272,7 @@ pub fn Store.confirm_reports(self) {
 
 // The listed files that have a pending copy.
 fn Store.pending_reports(self) -> List<StoredFile> {
-  present = Set.of(@folder.list_names())
+  present = Set.of(@home.folder.list_names())
   @catalog.reports().filter(file => present.has(file.name + pending_suffix))
 }
 
@@ -336,7 +301,7 @@ fn Store.spare_reports(self) -> List<Text> {
 
 fn Store.unlisted(self, listing: Catalog) -> List<Text> {
   listed = listing.file_names()
-  @folder.list_names().filter(name => not listed.has(name))
+  @home.folder.list_names().filter(name => not listed.has(name))
 }
 
 // The store is checked after the names were chosen, so none is of a file that a copy has added.
@@ -344,19 +309,19 @@ fn Store.remove_all(self, unwanted: [Text]) {
   if unwanted.is_empty() { return }
 
   @refuse_if_replaced()
-  for name in unwanted { @folder.remove(name, durable: false) }
-  @folder.sync()
+  for name in unwanted { @home.folder.remove(name, durable: false) }
+  @home.folder.sync()
 }
 
 pub fn Store.questions(self) -> Questions {
-  saved = @read_file(questions_name) catch io.Error { reason: :missing, .. } { return Questions {} }
+  saved = @home.read(questions_name) catch io.Error { reason: :missing, .. } { return Questions {} }
 
   questions_in(saved)
 }
 
 // Readers call this too. They share the store's lock, and take turns at this one file.
 pub fn Store.record_question(self, months: [YearMonth], needed: Shape) {
-  io.update("{@path}/{questions_name}", contents => {
+  io.update("{@home.path}/{questions_name}", contents => {
     var asked = if contents is some(saved) { questions_in(saved) } else { Questions {} }
     asked.record(months, needed)
     with_checksum(asked)
