@@ -14,6 +14,7 @@ import ./sheets
 import ./questions { Questions }
 import ./shapes { Shape }
 import ./store/homes { Home, OpenHome }
+import ./store/older_catalogs { later_reports }
 import ./turns
 
 const catalog_name = "catalog"
@@ -71,14 +72,14 @@ pub fn refuse_other_store(home: Home) {
 }
 
 fn open(home: Home, is_change: Bool) -> Store {
-  claim if succeeds { last Store.later_reports returned later and later.is_empty() }
+  claim if succeeds { last later_reports returned later and later.is_empty() }
 
   open_home = home.open()
   lock = turns.wait(open_home.folder, is_change)
   catalog_bytes = open_home.read_unless_missing(catalog_name) else fail Problem.not_a_store
   saved = checked<Catalog>(catalog_bytes) else fail Problem.damaged(catalog_name)
   opened = Store { home: open_home, lock, catalog_bytes, catalog: saved }
-  later = opened.later_reports()
+  later = later_reports(opened.home, opened.catalog)
   if later.is_empty() { return opened }
   fail if opened.has_same_catalog() { Problem.older_catalog(later) } else { Problem.replaced }
 }
@@ -87,7 +88,9 @@ fn open(home: Home, is_change: Bool) -> Store {
 // copied into this one. A copy takes no lock, so ask just before each step that could harm it.
 pub fn Store.refuse_if_replaced(self) {
   is_as_opened = {
-    @home.is_still_at_its_path() and @later_reports().is_empty() and @has_same_catalog()
+    @home.is_still_at_its_path()
+      and later_reports(@home, @catalog).is_empty()
+      and @has_same_catalog()
   } catch io.Error(e) {
     fail Problem.disk(e)
   }
@@ -97,49 +100,6 @@ pub fn Store.refuse_if_replaced(self) {
 
 fn Store.has_same_catalog(self) -> Bool {
   @home.read_unless_missing(catalog_name) == @catalog_bytes
-}
-
-// Names the files of reports from changes that were saved, but that the catalog doesn't know of. A
-// folder or an empty file holds no reports.
-fn Store.later_reports(self) -> List<Text> {
-  listed = @catalog.file_names()
-  @home.folder.list_names().filter(name => {
-    not listed.has(name)
-      and catalog.parse_report_name(name) is some(parts)
-      and @home.stat(name) is some(stat)
-      and stat.kind is :file
-      and stat.size > 0
-      and not @was_dropped(name, parts)
-  })
-}
-
-// A merge or a removal that was cut off leaves such files, and a backup brings them back. The name
-// alone doesn't tell, since names are given out again after an older state has been accepted.
-fn Store.was_dropped(self, name: Str, parts: catalog.NameParts) -> Bool {
-  if @catalog.removed.get(parts.month) is some(gone) and parts.revision <= gone.revision {
-    @was_removed(name, parts.revision, gone)
-  } else {
-    @was_merged(name, parts)
-  }
-}
-
-fn Store.was_removed(self, name: Str, revision: Int, gone: catalog.Removed) -> Bool {
-  recorded = gone.files.filter(file => catalog.parse_name(file.name)?.revision == revision)
-
-  // An earlier version kept no record of the files that it merged.
-  if recorded.is_empty() { return true }
-
-  // A month may be removed because its files are damaged, and no report can be had from these.
-  contents = @home.read(name) catch _ { return true }
-  var names = Names.new()
-  recorded.has(StoredFile.of(name, contents)) or sheets.decode(contents, edit names) is none
-}
-
-fn Store.was_merged(self, name: Str, parts: catalog.NameParts) -> Bool {
-  stored = @catalog.months.get(parts.month) else return false
-  file = stored.merged.first_where(each => each.name == name)
-    else return stored.history_begins_after(parts.revision)
-  file.matches(@home.read(name))
 }
 
 // Returns a file's contents, which are those that the catalog recorded.
