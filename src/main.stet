@@ -78,10 +78,12 @@ claim never uses store.Store.commit except [
   engine.summarize,
 ]
 
-// A path can come to lead to another store, so files are only changed through an open folder.
+// A path can come to lead to another store, so files are only changed through an open folder. The
+// count of questions is the one exception, and `record_question` says why.
 claim never uses io.save
 claim never uses io.remove
 claim never uses io.rename
+claim never uses io.update except [store.Store.record_question]
 
 const refused = 1
 const storage_failed = 3

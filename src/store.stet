@@ -17,8 +17,9 @@ import ./store/homes { Home, OpenHome }
 import ./store/older_catalogs { later_reports }
 import ./turns
 
+part store/question_file
+
 const catalog_name = "catalog"
-const questions_name = "questions"
 
 // A file of reports has this after its name until a catalog that lists it is safely on the disk. So
 // a change that was never saved leaves no file under its final name.
@@ -271,27 +272,6 @@ fn Store.remove_all(self, unwanted: [Text]) {
   @refuse_if_replaced()
   for name in unwanted { @home.folder.remove(name, durable: false) }
   @home.folder.sync()
-}
-
-pub fn Store.questions(self) -> Questions {
-  saved = @home.read(questions_name) catch io.Error { reason: :missing, .. } { return Questions {} }
-
-  questions_in(saved)
-}
-
-// Readers call this too. They share the store's lock, and take turns at this one file.
-pub fn Store.record_question(self, months: [YearMonth], needed: Shape) {
-  io.update("{@home.path}/{questions_name}", contents => {
-    var asked = if contents is some(saved) { questions_in(saved) } else { Questions {} }
-    asked.record(months, needed)
-    with_checksum(asked)
-  }) catch io.Error(e) {
-    fail Problem.disk(e)
-  }
-}
-
-fn questions_in(saved: [u8]) -> Questions {
-  checked<Questions>(saved) else fail Problem.damaged_questions
 }
 
 fn with_checksum<T: Bytes<bytes.Anywhere>>(value: T) -> List<u8> {
