@@ -69,7 +69,8 @@ pub fn seal(home: Home, month: YearMonth, facilities: Upload, uploads: [Upload])
   var opened = store.open_to_change(home)
   var next = copy opened.catalog
   if next.months.get(month) is some(earlier) {
-    if not earlier.patches.is_empty() or opened.read(earlier.batch) != sheets.encode(batch, names) {
+    if not earlier.patches.is_empty()
+        or opened.read_either_copy(earlier.batch) != sheets.encode(batch, names) {
       fail Refusal.already_sealed(month)
     }
   } else {
@@ -308,7 +309,7 @@ pub fn unseal(home: Home, month: YearMonth, discard_reports: Bool) -> Bool {
       if held.reported > 0 { fail Refusal.has_reports(month, held) }
     }
 
-    next.remove_month(month, opened.damaged_copies(stored))
+    next.remove_month(month, opened.readable_damaged_finals(stored))
   } else if not next.removed.has(month) {
     fail Refusal.not_sealed(month)
   }

@@ -17,7 +17,7 @@ import ./store/homes { Home, OpenHome }
 import ./store/older_catalogs { later_reports }
 import ./turns
 
-part store/question_file
+part store/question_file, store/reading
 
 const catalog_name = "catalog"
 
@@ -103,45 +103,6 @@ fn Store.has_same_catalog(self) -> Bool {
   @home.read_unless_missing(catalog_name) == @catalog_bytes
 }
 
-// Returns a file's contents, which are those that the catalog recorded.
-pub fn Store.read(self, file: StoredFile) -> List<u8> {
-  if @sound_copy(file) is some(contents) { return contents }
-  @refuse_if_replaced()
-  fail Problem.damaged(file.name)
-}
-
-// A backup can bring back a sound pending copy of a file that has since been damaged.
-fn Store.sound_copy(self, file: StoredFile) -> List<u8>? {
-  pending = file.name + pending_suffix
-  named = @read_if_sound(file, file.name) catch problem {
-    return @read_if_sound(file, pending) else fail problem
-  }
-
-  named else @read_if_sound(file, pending)
-}
-
-fn Store.read_if_sound(self, file: StoredFile, name: Str) -> List<u8>? {
-  contents = try @home.read_unless_missing(name)
-  if file.matches(contents) { contents } else { none }
-}
-
-pub fn Store.read_cells(self, file: StoredFile, edit names: Names) -> List<Cell> {
-  sheets.decode(@read(file), edit names) else fail Problem.damaged(file.name)
-}
-
-// A file that can't be read, for whatever reason, is of no more use than a damaged one.
-pub fn Store.has_intact(self, file: StoredFile) -> Bool {
-  (@read_if_sound(file, file.name) catch _ { none }) is not none
-}
-
-// Describes each of a month's files of reports that can be read, but isn't as it was written.
-pub fn Store.damaged_copies(self, stored: catalog.Month) -> List<StoredFile> {
-  stored.files().filter_map(file => {
-    contents = @home.read(file.name) catch _ { return none }
-    if file.matches(contents) { none } else { StoredFile.of(file.name, contents) }
-  })
-}
-
 // Writes a file of reports, which only counts once a catalog that lists it has been committed.
 pub fn Store.write_cells(self, take name: Text, all: [Cell], names: Names) -> StoredFile {
   contents = sheets.encode(all, names)
@@ -205,16 +166,15 @@ fn Store.save_catalog(self, contents: [u8]) {
 // one, since the damaged file would then be taken for later reports.
 fn Store.mend_reports(self, next: Catalog) {
   for file in @pending_reports() {
-    if not @home.folder.exists(file.name) or @has_intact(file) { continue }
-    pending = file.name + pending_suffix
-    contents = @read_if_sound(file, pending) catch problem {
+    if not @home.folder.exists(file.name) or @is_final_readable_and_sound(file) { continue }
+    contents = @read_pending_if_sound(file) catch problem {
       if next.months.any((_, stored) => stored.merged.has(file)) { fail problem }
       none
     }
 
     if contents is none { continue }
     @refuse_if_replaced()
-    @home.folder.rename(pending, file.name)
+    @home.folder.rename(file.name + pending_suffix, file.name)
   }
 }
 
@@ -254,7 +214,7 @@ fn Store.spare_reports(self) -> List<Text> {
   for found, names in by_month {
     month = found else continue
     needed = @catalog.months.get(month)?.files() else []
-    if needed.all(file => @has_intact(file)) { spare.extend(names) }
+    if needed.all(file => @is_final_readable_and_sound(file)) { spare.extend(names) }
   }
 
   spare

@@ -35,7 +35,8 @@ pub fn describe(take name: Text, all: [Cell], names: Names) -> StoredFile {
 // Builds the summaries that the catalog lists, unless their files are there and sound. Every month
 // is tried, and then it fails with the first problem, if there was one.
 pub fn build_missing(opened: Store) {
-  missing = opened.catalog.summaries.filter(summary => not opened.has_intact(summary.file))
+  missing =
+    opened.catalog.summaries.filter(summary => not opened.is_final_readable_and_sound(summary.file))
   var problems = List<store.Problem>()
   for month, group in missing.group_by(summary => summary.month) {
     build(opened, opened.catalog.months[month].batch, group) catch problem {
