@@ -620,15 +620,12 @@ fn read_reports(
 // Every change ends here. It commits even if nothing has changed, since an earlier run may have
 // been killed before its catalog was safely on the disk.
 fn finish(edit opened: Store, take next: Catalog) {
-  claim before Store.confirm_reports(_) { Store.commit returned _ }
-  claim before Store.remove_old_reports(_) { Store.commit returned _ }
-  claim before Store.remove_old_reports(_) { Store.confirm_reports returned _ }
-  claim if succeeds { Store.confirm_reports returned _ }
+  claim before Store.settle_reports(_) { Store.commit returned _ }
+  claim if succeeds { Store.settle_reports returned _ }
 
   opened.commit(next)
   {
-    opened.confirm_reports()
-    opened.remove_old_reports()
+    opened.settle_reports()
     summaries.build_missing(opened)
     opened.refuse_if_replaced()
   } catch problem {

@@ -1,5 +1,5 @@
-// The store's folder. Files of cells are written once and never changed, and the catalog says which
-// of them count, so a crash leaves either the old state or the new one.
+// Opens a store, and commits changes to it. Files of cells are written once and never changed, and
+// the catalog says which of them count, so a crash leaves either the old state or the new one.
 import bytes { Bytes }
 import crc
 import file_changes { SaveOptions }
@@ -10,20 +10,16 @@ import time { YearMonth }
 import ./catalog { Catalog, StoredFile, Summary }
 import ./cells { Cell }
 import ./names { Names }
-import ./sheets
 import ./questions { Questions }
 import ./shapes { Shape }
+import ./sheets
 import ./store/homes { Home, OpenHome }
 import ./store/older_catalogs { later_reports }
 import ./turns
 
-part store/question_file, store/reading
+part store/question_file, store/reading, store/report_files
 
 const catalog_name = "catalog"
-
-// A file of reports has this after its name until a catalog that lists it is safely on the disk. So
-// a change that was never saved leaves no file under its final name.
-const pending_suffix = ".pending"
 
 pub type Problem =
   | not_a_store
@@ -103,18 +99,6 @@ fn Store.has_same_catalog(self) -> Bool {
   @home.read_unless_missing(catalog_name) == @catalog_bytes
 }
 
-// Writes a file of reports, which only counts once a catalog that lists it has been committed.
-pub fn Store.write_cells(self, take name: Text, all: [Cell], names: Names) -> StoredFile {
-  contents = sheets.encode(all, names)
-
-  // Anything that had the final name would be in this file's way.
-  is_taken = @home.folder.exists(name)
-  @refuse_if_replaced()
-  if is_taken { @home.folder.remove(name, durable: false) }
-  @home.folder.save(name + pending_suffix, contents)
-  StoredFile.of(name, contents)
-}
-
 // Writes a summary that the catalog already lists, and so has made room for.
 pub fn Store.write_summary(self, summary: Summary, contents: [u8]) {
   if not summary.file.matches(contents) { panic("a summary didn't come out as it was measured") }
@@ -160,64 +144,6 @@ fn Store.save_catalog(self, contents: [u8]) {
   )
 
   @home.folder.sync() catch e { fail @home.folder.error(catalog_name, e.reason) }
-}
-
-// Puts sound pending copies in the place of damaged files. That has to be done before `next` merges
-// one, since the damaged file would then be taken for later reports.
-fn Store.mend_reports(self, next: Catalog) {
-  for file in @pending_reports() {
-    if not @home.folder.exists(file.name) or @is_final_readable_and_sound(file) { continue }
-    contents = @read_pending_if_sound(file) catch problem {
-      if next.months.any((_, stored) => stored.merged.has(file)) { fail problem }
-      none
-    }
-
-    if contents is none { continue }
-    @refuse_if_replaced()
-    @home.folder.rename(file.name + pending_suffix, file.name)
-  }
-}
-
-// Gives the listed files their final names, including any that an earlier change didn't get to.
-pub fn Store.confirm_reports(self) {
-  {
-    for file in @pending_reports() {
-      if @home.folder.exists(file.name) { continue }
-      @refuse_if_replaced()
-      @home.folder.rename_new(file.name + pending_suffix, file.name)
-    }
-  } catch io.Error(e) {
-    fail Problem.disk(e)
-  }
-}
-
-// The listed files that have a pending copy.
-fn Store.pending_reports(self) -> List<StoredFile> {
-  present = Set.of(@home.folder.list_names())
-  @catalog.reports().filter(file => present.has(file.name + pending_suffix))
-}
-
-// Call this only after a commit, when the catalog that has dropped them is safely on the disk, and
-// once the files that it lists have their final names.
-pub fn Store.remove_old_reports(self) {
-  @remove_all(@spare_reports()) catch io.Error(e) { fail Problem.disk(e) }
-}
-
-// In a store that has opened, unlisted reports are pending, merged or removed. They stay while a
-// file that their month needs isn't sound, as they may be all that's left of it.
-fn Store.spare_reports(self) -> List<Text> {
-  by_month = @unlisted(@catalog).group_by(name => {
-    catalog.parse_report_name(name.trim_suffix(pending_suffix))?.month
-  })
-
-  var spare = List<Text>()
-  for found, names in by_month {
-    month = found else continue
-    needed = @catalog.months.get(month)?.files() else []
-    if needed.all(file => @is_final_readable_and_sound(file)) { spare.extend(names) }
-  }
-
-  spare
 }
 
 fn Store.unlisted(self, listing: Catalog) -> List<Text> {

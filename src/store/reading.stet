@@ -1,5 +1,5 @@
 // Reads the files that the catalog lists. A copy of one is sound if it has the size and checksum
-// that the catalog recorded. It can have its final name, or its pending one.
+// that the catalog recorded. It can have its final name, or its pending one (report_files.stet).
 part of store
 
 // Reads either copy.
