@@ -25,15 +25,17 @@ pub type Refusal =
   | not_sealed(YearMonth)
   | no_such_place
   | would_lose_reports(facilities: List<Text>)
-  | has_reports(YearMonth, Sealed)
+  | has_reports(YearMonth, Turnout)
 
-// The change was saved, and the next one will try to build the summaries again.
-pub data SummariesNotBuilt { problem: store.Problem }
+// The change was saved, but a file couldn't then be renamed or cleared away, or a summary built.
+// The next change will try again.
+pub data SavedButUnfinished { problem: store.Problem }
 
-pub data Sealed { facilities: Int, reported: Int }
+// How many facilities are on a month's list, and how many of them have any count.
+pub data Turnout { facilities: Int, reported: Int }
 
 // Sealing the same reports again succeeds, so that a command that was cut off can be repeated.
-pub fn seal(home: Home, month: YearMonth, facilities: Upload, uploads: [Upload]) -> Sealed {
+pub fn seal(home: Home, month: YearMonth, facilities: Upload, uploads: [Upload]) -> Turnout {
   // A new month holds the reports that were read, and each other listed facility as missing.
   claim before Store.commit(opened, next) {
     opened.catalog.months.has(month)
@@ -60,7 +62,7 @@ pub fn seal(home: Home, month: YearMonth, facilities: Upload, uploads: [Upload])
   }
 
   received = read_reports(month, roster, uploads, edit names)
-  sealed = Sealed {
+  turnout = Turnout {
     facilities: roster.facilities.size,
     reported: received.count(report => not report.counts.is_empty()),
   }
@@ -79,7 +81,7 @@ pub fn seal(home: Home, month: YearMonth, facilities: Upload, uploads: [Upload])
 
   next.choose_summaries(opened.questions(), next.allowance)
   finish(edit opened, next)
-  sealed
+  turnout
 }
 
 pub data Resubmitted { reports: Int, changed: Int }
@@ -107,7 +109,7 @@ pub fn resubmit(home: Home, month: YearMonth, uploads: [Upload]) -> Resubmitted 
 
   var opened = store.open_to_change(home), names = Names.new()
   stored = sealed_month(opened.catalog, month)
-  current = read_latest(opened, stored, edit names)
+  current = read_current(opened, stored, edit names)
   roster = reports.roster_of(current)
   received = read_reports(month, roster, uploads, edit names)
   patch = reports.differences(current, received)
@@ -172,8 +174,8 @@ pub fn merge(home: Home, month: YearMonth) -> Int {
   stored = sealed_month(opened.catalog, month)
   var next = copy opened.catalog
   if not stored.patches.is_empty() {
-    latest = read_latest(opened, stored, edit names)
-    batch = cells.summarize(latest, shapes.finest)
+    current = read_current(opened, stored, edit names)
+    batch = cells.summarize(current, shapes.finest)
     written = write_batch(opened, month, stored.revision + 1, batch, names)
     next.put_batch(month, Month { ..written, merged: stored.history() })
   }
@@ -215,7 +217,7 @@ pub fn relist(home: Home, month: YearMonth, facilities: Upload) -> Changes {
     fail Refusal.bad_upload(facilities.name, mistake)
   }
 
-  current = read_latest(opened, stored, edit names)
+  current = read_current(opened, stored, edit names)
   relisted = apply_correction(current, correction, names) catch intake.Mistake(mistake) {
     fail Refusal.bad_upload(facilities.name, mistake)
   }
@@ -305,8 +307,8 @@ pub fn unseal(home: Home, month: YearMonth, discard_reports: Bool) -> Bool {
   is_sealed = next.months.has(month)
   if opened.catalog.months.get(month) is some(stored) {
     if not discard_reports {
-      held = count_reports(opened, stored)
-      if held.reported > 0 { fail Refusal.has_reports(month, held) }
+      turnout = count_reports(opened, stored)
+      if turnout.reported > 0 { fail Refusal.has_reports(month, turnout) }
     }
 
     next.remove_month(month, opened.readable_damaged_finals(stored))
@@ -319,7 +321,7 @@ pub fn unseal(home: Home, month: YearMonth, discard_reports: Bool) -> Bool {
   is_sealed
 }
 
-fn count_reports(opened: Store, stored: Month) -> Sealed {
+fn count_reports(opened: Store, stored: Month) -> Turnout {
   claim every disk: Contents {
     every latest: List<Report> {
       if succeeds and reads_agree(disk) and records(disk, stored, latest) {
@@ -331,23 +333,23 @@ fn count_reports(opened: Store, stored: Month) -> Sealed {
 
   var names = Names.new()
   nation = Shape { level: :nation, by_item: false }
-  current = read_latest(opened, stored, edit names)
+  current = read_current(opened, stored, edit names)
   tallies = cells.roll_up(current, nation)
-  held = Sealed {
+  turnout = Turnout {
     facilities: (tallies.get(Key { place: :nation, subject: :roster }) else Tally {}).facilities,
     reported: (tallies.get(Key { place: :nation, subject: :all_items }) else Tally {}).facilities,
   }
 
   prove every latest: List<Report> {
     if reports.adds_up_to(current, latest) {
-      held.facilities == latest.size
-        and held.reported == latest.count(report => report.counts.size > 0)
+      turnout.facilities == latest.size
+        and turnout.reported == latest.count(report => report.counts.size > 0)
     }
   } by {
     guarantees.national_counts(latest)
   }
 
-  held
+  turnout
 }
 
 // Chooses the summaries again, within a new allowance if there is one. Returns the new catalog.
@@ -543,7 +545,7 @@ fn sealed_month(saved: Catalog, month: YearMonth) -> Month {
 }
 
 // Returns the cells of a month's batch, followed by the differences that have come in since.
-fn read_latest(opened: Store, stored: Month, edit names: Names) -> List<Cell> {
+fn read_current(opened: Store, stored: Month, edit names: Names) -> List<Cell> {
   claim every disk: Contents {
     every latest: List<Report> {
       if succeeds and reads_agree(disk) and records(disk, stored, latest) {
@@ -632,6 +634,6 @@ fn finish(edit opened: Store, take next: Catalog) {
     // What was saved may not be in the store that's there now.
     if problem is :replaced { fail problem }
     opened.refuse_if_replaced() catch :disk(_) {}
-    fail SummariesNotBuilt { problem }
+    fail SavedButUnfinished { problem }
   }
 }

@@ -94,9 +94,9 @@ fn main() -> u8 {
     (exit_code, message) = match failure {
       BadInput(input) => (refused, input.message)
       engine.Refusal(refusal) => (refused, refusal_text(refusal))
-      engine.SummariesNotBuilt(late) => (
+      engine.SavedButUnfinished(unfinished) => (
         storage_failed,
-        "the change was saved, but not its summaries: {problem_text(late.problem)}",
+        "the change was saved, but not its summaries: {problem_text(unfinished.problem)}",
       )
       store.Problem(problem) => (storage_failed, problem_text(problem))
       io.Error(e) => (storage_failed, problem_text(:disk(e)))
@@ -215,8 +215,8 @@ fn refusal_text(refusal: engine.Refusal) -> Text {
     :would_lose_reports(facilities) =>
       "the list leaves out facilities that have reported: {facilities.join(", ")}. "
         + "Withdraw their reports first"
-    :has_reports(month, held) =>
-      "{month} has reports from {held.reported} of {held.facilities} facilities"
+    :has_reports(month, turnout) =>
+      "{month} has reports from {turnout.reported} of {turnout.facilities} facilities"
   }
 }
 
