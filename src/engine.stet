@@ -175,9 +175,7 @@ pub fn merge(home: Home, month: YearMonth) -> Int {
   var next = copy opened.catalog
   if not stored.patches.is_empty() {
     current = read_current(opened, stored, edit names)
-    batch = cells.summarize(current, shapes.finest)
-    written = write_batch(opened, month, stored.revision + 1, batch, names)
-    next.put_batch(month, Month { ..written, merged: stored.history() })
+    replace_batch(opened, edit next, month, cells.summarize(current, shapes.finest), names)
   }
 
   next.choose_summaries(opened.questions(), next.allowance)
@@ -224,11 +222,7 @@ pub fn relist(home: Home, month: YearMonth, facilities: Upload) -> Changes {
 
   var next = copy opened.catalog
   if relisted.is_changed or not stored.patches.is_empty() {
-    written = write_batch(opened, month, stored.revision + 1, relisted.batch, names)
-    next.put_batch(month, Month { ..written, merged: stored.history() })
-    prove every disk: Contents {
-      if writes_agree(disk) { contents.is_just(disk, next.months[month], relisted.batch) }
-    }
+    replace_batch(opened, edit next, month, relisted.batch, names)
   } else {
     prove every disk: Contents {
       every latest: List<Report> {
@@ -572,6 +566,24 @@ fn read_all(opened: Store, files: [StoredFile], edit names: Names) -> List<Cell>
   }
 
   all
+}
+
+// Writes a batch to take the place of a month's files of reports. Those stay in its history, so
+// that they aren't taken for later reports if they come back.
+fn replace_batch(opened: Store, edit next: Catalog, month: YearMonth, batch: [Cell], names: Names) {
+  proved require next.months.has(month)
+  claim if succeeds {
+    next.keeps_all_but(old next, month)
+      and next.months.get(month) is some(stored)
+      and stored.patches.is_empty()
+      and every disk: Contents {
+        if writes_agree(disk) { contents.is_just(disk, stored, batch) }
+      }
+  }
+
+  earlier = next.months[month]
+  written = write_batch(opened, month, earlier.revision + 1, batch, names)
+  next.put_batch(month, Month { ..written, merged: earlier.history() })
 }
 
 fn write_batch(
