@@ -368,14 +368,16 @@ pub type Note =
   | summary_skipped(store.Problem)
   | question_not_counted(store.Problem)
 
-// Passes each month's totals to `add`, and counts the question.
+// Passes each month's totals to `add`, and counts the question. They aren't returned in a list,
+// since a long range can have tens of millions, and only one month's have to be held at a time.
 pub fn total(
   home: Home,
   months: [YearMonth],
   question: Question,
   edit names: Names,
+  edit notes: List<Note>,
   add: fn(YearMonth, Total, Names),
-) -> List<Note> {
+) {
   // Each month is answered once and in order, and the question is counted for all of them.
   claim before answer_month(_, month, asked, _, _) {
     months.get(answer_month.calls.size) == month and asked == question
@@ -390,7 +392,7 @@ pub fn total(
   }
 
   opened = store.open_to_read(home)
-  var has_totals = false, notes = List<Note>()
+  var has_totals = false
   for month in months {
     for found in answer_month(opened, month, question, edit names, edit notes) {
       add(month, found, names)
@@ -400,20 +402,24 @@ pub fn total(
 
   if not has_totals { fail Refusal.no_such_place }
   count_question(opened, months, question, edit notes)
-  notes
 }
 
-pub data Averaged { averages: List<Average>, notes: List<Note> }
-
-// Reads the same files as `total`, and counts as the same question.
-pub fn average(home: Home, months: [YearMonth], question: Question, edit names: Names) -> Averaged {
+// Reads the same files as `total`, and counts as the same question. No average is known until every
+// month has been read, so they're all returned together.
+pub fn average(
+  home: Home,
+  months: [YearMonth],
+  question: Question,
+  edit names: Names,
+  edit notes: List<Note>,
+) -> List<Average> {
   // The averages are those of each month's latest reports, whichever summaries supplied them.
   claim if succeeds {
     any store.open_to_read(_) returned opened {
       every disk: Contents {
         every latest: List<List<Report>> {
           if reads_agree(disk) and contents.records_each(disk, opened.catalog, months, latest) {
-            guarantees.are_the_averages(result.averages, question, latest)
+            guarantees.are_the_averages(result, question, latest)
           }
         }
       }
@@ -434,7 +440,7 @@ pub fn average(home: Home, months: [YearMonth], question: Question, edit names: 
   }
 
   opened = store.open_to_read(home)
-  var span = Span.new(question), notes = List<Note>()
+  var span = Span.new(question)
   for at, month in months {
     invariant every disk: Contents {
       every latest: List<List<Report>> {
@@ -450,7 +456,7 @@ pub fn average(home: Home, months: [YearMonth], question: Question, edit names: 
   found = span.averages(names)
   if found.is_empty() { fail Refusal.no_such_place }
   count_question(opened, months, question, edit notes)
-  Averaged { averages: found, notes }
+  found
 }
 
 fn count_question(opened: Store, months: [YearMonth], question: Question, edit notes: List<Note>) {

@@ -166,19 +166,22 @@ fn total(home: Home, first: YearMonth, last: YearMonth, ask: Ask) -> Text {
     item: ask.item.map(text => names.intern(unicode.trim(text))),
   }
 
-  if ask.average {
-    found = engine.average(home, first.through(last), question, edit names)
-    log_notes(found.notes, ask.explain)
-    return output.averages_text(first, last, question.shape(), found.averages, names)
+  months = first.through(last)
+  var notes = List<engine.Note>()
+  text = if ask.average {
+    found = engine.average(home, months, question, edit names, edit notes)
+    output.averages_text(first, last, question.shape(), found, names)
+  } else {
+    var totals = TotalsTable.new(question.shape())
+    engine.total(home, months, question, edit names, edit notes, (month, found, known) => {
+      totals.add(month, found, known)
+    })
+
+    totals.take_text()
   }
 
-  var totals = TotalsTable.new(question.shape())
-  notes = engine.total(home, first.through(last), question, edit names, (month, found, known) => {
-    totals.add(month, found, known)
-  })
-
   log_notes(notes, ask.explain)
-  totals.take_text()
+  text
 }
 
 fn log_notes(notes: [engine.Note], explain: Bool) {
