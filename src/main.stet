@@ -9,7 +9,7 @@ import ./answers { Breakdown, Question }
 import ./catalog { Catalog }
 import ./engine { Upload }
 import ./names { Names }
-import ./output { TotalsTable }
+import ./output { AnswerTable }
 import ./store
 import ./store/homes { Home }
 
@@ -168,20 +168,24 @@ fn total(home: Home, first: YearMonth, last: YearMonth, ask: Ask) -> Text {
 
   months = first.through(last)
   var notes = List<engine.Note>()
-  text = if ask.average {
-    found = engine.average(home, months, question, edit names, edit notes)
-    output.averages_text(first, last, question.shape(), found, names)
+  var answer = if ask.average {
+    AnswerTable.for_averages(question.shape())
   } else {
-    var totals = TotalsTable.new(question.shape())
-    engine.total(home, months, question, edit names, edit notes, (month, found, known) => {
-      totals.add(month, found, known)
-    })
+    AnswerTable.for_totals(question.shape())
+  }
 
-    totals.take_text()
+  if ask.average {
+    (from, to) = ("{first}", "{last}")
+    averages = engine.average(home, months, question, edit names, edit notes)
+    for found in averages { answer.add_average(from, to, found, names) }
+  } else {
+    engine.total(home, months, question, edit names, edit notes, (month, found, known) => {
+      answer.add_total(month, found, known)
+    })
   }
 
   log_notes(notes, ask.explain)
-  text
+  answer.take_text()
 }
 
 fn log_notes(notes: [engine.Note], explain: Bool) {

@@ -10,13 +10,33 @@ import ./shapes { Key, Shape }
 
 // A CSV table of totals or averages. Its names come from districts' files, so none may run as a
 // formula.
-pub type TotalsTable { shape: Shape, writer: csv.Writer }
+pub type AnswerTable { shape: Shape, writer: csv.Writer }
 
-pub fn TotalsTable.new(shape: Shape) -> TotalsTable {
-  TotalsTable.with_header(["month"], shape, "used")
+pub fn AnswerTable.for_totals(shape: Shape) -> AnswerTable {
+  AnswerTable.with_header(["month"], shape, "used")
 }
 
-fn TotalsTable.with_header(period: [Str], shape: Shape, amount: Str) -> TotalsTable {
+pub fn AnswerTable.add_total(edit self, month: YearMonth, total: Total, names: Names) {
+  @writer.write_cell("{month}")
+  @write_key(total.key, names)
+  @end_row(total.used.map(used => "{used}"), total.reported, total.missing)
+}
+
+pub fn AnswerTable.for_averages(shape: Shape) -> AnswerTable {
+  AnswerTable.with_header(["from", "to"], shape, "average")
+}
+
+// The months are given as text, since they're the same in each of what may be millions of rows.
+pub fn AnswerTable.add_average(edit self, from: Str, to: Str, average: Average, names: Names) {
+  @writer.write_cell(from)
+  @writer.write_cell(to)
+  @write_key(average.key, names)
+  @end_row(average.hundredths.map(decimal_text), average.reported, average.missing)
+}
+
+pub fn AnswerTable.take_text(edit self) -> Text { @writer.take_text() }
+
+fn AnswerTable.with_header(period: [Str], shape: Shape, amount: Str) -> AnswerTable {
   var writer = csv.Writer.for_people(',', line_ending: :lf)
   for column in period { writer.write_cell(column) }
   for column in ["region", "district", "facility"][..shape.level.depth] {
@@ -26,48 +46,22 @@ fn TotalsTable.with_header(period: [Str], shape: Shape, amount: Str) -> TotalsTa
   if shape.by_item { writer.write_cell("item") }
   for column in [amount, "reported", "missing"] { writer.write_cell(column) }
   writer.end_row()
-  TotalsTable { shape, writer }
+  AnswerTable { shape, writer }
 }
 
-pub fn TotalsTable.add(edit self, month: YearMonth, total: Total, names: Names) {
-  @writer.write_cell("{month}")
-  @write_key(total.key, names)
-  @writer.write_cell(if total.used is some(used) { "{used}" } else { "" })
-  @end_row(total.reported, total.missing)
-}
-
-fn TotalsTable.write_key(edit self, key: Key, names: Names) {
+fn AnswerTable.write_key(edit self, key: Key, names: Names) {
   for name in key.place.path() { @writer.write_cell(names.text(name)) }
   if @shape.by_item {
     @writer.write_cell(if key.subject is :item(item) { names.text(item) } else { "" })
   }
 }
 
-fn TotalsTable.end_row(edit self, reported: Int, missing: Int) {
+// An amount that isn't known is left blank.
+fn AnswerTable.end_row(edit self, amount: Text?, reported: Int, missing: Int) {
+  @writer.write_cell(amount else "")
   @writer.write_cell("{reported}")
   @writer.write_cell("{missing}")
   @writer.end_row()
-}
-
-pub fn TotalsTable.take_text(edit self) -> Text { @writer.take_text() }
-
-pub fn averages_text(
-  first: YearMonth,
-  last: YearMonth,
-  shape: Shape,
-  found: [Average],
-  names: Names,
-) -> Text {
-  period = ["{first}", "{last}"]
-  var lines = TotalsTable.with_header(["from", "to"], shape, "average")
-  for average in found {
-    for month in period { lines.writer.write_cell(month) }
-    lines.write_key(average.key, names)
-    lines.writer.write_cell(average.hundredths.map(decimal_text) else "")
-    lines.end_row(average.reported, average.missing)
-  }
-
-  lines.take_text()
 }
 
 fn decimal_text(hundredths: i128) -> Text {
