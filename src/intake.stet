@@ -174,14 +174,10 @@ fn read_count(text: Str, line: Int) -> Count? {
 // Passes on each row below the header. Columns are found by name, and any others are ignored.
 fn each_row(text: Str, required: [Column], optional: [Column], handle: fn(Row) fails Mistake) {
   {
-    // A named reader would refuse any repeated name, even one that's ignored.
+    // A named reader would refuse any repeated name, even one that's ignored. The reader skips just
+    // one byte-order mark, and another would hide a quote that opens the first heading.
     var reader = csv.reader(without_marks(text), ',')
-    header: List<Text> = if reader.next() {
-      reader.row.map(name => heading_in(name).lower_ascii())
-    } else {
-      []
-    }
-
+    header: List<Text> = if reader.next() { copy reader.row } else { [] }
     positions = find_columns(header, reader.line, required + optional)
     if required.first_where(column => positions[Int(column)] is none) is some(absent) {
       fail Mistake { line: 1, message: "there's no column called {absent.name}" }
@@ -206,8 +202,8 @@ fn each_row(text: Str, required: [Column], optional: [Column], handle: fn(Row) f
 
 fn find_columns(header: [Text], line: Int, wanted: [Column]) -> List<Int?> {
   var positions = List<Int?>.filled(Column.all.size, none)
-  for at, name in header {
-    if Column.from_name(name) is some(column) and wanted.has(column) {
+  for at, cell in header {
+    if wanted.first_where(each => each.is_headed_by(cell)) is some(column) {
       if positions[Int(column)] is not none { fail csv_mistake(line, :duplicate_column) }
       positions[Int(column)] = at
     }
@@ -220,20 +216,20 @@ fn csv_mistake(line: Int, kind: csv.ErrorKind) -> Mistake {
   Mistake { line, message: "{kind.message()}" }
 }
 
-// Files that are joined end to end keep their headers, each perhaps with a byte-order mark.
+// Files that are joined end to end keep their headers.
 fn is_header(row: [Text], columns: [Column]) -> Bool {
-  columns.all(column => {
-    row.any(cell => heading_in(cell).equals_no_case_ascii(column.name))
-  })
+  columns.all(column => row.any(cell => column.is_headed_by(cell)))
 }
 
 const byte_order_mark = "\u{feff}"
 
-// A cell without the spaces around it, or the byte-order marks among those before it.
-fn heading_in(cell: Str) -> Str {
+// Ignores capitals, the spaces around a cell, and the byte-order marks before it. Stripping those
+// from the file's start isn't enough: a joined file has its own at its second header, and a mark
+// can also come after a space or inside quotes.
+fn Column.is_headed_by(self, cell: Str) -> Bool {
   var heading = unicode.trim(cell)
   while heading.starts_with(byte_order_mark) { heading = unicode.trim(without_marks(heading)) }
-  heading
+  heading.equals_no_case_ascii(@name)
 }
 
 fn without_marks(text: Str) -> Str {
