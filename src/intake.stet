@@ -19,14 +19,59 @@ fn Row.cell(self, column: Column) -> Str {
   if @positions[Int(column)] is some(at) { unicode.trim(@cells[at]) } else { "" }
 }
 
-// Reads a file with the columns region, district and facility.
+const list_columns: List<Column> = [:region, :district, :facility]
+
+// Reads the list of facilities that a month is sealed with.
 pub fn read_roster(text: Str, edit names: Names) -> Roster {
-  read_list(text, optional: [], edit names).roster
+  var roster = Roster.new()
+  each_row(text, required: list_columns, optional: [], row => {
+    (region, district, name) = read_new_facility(row, roster, edit names)
+    roster.add(region, district, name)
+  })
+
+  refuse_if_empty(roster)
+  roster
 }
 
-// Reads the same, and the column formerly if it's there.
+// Returns the region, the district and the name of a facility that `roster` doesn't have yet.
+fn read_new_facility(row: Row, roster: Roster, edit names: Names) -> (Name, Name, Name) {
+  (line, facility) = (row.line, row.cell(:facility))
+  name = read_name(facility, "facility", line, edit names)
+  region = read_name(row.cell(:region), "region", line, edit names)
+  district = read_name(row.cell(:district), "district", line, edit names)
+  if roster.facilities.has(name) {
+    fail Mistake { line, message: "facility {facility} is listed twice" }
+  }
+
+  (region, district, name)
+}
+
+fn refuse_if_empty(roster: Roster) {
+  if roster.facilities.is_empty() { fail Mistake { line: 1, message: "it lists no facilities" } }
+}
+
+// Reads a corrected list, which may give old names in the column formerly.
 pub fn read_correction(text: Str, edit names: Names) -> Correction {
-  list = read_list(text, optional: [:formerly], edit names)
+  var list = Correction.new()
+  each_row(text, required: list_columns, optional: [:formerly], row => {
+    (region, district, name) = read_new_facility(row, list.roster, edit names)
+    formerly = row.cell(:formerly)
+    if formerly.is_empty() or formerly == row.cell(:facility) {
+      list.add(region, district, name)
+      return
+    }
+
+    former = read_name(formerly, "old name", row.line, edit names)
+    renaming = Renaming { name, line: row.line }
+    if list.renamings.get(former) is some(earlier) {
+      reason = "line {earlier.line} renames it {names.text(earlier.name)}"
+      fail bad_renaming(former, renaming, reason, names)
+    }
+
+    list.add_renamed(region, district, former, renaming)
+  })
+
+  refuse_if_empty(list.roster)
   for former, renaming in list.renamings {
     if list.roster.facilities.has(former) {
       fail bad_renaming(former, renaming, "the old name is also listed as a facility", names)
@@ -54,40 +99,6 @@ pub fn check_renamings(list: Correction, current: Roster, names: Names) {
 fn bad_renaming(former: Name, renaming: Renaming, reason: Str, names: Names) -> Mistake {
   message = "{names.text(former)} can't be renamed {names.text(renaming.name)}: {reason}"
   Mistake { line: renaming.line, message }
-}
-
-fn read_list(text: Str, optional: [Column], edit names: Names) -> Correction {
-  var list = Correction.new()
-  each_row(text, required: [:region, :district, :facility], optional: optional, row => {
-    (line, facility) = (row.line, row.cell(:facility))
-    name = read_name(facility, "facility", line, edit names)
-    region_name = read_name(row.cell(:region), "region", line, edit names)
-    district_name = read_name(row.cell(:district), "district", line, edit names)
-    if list.roster.facilities.has(name) {
-      fail Mistake { line, message: "facility {facility} is listed twice" }
-    }
-
-    formerly = row.cell(:formerly)
-    if formerly.is_empty() or formerly == facility {
-      list.add(region_name, district_name, name)
-      return
-    }
-
-    former = read_name(formerly, "old name", line, edit names)
-    renaming = Renaming { name, line }
-    if list.renamings.get(former) is some(earlier) {
-      reason = "line {earlier.line} renames it {names.text(earlier.name)}"
-      fail bad_renaming(former, renaming, reason, names)
-    }
-
-    list.add_renamed(region_name, district_name, former, renaming)
-  })
-
-  if list.roster.facilities.is_empty() {
-    fail Mistake { line: 1, message: "it lists no facilities" }
-  }
-
-  list
 }
 
 // The reports that one command has read so far. Each facility has at most one.
