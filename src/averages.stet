@@ -2,6 +2,7 @@
 import ./answers { Question, Source, Total }
 import ./cells { Cell, Measure, Tallies, Tally, sum_for }
 import ./guarantees { sum_over }
+import ./lemmas
 import ./names { Name, Names }
 import ./reports { Report, sum_of_reports }
 import ./shapes { Key, Place, Shape, Subject }
@@ -148,7 +149,7 @@ pub fn Span.averages(self, names: Names) -> List<Average> {
               0
             }
     } by {
-      guarantees.listed_in_some_month(months, place)
+      lemmas.listed_in_some_month(months, place)
     }
 
     prove every item: Name {
@@ -157,7 +158,7 @@ pub fn Span.averages(self, names: Names) -> List<Average> {
           == months.any(latest => guarantees.is_reported(latest, item))
       }
     } by {
-      guarantees.reported_in_some_month(months, item)
+      lemmas.reported_in_some_month(months, item)
     }
   }
 
@@ -194,7 +195,7 @@ fn Span.average_of(self, total: Total) -> Average {
       guarantees.is_right_average(result, months)
     }
   } by {
-    guarantees.counts_over_months(months, total.key)
+    lemmas.counts_over_months(months, total.key)
   }
 
   Average {

@@ -8,6 +8,7 @@ import ./contents { Contents, reads_agree, records, writes_agree }
 import ./corrections { Changes, Correction }
 import ./guarantees
 import ./intake { Inbox }
+import ./lemmas
 import ./names { Names }
 import ./reports { Report, Roster }
 import ./shapes { Key, Shape }
@@ -119,8 +120,8 @@ pub fn resubmit(home: Home, month: YearMonth, uploads: [Upload]) -> Resubmitted 
         and guarantees.keeps_the_list(latest, received)
     }
   } by {
-    guarantees.differences_replace_reports(current, latest, roster, received, patch)
-    guarantees.the_list_is_kept(latest, roster, received)
+    lemmas.differences_replace_reports(current, latest, roster, received, patch)
+    lemmas.the_list_is_kept(latest, roster, received)
   }
 
   var next = copy opened.catalog
@@ -267,9 +268,9 @@ fn apply_correction(current: [Cell], list: Correction, names: Names) -> Relisted
         and (is_changed or reports.adds_up_to(current, guarantees.relisted(latest, list)))
     }
   } by {
-    guarantees.the_list_is_read(latest, merged, listed)
-    guarantees.reports_are_carried_over(merged, latest, listed, list, batch)
-    if not is_changed { guarantees.same_list_changes_nothing(latest, listed, list) }
+    lemmas.the_list_is_read(latest, merged, listed)
+    lemmas.reports_are_carried_over(merged, latest, listed, list, batch)
+    if not is_changed { lemmas.same_list_changes_nothing(latest, listed, list) }
   }
 
   Relisted { batch, changes: list.changes_from(listed), is_changed }
@@ -340,7 +341,7 @@ fn count_reports(opened: Store, stored: Month) -> Turnout {
         and turnout.reported == latest.count(report => report.counts.size > 0)
     }
   } by {
-    guarantees.national_counts(latest)
+    lemmas.national_counts(latest)
   }
 
   turnout
@@ -488,7 +489,7 @@ fn answer_month(
       guarantees.is_the_answer(totals, question, latest)
     }
   } by {
-    guarantees.answer_is_right(totals, question, source, latest)
+    lemmas.answer_is_right(totals, question, source, latest)
   }
 
   totals
