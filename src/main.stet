@@ -168,24 +168,23 @@ fn total(home: Home, first: YearMonth, last: YearMonth, ask: Ask) -> Text {
 
   months = first.through(last)
   var notes = List<engine.Note>()
-  var answer = if ask.average {
-    AnswerTable.for_averages(question.shape())
-  } else {
-    AnswerTable.for_totals(question.shape())
-  }
-
-  if ask.average {
+  text = if ask.average {
+    var answer = AnswerTable.for_averages(question.shape())
     (from, to) = ("{first}", "{last}")
     averages = engine.average(home, months, question, edit names, edit notes)
     for found in averages { answer.add_average(from, to, found, names) }
+    answer.take_text()
   } else {
+    var answer = AnswerTable.for_totals(question.shape())
     engine.total(home, months, question, edit names, edit notes, (month, found, known) => {
       answer.add_total(month, found, known)
     })
+
+    answer.take_text()
   }
 
   log_notes(notes, ask.explain)
-  answer.take_text()
+  text
 }
 
 fn log_notes(notes: [engine.Note], explain: Bool) {

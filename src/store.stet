@@ -47,10 +47,8 @@ pub fn create(home: Home, empty: Catalog) {
     fail Problem.not_empty
   }
 
-  opened.folder.save_new(
-    catalog_name,
-    with_checksum(empty),
-  ) catch io.Error { reason: :exists, .. } {
+  contents = with_checksum(empty)
+  opened.folder.save_new(catalog_name, contents) catch io.Error { reason: :exists, .. } {
     fail Problem.replaced
   }
 }
